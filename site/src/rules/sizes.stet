@@ -1,0 +1,65 @@
+// What a size order is, and what it means for one to explain the cupboard's answers. Every claim
+// about the game is stated in these terms.
+
+pub const full_set = 12
+
+// How many bowls a game has. It has just as many lids.
+pub type Count = Int where 1 <= it <= full_set
+
+// A lid or a bowl, by its place on its shelf.
+pub type Piece = Int where 0 <= it < full_set
+
+pub type Answer = falls_in | fits | overhangs
+
+// What happened when a lid was tried on a bowl.
+pub data Clue { lid: Piece, bowl: Piece, answer: Answer }
+
+// The size of each lid and of each bowl, where 0 is the smallest.
+pub data Order { lids: List<Int>, bowls: List<Int> }
+
+pub fn pieces(count: Count) -> List<Piece> {
+  claim result.size == count and every at, piece in result { piece == at }
+
+  var all = List<Piece>()
+  for piece in 0..count { all.push(piece) }
+  all
+}
+
+pub fn Order.answer(self, lid: Piece, bowl: Piece) -> Answer {
+  require lid < @lids.size, bowl < @bowls.size
+
+  if @lids[lid] < @bowls[bowl] { return :falls_in }
+  if @lids[lid] > @bowls[bowl] { :overhangs } else { :fits }
+}
+
+// Whether each of `count` sizes belongs to exactly one of `count` pieces.
+pub fn is_ranking(sizes: [Int], count: Count) -> Bool {
+  sizes.size == count
+    and (every piece in 0..count { 0 <= sizes[piece] < count })
+    and (every size in 0..count { sizes.has(size) })
+    and (every a in 0..count {
+      every b in 0..count { a == b or sizes[a] != sizes[b] }
+    })
+}
+
+pub fn Order.gives(self, clue: Clue) -> Bool {
+  clue.lid < @lids.size and clue.bowl < @bowls.size and @answer(clue.lid, clue.bowl) == clue.answer
+}
+
+// Whether this is a complete size order that would have given every one of the clues.
+pub fn Order.explains(self, count: Count, clues: [Clue]) -> Bool {
+  is_ranking(@lids, count) and is_ranking(@bowls, count) and clues.all(clue => @gives(clue))
+}
+
+// A complete order leaves no lid without a bowl, and gives no lid two.
+pub proof fn each_lid_fits_one_bowl(order: Order, count: Count, clues: [Clue], lid: Piece) {
+  require order.explains(count, clues), lid < count
+  claim any bowl in 0..count { order.answer(lid, bowl) == :fits }
+  claim every a in 0..count {
+    every b in 0..count {
+      if order.answer(lid, a) == :fits and order.answer(lid, b) == :fits { a == b }
+    }
+  }
+
+  if order.bowls.find(order.lids[lid]) is some(bowl) { prove order.answer(lid, bowl) == :fits }
+}
