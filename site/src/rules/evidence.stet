@@ -1,0 +1,43 @@
+// The clues, filed under each lid and each bowl, which is how the search needs them.
+import ./piece_set { PieceSet, Piles, has, plus }
+import ./sizes { Answer, Clue, Count, Piece, full_set }
+
+// What has been seen of the pieces on one shelf. Two of them are twins if they've been tried with
+// the same pieces and got the same answers, so that nothing tells them apart.
+pub data Shelf { seen: [Piles; full_set], earlier_twins: [PieceSet; full_set] }
+
+pub data Evidence { count: Count, lids: Shelf, bowls: Shelf }
+
+pub fn Evidence.new(count: Count, clues: [Clue]) -> Evidence {
+  var lids = [Piles {}; full_set], bowls = [Piles {}; full_set]
+  for clue in clues {
+    lids[clue.lid].add(clue.bowl, clue.answer)
+    bowls[clue.bowl].add(clue.lid, clue.answer)
+  }
+
+  Evidence { count, lids: Shelf(lids), bowls: Shelf(bowls) }
+}
+
+fn Shelf.new(seen: [Piles; full_set]) -> Shelf {
+  var earlier_twins: [PieceSet; full_set] = [0; full_set]
+  for piece in 0..full_set { earlier_twins[piece] = twins_before(seen, piece) }
+  Shelf { seen, earlier_twins }
+}
+
+fn twins_before(seen: [Piles; full_set], piece: Piece) -> PieceSet {
+  var twins: PieceSet = 0
+  for other in 0..piece {
+    if seen[other] == seen[piece] { twins = plus(twins, other) }
+  }
+
+  twins
+}
+
+// How many ways the twins can trade sizes among themselves.
+pub fn Evidence.shuffles(self) -> Int { @lids.shuffles(@count) * @bowls.shuffles(@count) }
+
+fn Shelf.shuffles(self, count: Count) -> Int {
+  var ways = 1
+  for piece in 0..count { ways *= @earlier_twins[piece].count_ones() + 1 }
+  ways
+}

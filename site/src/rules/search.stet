@@ -1,0 +1,80 @@
+// Goes through every size order that the evidence allows.
+//
+// There are up to 12!² of them, so it can't list them. It hands out the sizes from the smallest up,
+// each to one lid and one bowl. What may come next depends only on which pieces have a size so far,
+// so each such stage is explored once. It also keeps to tidy orders, in which twins take their
+// sizes in shelf order, since every other order is a tidy one with its twins shuffled.
+import ./evidence { Evidence }
+import ./piece_set { PieceSet, Piles, has, is_within, others, plus, union }
+import ./sizes { Order, Piece, full_set }
+
+// The lids and the bowls that have the `filled` smallest sizes.
+data Stage { filled: Int = 0, lids: PieceSet = 0, bowls: PieceSet = 0 }
+
+fn Stage.after(self, lid: Piece, bowl: Piece) -> Stage {
+  Stage { filled: @filled + 1, lids: plus(@lids, lid), bowls: plus(@bowls, bowl) }
+}
+
+fn Stage.key(self) -> Int { (@filled * 4096 + @lids) * 4096 + @bowls }
+
+fn Stage.is_lid_ready(self, evidence: Evidence, lid: Piece) -> Bool {
+  not has(@lids, lid)
+    and is_within(evidence.lids.earlier_twins[lid], @lids)
+    and is_within(evidence.lids.seen[lid].overhangs, @bowls)
+}
+
+fn Stage.is_bowl_ready(self, evidence: Evidence, bowl: Piece) -> Bool {
+  not has(@bowls, bowl)
+    and is_within(evidence.bowls.earlier_twins[bowl], @bowls)
+    and is_within(evidence.bowls.seen[bowl].falls_in, @lids)
+}
+
+// Whether neither of the two has been seen to fit a third piece.
+fn can_pair(evidence: Evidence, lid: Piece, bowl: Piece) -> Bool {
+  is_within(evidence.lids.seen[lid].fits, plus(0, bowl))
+    and is_within(evidence.bowls.seen[bowl].fits, plus(0, lid))
+}
+
+pub type Search {
+  // How many tidy orders go on from each stage that has been explored.
+  ways: Map<Int, Int> = Map(),
+  // How many orders there are, tidy or not.
+  pub readonly orders: Int = 0,
+  // For each lid, the answers that it has in the tidy orders.
+  pub readonly answers: [Piles; full_set] = [Piles {}; full_set],
+}
+
+pub fn Search.new(evidence: Evidence) -> Search {
+  var search = Search {}
+  tidy_orders = search.explore(evidence, Stage {})
+  search.orders = tidy_orders * evidence.shuffles()
+  search
+}
+
+// Returns how many tidy orders go on from this stage.
+fn Search.explore(edit self, evidence: Evidence, stage: Stage) -> Int {
+  if stage.filled >= evidence.count { return 1 }
+  if @ways.get(stage.key()) is some(ways) { return ways }
+
+  var total = 0
+  for lid in 0..evidence.count {
+    if not stage.is_lid_ready(evidence, lid) { continue }
+    for bowl in 0..evidence.count {
+      if not stage.is_bowl_ready(evidence, bowl) or not can_pair(evidence, lid, bowl) { continue }
+      ways = @explore(evidence, stage.after(lid, bowl))
+      if ways > 0 { @note(stage, lid, bowl) }
+      total += ways
+    }
+  }
+
+  @ways[stage.key()] = total
+  total
+}
+
+// Records that some order gives the next size to this lid and this bowl.
+fn Search.note(edit self, stage: Stage, lid: Piece, bowl: Piece) {
+  edit piles = @answers[lid]
+  piles.overhangs = union(piles.overhangs, stage.bowls)
+  piles.fits = plus(piles.fits, bowl)
+  piles.falls_in = union(piles.falls_in, others(plus(stage.bowls, bowl)))
+}
