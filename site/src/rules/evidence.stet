@@ -41,3 +41,5 @@ fn Shelf.shuffles(self, count: Count) -> Int {
   for piece in 0..count { ways *= @earlier_twins[piece].count_ones() + 1 }
   ways
 }
+
+pub fn Shelf.are_twins(self, a: Piece, b: Piece) -> Bool { @seen[a] == @seen[b] }

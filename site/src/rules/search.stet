@@ -6,7 +6,7 @@
 // sizes in shelf order, since every other order is a tidy one with its twins shuffled.
 import ./evidence { Evidence }
 import ./piece_set { PieceSet, Piles, has, is_within, others, plus, union }
-import ./sizes { Order, Piece, full_set }
+import ./sizes { Order, Piece, Span, full_set, no_sizes }
 
 // The lids and the bowls that have the `filled` smallest sizes.
 data Stage { filled: Int = 0, lids: PieceSet = 0, bowls: PieceSet = 0 }
@@ -42,6 +42,9 @@ pub type Search {
   pub readonly orders: Int = 0,
   // For each lid, the answers that it has in the tidy orders.
   pub readonly answers: [Piles; full_set] = [Piles {}; full_set],
+  // The sizes that each piece has in them.
+  pub readonly lid_spans: [Span; full_set] = [no_sizes; full_set],
+  pub readonly bowl_spans: [Span; full_set] = [no_sizes; full_set],
 }
 
 pub fn Search.new(evidence: Evidence) -> Search {
@@ -73,8 +76,41 @@ fn Search.explore(edit self, evidence: Evidence, stage: Stage) -> Int {
 
 // Records that some order gives the next size to this lid and this bowl.
 fn Search.note(edit self, stage: Stage, lid: Piece, bowl: Piece) {
+  size = Span { smallest: stage.filled, largest: stage.filled }
+  @lid_spans[lid].include(size)
+  @bowl_spans[bowl].include(size)
+
   edit piles = @answers[lid]
   piles.overhangs = union(piles.overhangs, stage.bowls)
   piles.fits = plus(piles.fits, bowl)
   piles.falls_in = union(piles.falls_in, others(plus(stage.bowls, bowl)))
+}
+
+// One of the orders, found by retracing the stages that led somewhere.
+pub fn Search.example(self, evidence: Evidence) -> Order? {
+  var order = Order { lids: List.filled(evidence.count, 0), bowls: List.filled(evidence.count, 0) }
+  var stage = Stage {}
+  for size in 0..evidence.count {
+    (lid, bowl) = try @way_on(evidence, stage)
+    order.lids[lid] = size
+    order.bowls[bowl] = size
+    stage = stage.after(lid, bowl)
+  }
+
+  order
+}
+
+fn Search.way_on(self, evidence: Evidence, stage: Stage) -> (Piece, Piece)? {
+  for lid in 0..evidence.count {
+    if not stage.is_lid_ready(evidence, lid) { continue }
+    for bowl in 0..evidence.count {
+      if not stage.is_bowl_ready(evidence, bowl) or not can_pair(evidence, lid, bowl) { continue }
+      next = stage.after(lid, bowl)
+      if next.filled == evidence.count or (@ways.get(next.key()) is some(ways) and ways > 0) {
+        return (lid, bowl)
+      }
+    }
+  }
+
+  none
 }

@@ -17,6 +17,16 @@ pub data Clue { lid: Piece, bowl: Piece, answer: Answer }
 // The size of each lid and of each bowl, where 0 is the smallest.
 pub data Order { lids: List<Int>, bowls: List<Int> }
 
+// The smallest and the largest size that a piece might have.
+pub data Span { smallest: Int, largest: Int }
+
+pub const no_sizes = Span { smallest: full_set, largest: -1 }
+
+pub fn Span.include(edit self, other: Span) {
+  @smallest = min(@smallest, other.smallest)
+  @largest = max(@largest, other.largest)
+}
+
 pub fn pieces(count: Count) -> List<Piece> {
   claim result.size == count and every at, piece in result { piece == at }
 
