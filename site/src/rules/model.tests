@@ -1,6 +1,7 @@
 // A slow, plain model for small sets, which lists every size order. It shares no logic with the
 // code that it checks.
-import ./sizes { Answer, Clue, Count, Order }
+import ./knowledge { Knowledge }
+import ./sizes { Answer, Clue, Count, Order, Pair }
 
 pub type SmallCount = Int where 1 <= it <= 4
 
@@ -46,4 +47,28 @@ pub fn clues_of(text: Str) -> List<Clue> {
       else => :fits
     },
   })
+}
+
+pub fn knowing(count: Count, clues: Str) -> Knowledge {
+  var known = Knowledge(count)
+  for clue in clues_of(clues) {
+    known = known.after(clue) else panic("no order gives these clues")
+  }
+
+  known
+}
+
+// The pairs to which all of the orders give the same answer.
+pub fn settled_in(count: Count, orders: [Order]) -> List<Pair> {
+  var settled = List<Pair>()
+  for lid in 0..count {
+    for bowl in 0..count {
+      first = answer_in(orders[0], lid, bowl)
+      if orders.all(order => answer_in(order, lid, bowl) == first) {
+        settled.push(Pair { lid, bowl })
+      }
+    }
+  }
+
+  settled
 }

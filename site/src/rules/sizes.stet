@@ -9,6 +9,8 @@ pub type Count = Int where 1 <= it <= full_set
 // A lid or a bowl, by its place on its shelf.
 pub type Piece = Int where 0 <= it < full_set
 
+pub data Pair { lid: Piece, bowl: Piece }
+
 pub type Answer = falls_in | fits | overhangs
 
 // What happened when a lid was tried on a bowl.
@@ -34,6 +36,14 @@ pub fn pieces(count: Count) -> List<Piece> {
   for piece in 0..count { all.push(piece) }
   all
 }
+
+pub fn all_pairs(count: Count) -> List<Pair> {
+  pieces(count).flat_map(lid => pieces(count).map(bowl => Pair { lid, bowl }))
+}
+
+pub fn Pair.answered(self, answer: Answer) -> Clue { Clue { lid: @lid, bowl: @bowl, answer } }
+
+pub fn Clue.pair(self) -> Pair { Pair { lid: @lid, bowl: @bowl } }
 
 pub fn Order.answer(self, lid: Piece, bowl: Piece) -> Answer {
   require lid < @lids.size, bowl < @bowls.size

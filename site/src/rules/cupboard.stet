@@ -1,0 +1,46 @@
+// How the cupboard chooses its answer.
+import ./knowledge { Knowledge }
+import ./sizes { Answer, Pair, all_pairs }
+
+// An answer that the cupboard has verified, and how many other pairs it would settle.
+pub data Reply { answer: Answer, settles: Int, leaves: Knowledge }
+
+fn others_settled(before: Knowledge, after: Knowledge, tried: Pair) -> Int {
+  all_pairs(before.count)
+    .count(pair => pair != tried and after.is_settled(pair) and not before.is_settled(pair))
+}
+
+pub fn verified_replies(known: Knowledge, tried: Pair) -> List<Reply> {
+  var replies = List<Reply>()
+  for answer in Answer.all {
+    leaves = known.after(tried.answered(answer)) else continue
+    replies.push(Reply { answer, settles: others_settled(known, leaves, tried), leaves })
+  }
+
+  replies
+}
+
+// The reply that gives the least away.
+pub fn most_awkward(replies: [Reply], tried: Pair) -> Reply {
+  require not replies.is_empty()
+  claim replies.has(result)
+  claim every reply in replies { result.settles <= reply.settles }
+
+  var best = 0
+  for at in 1..replies.size {
+    if is_more_awkward(replies[at], replies[best], tried) { best = at }
+  }
+
+  replies[best]
+}
+
+fn is_more_awkward(a: Reply, b: Reply, tried: Pair) -> Bool {
+  if a.settles != b.settles { return a.settles < b.settles }
+  if a.answer == :fits or b.answer == :fits { return b.answer == :fits }
+
+  (a_orders, b_orders) = (a.leaves.possible.orders, b.leaves.possible.orders)
+  if a_orders != b_orders { return a_orders > b_orders }
+
+  // A dead heat goes by a checkerboard, so that the answers vary though no chance is involved.
+  (a.answer == :falls_in) == ((Int(tried.lid) + tried.bowl) % 2 == 0)
+}

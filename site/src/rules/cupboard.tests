@@ -1,0 +1,47 @@
+import ./model { SmallCount, knowing, orders_giving, settled_in }
+
+fn reply_to(known: Knowledge, tried: Pair) -> Reply {
+  most_awkward(verified_replies(known, tried), tried)
+}
+
+test "a first try never fits" {
+  known = Knowledge(12)
+  expect all_pairs(12).all(pair => reply_to(known, pair).answer != :fits)
+}
+
+test "between answers that settle nothing, it keeps the most orders" {
+  expect reply_to(knowing(12, "A<1"), Pair { lid: 0, bowl: 1 }).answer == :falls_in
+  expect reply_to(knowing(12, "A>1"), Pair { lid: 0, bowl: 2 }).answer == :overhangs
+}
+
+test "it allows a fit when both misses would give more away" {
+  // Either miss would show that A fits bowl 4. Falling in would also make that the smallest bowl,
+  // which B, C and D would overhang.
+  known = knowing(4, "A<1 A<2")
+  tried = Pair { lid: 0, bowl: 2 }
+  expect verified_replies(known, tried).map(reply => reply.settles) == [4, 0, 1]
+  expect reply_to(known, tried).answer == :fits
+}
+
+test "it weighs just the answers that the model allows, and settles the fewest pairs" (
+  count: SmallCount,
+  drawn: [Pair; 8],
+) {
+  var known = Knowledge(count)
+  for pair in drawn {
+    tried = Pair { lid: pair.lid % count, bowl: pair.bowl % count }
+    settled = settled_in(count, orders_giving(count, known.clues))
+    var expected = List<(Answer, Int)>()
+    for answer in Answer.all {
+      orders = orders_giving(count, known.clues + [tried.answered(answer)])
+      if orders.is_empty() { continue }
+      others = settled_in(count, orders).count(other => other != tried and not settled.has(other))
+      expected.push((answer, others))
+    }
+
+    expect verified_replies(known, tried).map(reply => (reply.answer, reply.settles)) == expected
+    chosen = reply_to(known, tried)
+    expect expected.all(((_, others)) => chosen.settles <= others)
+    known = chosen.leaves
+  }
+}

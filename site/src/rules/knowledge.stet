@@ -1,0 +1,70 @@
+// All that the cupboard's answers have given away so far.
+import ./sizes { Answer, Clue, Count, Order, Pair, all_pairs }
+import ./survey { Survey, survey }
+
+// `witness` is the cupboard's proof of good faith. It isn't the secret order, since there is none:
+// the cupboard swaps it for another whenever that suits.
+pub type Knowledge {
+  pub readonly count: Count,
+  pub readonly clues: List<Clue>,
+  pub readonly witness: Order,
+  pub readonly possible: Survey,
+}
+  // There's always a complete size order that explains every answer.
+  claim @witness.explains(@count, @clues)
+
+pub fn Knowledge.new(count: Count) -> Knowledge {
+  claim result.count == count and result.clues.is_empty()
+
+  in_a_row = List.filled_by(count, size => Int(size))
+  witness = Order { lids: in_a_row, bowls: in_a_row }
+  Knowledge { count, clues: [], witness, possible: survey(count, []) }
+}
+
+// What would be known after one more clue, or none if no order can be found to back it up.
+pub fn Knowledge.after(self, clue: Clue) -> Knowledge? {
+  claim if result is some(next) { next.count == @count and next.clues == @clues + [clue] }
+  claim if @witness.gives(clue) { result is not none }
+
+  clues = @clues + [clue]
+  if @witness.gives(clue) {
+    is_news = @implied(clue.pair()) is none
+    possible = if is_news { survey(@count, clues) } else { @possible }
+    return Knowledge { count: @count, clues, witness: @witness, possible }
+  }
+
+  if not @allows(clue) { return none }
+  possible = survey(@count, clues)
+  witness = try possible.example
+  if not witness.explains(@count, clues) { return none }
+  Knowledge { count: @count, clues, witness, possible }
+}
+
+pub fn Knowledge.allows(self, clue: Clue) -> Bool {
+  @possible.allows(clue.lid, clue.bowl, clue.answer)
+}
+
+pub fn Knowledge.open_answers(self, pair: Pair) -> List<Answer> {
+  Answer.all.filter(answer => @allows(pair.answered(answer)))
+}
+
+// The pair's answer, if the clues leave it only one.
+pub fn Knowledge.implied(self, pair: Pair) -> Answer? {
+  falls_in = @allows(pair.answered(:falls_in))
+  fits = @allows(pair.answered(:fits))
+  overhangs = @allows(pair.answered(:overhangs))
+  only_answer(falls_in, fits, overhangs)
+}
+
+table only_answer(falls_in: Bool, fits: Bool, overhangs: Bool) -> Answer? {
+  true  | false | false => :falls_in
+  false | true  | false => :fits
+  false | false | true  => :overhangs
+  _     | _     | _     => none
+}
+
+pub fn Knowledge.is_settled(self, pair: Pair) -> Bool { @implied(pair) is not none }
+
+pub fn Knowledge.open_pairs(self) -> List<Pair> {
+  all_pairs(@count).filter(pair => not @is_settled(pair))
+}
