@@ -1,5 +1,5 @@
 // All that the cupboard's answers have given away so far.
-import ./sizes { Answer, Clue, Count, Order, Pair, all_pairs }
+import ./sizes { Answer, Clue, Count, Order, Pair, Piece, all_pairs, pieces }
 import ./survey { Survey, survey }
 
 // `witness` is the cupboard's proof of good faith. It isn't the secret order, since there is none:
@@ -68,3 +68,18 @@ pub fn Knowledge.is_settled(self, pair: Pair) -> Bool { @implied(pair) is not no
 pub fn Knowledge.open_pairs(self) -> List<Pair> {
   all_pairs(@count).filter(pair => not @is_settled(pair))
 }
+
+pub fn Knowledge.is_tried(self, pair: Pair) -> Bool { @clues.any(clue => clue.pair() == pair) }
+
+// The bowl that this lid has been seen to fit.
+pub fn Knowledge.bowl_under(self, lid: Piece) -> Piece? {
+  @clues.first_where(clue => clue.lid == lid and clue.answer == :fits)?.bowl
+}
+
+pub fn Knowledge.lid_on(self, bowl: Piece) -> Piece? {
+  @clues.first_where(clue => clue.bowl == bowl and clue.answer == :fits)?.lid
+}
+
+pub fn Knowledge.lids_on(self) -> Int { pieces(@count).count(lid => @bowl_under(lid) is not none) }
+
+pub fn Knowledge.is_finished(self) -> Bool { @lids_on() == @count }

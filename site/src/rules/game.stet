@@ -1,0 +1,46 @@
+// A game, as the list of its turns.
+import ./cupboard { most_awkward, verified_replies }
+import ./knowledge { Knowledge }
+import ./sizes { Answer, Clue, Count, Pair }
+
+// A fit that was already certain taught nothing either, but the lid still had to go on its bowl. So
+// that's `closing`, and isn't held against the player.
+pub type Verdict = informative | closing | wasted
+
+// An answer that the cupboard could have given, and how many other pairs it would have settled.
+pub data Choice { answer: Answer, settles: Int }
+
+pub data Turn { clue: Clue, verdict: Verdict, choices: List<Choice>, before: Knowledge }
+
+pub type Game { pub readonly turns: List<Turn>, pub readonly known: Knowledge }
+
+pub fn Game.new(count: Count) -> Game { Game { turns: [], known: Knowledge(count) } }
+
+pub fn Game.try_on(edit self, tried: Pair) {
+  require tried.lid < @known.count, tried.bowl < @known.count
+
+  replies = verified_replies(@known, tried)
+  reply = most_awkward(replies, tried)
+  @turns.push(Turn {
+    clue: tried.answered(reply.answer),
+    verdict: verdict_on(@known.implied(tried)),
+    choices: replies.map(other => Choice { answer: other.answer, settles: other.settles }),
+    before: @known,
+  })
+
+  @known = reply.leaves
+}
+
+fn verdict_on(implied: Answer?) -> Verdict {
+  answer = implied else return :informative
+  if answer == :fits { :closing } else { :wasted }
+}
+
+// What was known once this many tries had been made.
+pub fn Game.known_after(self, tries: Size) -> Knowledge {
+  require tries <= @turns.size
+
+  if tries == @turns.size { @known } else { @turns[tries].before }
+}
+
+pub fn Game.tally(self, verdict: Verdict) -> Int { @turns.count(turn => turn.verdict == verdict) }
