@@ -5,19 +5,35 @@ import ./sizes { Answer, Pair, all_pairs }
 // An answer that the cupboard has verified, and how many other pairs it would settle.
 pub data Reply { answer: Answer, settles: Int, leaves: Knowledge }
 
-fn others_settled(before: Knowledge, after: Knowledge, tried: Pair) -> Int {
+pub fn others_settled(before: Knowledge, after: Knowledge, tried: Pair) -> Int {
   all_pairs(before.count)
     .count(pair => pair != tried and after.is_settled(pair) and not before.is_settled(pair))
 }
 
 pub fn verified_replies(known: Knowledge, tried: Pair) -> List<Reply> {
-  var replies = List<Reply>()
-  for answer in Answer.all {
-    leaves = known.after(tried.answered(answer)) else continue
-    replies.push(Reply { answer, settles: others_settled(known, leaves, tried), leaves })
+  claim every reply in result {
+    known.after(tried.answered(reply.answer)) == reply.leaves
+      and reply.settles == others_settled(known, reply.leaves, tried)
   }
 
-  replies
+  claim every answer: Answer {
+    if known.after(tried.answered(answer)) is not none {
+      result.any(reply => reply.answer == answer)
+    }
+  }
+
+  // The cupboard is never left without an answer.
+  claim if tried.is_among(known.count) { not result.is_empty() }
+
+  falls_in = verified(known, tried, :falls_in)
+  fits = verified(known, tried, :fits)
+  overhangs = verified(known, tried, :overhangs)
+  [falls_in, fits, overhangs].filter_map(reply => reply)
+}
+
+fn verified(known: Knowledge, tried: Pair, answer: Answer) -> Reply? {
+  leaves = try known.after(tried.answered(answer))
+  Reply { answer, settles: others_settled(known, leaves, tried), leaves }
 }
 
 // The reply that gives the least away.

@@ -1,16 +1,59 @@
 // The clues, filed under each lid and each bowl, which is how the search needs them.
 import ./piece_set { PieceSet, Piles, has, plus }
-import ./sizes { Answer, Clue, Count, Piece, full_set }
+import ./sizes { Answer, Clue, Count, Order, Piece, full_set, is_ranking }
 
 // What has been seen of the pieces on one shelf. Two of them are twins if they've been tried with
 // the same pieces and got the same answers, so that nothing tells them apart.
-pub data Shelf { seen: [Piles; full_set], earlier_twins: [PieceSet; full_set] }
+pub type Shelf {
+  pub readonly seen: [Piles; full_set],
+  pub readonly earlier_twins: [PieceSet; full_set],
+}
+  claim every piece: Piece {
+    every twin: Piece {
+      if has(@earlier_twins[piece], twin) { twin < piece and @seen[twin] == @seen[piece] }
+    }
+  }
 
-pub data Evidence { count: Count, lids: Shelf, bowls: Shelf }
+pub type Evidence { pub readonly count: Count, pub readonly lids: Shelf, pub readonly bowls: Shelf }
+  claim tell_the_same(@lids.seen, @bowls.seen)
+
+spec fn tell_the_same(lids: [Piles; full_set], bowls: [Piles; full_set]) -> Bool {
+  every lid: Piece {
+    every bowl: Piece {
+      every answer: Answer {
+        lids[lid].holds(bowl, answer) == bowls[bowl].holds(lid, answer)
+      }
+    }
+  }
+}
+
+pub spec fn Evidence.allows(self, order: Order) -> Bool {
+  is_ranking(order.lids, @count) and is_ranking(order.bowls, @count) and every lid: Piece {
+    every bowl: Piece {
+      every answer: Answer {
+        if @lids.seen[lid].holds(bowl, answer) { order.gives(Clue { lid, bowl, answer }) }
+      }
+    }
+  }
+}
 
 pub fn Evidence.new(count: Count, clues: [Clue]) -> Evidence {
+  claim result.count == count
+  claim every order: Order {
+    if order.explains(count, clues) { result.allows(order) }
+  }
+
   var lids = [Piles {}; full_set], bowls = [Piles {}; full_set]
   for clue in clues {
+    invariant tell_the_same(lids, bowls)
+    invariant every lid: Piece {
+      every bowl: Piece {
+        every answer: Answer {
+          if lids[lid].holds(bowl, answer) { clues.has(Clue { lid, bowl, answer }) }
+        }
+      }
+    }
+
     lids[clue.lid].add(clue.bowl, clue.answer)
     bowls[clue.bowl].add(clue.lid, clue.answer)
   }

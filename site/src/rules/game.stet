@@ -1,7 +1,7 @@
 // A game, as the list of its turns.
-import ./cupboard { most_awkward, verified_replies }
+import ./cupboard { most_awkward, others_settled, verified_replies }
 import ./knowledge { Knowledge }
-import ./sizes { Answer, Clue, Count, Pair }
+import ./sizes { Answer, Clue, Count, Pair, implies }
 
 // A fit that was already certain taught nothing either, but the lid still had to go on its bowl. So
 // that's `closing`, and isn't held against the player.
@@ -13,11 +13,28 @@ pub data Choice { answer: Answer, settles: Int }
 pub data Turn { clue: Clue, verdict: Verdict, choices: List<Choice>, before: Knowledge }
 
 pub type Game { pub readonly turns: List<Turn>, pub readonly known: Knowledge }
+  // The size order that `known` vouches for explains the answer of every turn.
+  claim @known.clues == clues_in(@turns)
+  // A try is called wasted only if the answers before it implied its own.
+  claim every at, turn in @turns {
+    if turn.verdict != :informative { implies(@known.count, @known.clues[..at], turn.clue) }
+  }
+
+spec fn clues_in(turns: [Turn]) -> List<Clue> { turns.map(turn => turn.clue) }
 
 pub fn Game.new(count: Count) -> Game { Game { turns: [], known: Knowledge(count) } }
 
 pub fn Game.try_on(edit self, tried: Pair) {
-  require tried.lid < @known.count, tried.bowl < @known.count
+  require tried.is_among(@known.count)
+  claim @turns.size == old @turns.size + 1 and @turns[..old @turns.size] == old @turns
+  claim @turns[old @turns.size].clue.pair() == tried
+
+  // No answer that the cupboard can verify would have settled fewer other pairs.
+  claim every answer: Answer {
+    if (old @known).after(tried.answered(answer)) is some(instead) {
+      others_settled(old @known, @known, tried) <= others_settled(old @known, instead, tried)
+    }
+  }
 
   replies = verified_replies(@known, tried)
   reply = most_awkward(replies, tried)

@@ -1,5 +1,5 @@
 // All that the cupboard's answers have given away so far.
-import ./sizes { Answer, Clue, Count, Order, Pair, Piece, all_pairs, pieces }
+import ./sizes { Answer, Clue, Count, Order, Pair, Piece, all_pairs, implies, pieces }
 import ./survey { Survey, survey }
 
 // `witness` is the cupboard's proof of good faith. It isn't the secret order, since there is none:
@@ -12,6 +12,10 @@ pub type Knowledge {
 }
   // There's always a complete size order that explains every answer.
   claim @witness.explains(@count, @clues)
+  // No answer is ruled out while any such order would give it.
+  claim every order: Order {
+    if order.explains(@count, @clues) { @possible.includes(order) }
+  }
 
 pub fn Knowledge.new(count: Count) -> Knowledge {
   claim result.count == count and result.clues.is_empty()
@@ -50,6 +54,10 @@ pub fn Knowledge.open_answers(self, pair: Pair) -> List<Answer> {
 
 // The pair's answer, if the clues leave it only one.
 pub fn Knowledge.implied(self, pair: Pair) -> Answer? {
+  claim if result is some(answer) and pair.is_among(@count) {
+    implies(@count, @clues, pair.answered(answer))
+  }
+
   falls_in = @allows(pair.answered(:falls_in))
   fits = @allows(pair.answered(:fits))
   overhangs = @allows(pair.answered(:overhangs))

@@ -6,16 +6,19 @@
 // sizes in shelf order, since every other order is a tidy one with its twins shuffled.
 import ./evidence { Evidence }
 import ./piece_set { PieceSet, Piles, has, is_within, others, plus, union }
-import ./sizes { Order, Piece, Span, full_set, no_sizes }
+import ./sizes { Answer, Order, Piece, Span, full_set, no_sizes }
+import ./tidying { holder_of, is_sought }
+
+part proofs/search
 
 // The lids and the bowls that have the `filled` smallest sizes.
-data Stage { filled: Int = 0, lids: PieceSet = 0, bowls: PieceSet = 0 }
+data Stage { filled: u8 = 0, lids: PieceSet = 0, bowls: PieceSet = 0 }
 
 fn Stage.after(self, lid: Piece, bowl: Piece) -> Stage {
   Stage { filled: @filled + 1, lids: plus(@lids, lid), bowls: plus(@bowls, bowl) }
 }
 
-fn Stage.key(self) -> Int { (@filled * 4096 + @lids) * 4096 + @bowls }
+fn Stage.key(self) -> Int { (Int(@filled) * 4096 + @lids) * 4096 + @bowls }
 
 fn Stage.is_lid_ready(self, evidence: Evidence, lid: Piece) -> Bool {
   not has(@lids, lid)
@@ -47,7 +50,22 @@ pub type Search {
   pub readonly bowl_spans: [Span; full_set] = [no_sizes; full_set],
 }
 
+// Whether `answers` has all that this order says of the lids whose size is `from` or more.
+pub spec fn covers(answers: [Piles; full_set], order: Order, from: Int) -> Bool {
+  every lid: Piece {
+    every bowl: Piece {
+      if lid < order.lids.size and bowl < order.bowls.size and order.lids[lid] >= from {
+        answers[lid].holds(bowl, order.answer(lid, bowl))
+      }
+    }
+  }
+}
+
 pub fn Search.new(evidence: Evidence) -> Search {
+  claim every order: Order {
+    if is_sought(evidence, order) { covers(result.answers, order, 0) }
+  }
+
   var search = Search {}
   tidy_orders = search.explore(evidence, Stage {})
   search.orders = tidy_orders * evidence.shuffles()
@@ -56,26 +74,54 @@ pub fn Search.new(evidence: Evidence) -> Search {
 
 // Returns how many tidy orders go on from this stage.
 fn Search.explore(edit self, evidence: Evidence, stage: Stage) -> Int {
+  proved require is_sound(evidence, @ways, @answers)
+  claim is_sound(evidence, @ways, @answers)
+  claim keeps(old @answers, @answers)
+  claim is_explored(evidence, stage, result, @answers)
+
   if stage.filled >= evidence.count { return 1 }
   if @ways.get(stage.key()) is some(ways) { return ways }
 
   var total = 0
   for lid in 0..evidence.count {
-    if not stage.is_lid_ready(evidence, lid) { continue }
+    invariant is_sound(evidence, @ways, @answers) and keeps(old @answers, @answers)
+    invariant is_explored_up_to(evidence, stage, lid, 0, total, @answers)
+
+    if not stage.is_lid_ready(evidence, lid) {
+      proof lid_skipped(evidence, stage, lid, total, @answers)
+      continue
+    }
+
     for bowl in 0..evidence.count {
-      if not stage.is_bowl_ready(evidence, bowl) or not can_pair(evidence, lid, bowl) { continue }
+      invariant is_sound(evidence, @ways, @answers) and keeps(old @answers, @answers)
+      invariant is_explored_up_to(evidence, stage, lid, bowl, total, @answers)
+
+      if not stage.is_bowl_ready(evidence, bowl) or not can_pair(evidence, lid, bowl) {
+        proof step_skipped(evidence, stage, lid, bowl, total, @answers)
+        continue
+      }
+
+      spec before = @answers
       ways = @explore(evidence, stage.after(lid, bowl))
+      spec explored = @answers
       if ways > 0 { @note(stage, lid, bowl) }
+      proof stays_sound(evidence, @ways, explored, @answers)
+      proof steps_stay_explored(evidence, stage, total, before, ways, @answers)
+      proof step_taken(evidence, stage, lid, bowl, total, ways, explored, @answers)
       total += ways
     }
   }
 
+  proof all_steps_explored(evidence, stage, total, @answers)
   @ways[stage.key()] = total
   total
 }
 
 // Records that some order gives the next size to this lid and this bowl.
 fn Search.note(edit self, stage: Stage, lid: Piece, bowl: Piece) {
+  claim identical(@ways, old @ways) and keeps(old @answers, @answers)
+  claim is_noted(@answers[lid], stage, bowl)
+
   size = Span { smallest: stage.filled, largest: stage.filled }
   @lid_spans[lid].include(size)
   @bowl_spans[bowl].include(size)

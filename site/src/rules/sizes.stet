@@ -41,6 +41,8 @@ pub fn all_pairs(count: Count) -> List<Pair> {
   pieces(count).flat_map(lid => pieces(count).map(bowl => Pair { lid, bowl }))
 }
 
+pub fn Pair.is_among(self, count: Count) -> Bool { @lid < count and @bowl < count }
+
 pub fn Pair.answered(self, answer: Answer) -> Clue { Clue { lid: @lid, bowl: @bowl, answer } }
 
 pub fn Clue.pair(self) -> Pair { Pair { lid: @lid, bowl: @bowl } }
@@ -69,6 +71,13 @@ pub fn Order.gives(self, clue: Clue) -> Bool {
 // Whether this is a complete size order that would have given every one of the clues.
 pub fn Order.explains(self, count: Count, clues: [Clue]) -> Bool {
   is_ranking(@lids, count) and is_ranking(@bowls, count) and clues.all(clue => @gives(clue))
+}
+
+// Whether every complete size order that explains the clues gives this one too.
+pub spec fn implies(count: Count, clues: [Clue], clue: Clue) -> Bool {
+  every order: Order {
+    if order.explains(count, clues) { order.gives(clue) }
+  }
 }
 
 // A complete order leaves no lid without a bowl, and gives no lid two.

@@ -1,8 +1,9 @@
 // Works out all that a list of clues leaves possible. The page runs this module as Wasm.
 import ./evidence { Evidence, Shelf }
 import ./piece_set { Piles }
-import ./search { Search }
+import ./search { Search, covers }
 import ./sizes { Answer, Clue, Count, Order, Piece, Span, full_set, no_sizes, pieces }
+import ./tidying { holder_of, is_sought, shuffle_is_allowed, tidied }
 
 pub data Survey {
   // How many size orders explain the clues, and one of them.
@@ -15,8 +16,21 @@ pub data Survey {
 }
 
 export fn survey(count: Count, clues: List<Clue>) -> Survey {
+  // It never rules out an answer that some complete size order would give.
+  claim every order: Order {
+    if order.explains(count, clues) { result.includes(order) }
+  }
+
   evidence = Evidence(count, clues)
   search = Search(evidence)
+  prove every order: Order {
+    every clue: Clue {
+      if evidence.allows(order) and order.gives(clue) { is_found_for_twins(evidence, search, clue) }
+    }
+  } by {
+    untidy_is_found(evidence, search, order, clue)
+  }
+
   all = pieces(count)
   Survey {
     orders: search.orders,
@@ -31,18 +45,30 @@ pub fn Survey.allows(self, lid: Piece, bowl: Piece, answer: Answer) -> Bool {
   lid < @answers.size and @answers[lid].holds(bowl, answer)
 }
 
+pub spec fn Survey.includes(self, order: Order) -> Bool {
+  every clue: Clue {
+    if order.gives(clue) { @allows(clue.lid, clue.bowl, clue.answer) }
+  }
+}
+
 // The search kept twins in shelf order, so what it found for one piece holds for its twins too.
 fn shared_answers(evidence: Evidence, search: Search, lid: Piece) -> Piles {
+  claim every bowl in 0..evidence.count { is_piled(evidence, search, lid, bowl, result) }
+
   var piles = Piles {}
   for bowl in 0..evidence.count {
-    for answer in Answer.all {
-      if is_found_for_twins(evidence, search, Clue { lid, bowl, answer }) {
-        piles.add(bowl, answer)
-      }
-    }
+    invariant every done in 0..bowl { is_piled(evidence, search, lid, done, piles) }
+
+    pile_up(evidence, search, lid, bowl, edit piles)
   }
 
   piles
+}
+
+fn pile_up(evidence: Evidence, search: Search, lid: Piece, bowl: Piece, edit piles: Piles) {
+  for answer in [Answer.falls_in, :fits, :overhangs] {
+    if is_found_for_twins(evidence, search, Clue { lid, bowl, answer }) { piles.add(bowl, answer) }
+  }
 }
 
 fn is_found_for_twins(evidence: Evidence, search: Search, clue: Clue) -> Bool {
@@ -60,4 +86,41 @@ fn shared_span(shelf: Shelf, spans: [Span; full_set], piece: Piece) -> Span {
   }
 
   span
+}
+
+spec fn is_piled(
+  evidence: Evidence,
+  search: Search,
+  lid: Piece,
+  bowl: Piece,
+  piles: Piles,
+) -> Bool {
+  every answer: Answer {
+    if is_found_for_twins(evidence, search, Clue { lid, bowl, answer }) {
+      piles.holds(bowl, answer)
+    }
+  }
+}
+
+proof fn untidy_is_found(evidence: Evidence, search: Search, order: Order, clue: Clue) {
+  require every tidy: Order {
+    if is_sought(evidence, tidy) { covers(search.answers, tidy, 0) }
+  }
+
+  require evidence.allows(order), order.gives(clue)
+  claim is_found_for_twins(evidence, search, clue)
+
+  count = evidence.count
+  tidy = Order {
+    lids: tidied(evidence.lids, order.lids, count, count),
+    bowls: tidied(evidence.bowls, order.bowls, count, count),
+  }
+
+  shuffle_is_allowed(evidence, order, tidy)
+  prove is_sought(evidence, tidy)
+  lid = holder_of(tidy.lids, count, order.lids[clue.lid])
+  bowl = holder_of(tidy.bowls, count, order.bowls[clue.bowl])
+  prove tidy.answer(lid, bowl) == clue.answer
+  prove search.answers[lid].holds(bowl, clue.answer)
+  prove evidence.lids.are_twins(lid, clue.lid) and evidence.bowls.are_twins(bowl, clue.bowl)
 }
