@@ -45,15 +45,6 @@ pub fn Evidence.new(count: Count, clues: [Clue]) -> Evidence {
 
   var lids = [Piles {}; full_set], bowls = [Piles {}; full_set]
   for clue in clues {
-    invariant tell_the_same(lids, bowls)
-    invariant every lid: Piece {
-      every bowl: Piece {
-        every answer: Answer {
-          if lids[lid].holds(bowl, answer) { clues.has(Clue { lid, bowl, answer }) }
-        }
-      }
-    }
-
     lids[clue.lid].add(clue.bowl, clue.answer)
     bowls[clue.bowl].add(clue.lid, clue.answer)
   }

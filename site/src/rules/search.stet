@@ -85,7 +85,6 @@ fn Search.explore(edit self, evidence: Evidence, stage: Stage) -> Int {
   var total = 0
   for lid in 0..evidence.count {
     invariant is_sound(evidence, @ways, @answers) and keeps(old @answers, @answers)
-    invariant is_explored_up_to(evidence, stage, lid, 0, total, @answers)
 
     if not stage.is_lid_ready(evidence, lid) {
       proof lid_skipped(evidence, stage, lid, total, @answers)
@@ -93,7 +92,6 @@ fn Search.explore(edit self, evidence: Evidence, stage: Stage) -> Int {
     }
 
     for bowl in 0..evidence.count {
-      invariant is_sound(evidence, @ways, @answers) and keeps(old @answers, @answers)
       invariant is_explored_up_to(evidence, stage, lid, bowl, total, @answers)
 
       if not stage.is_bowl_ready(evidence, bowl) or not can_pair(evidence, lid, bowl) {
@@ -105,7 +103,6 @@ fn Search.explore(edit self, evidence: Evidence, stage: Stage) -> Int {
       ways = @explore(evidence, stage.after(lid, bowl))
       spec explored = @answers
       if ways > 0 { @note(stage, lid, bowl) }
-      proof stays_sound(evidence, @ways, explored, @answers)
       proof steps_stay_explored(evidence, stage, total, before, ways, @answers)
       proof step_taken(evidence, stage, lid, bowl, total, ways, explored, @answers)
       total += ways

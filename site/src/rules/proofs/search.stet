@@ -164,19 +164,6 @@ proof fn step_leads_on(evidence: Evidence, order: Order, stage: Stage, lid: Piec
   claim passes(order, stage.after(lid, bowl))
 }
 
-proof fn step_is_covered(
-  evidence: Evidence,
-  order: Order,
-  stage: Stage,
-  lid: Piece,
-  bowl: Piece,
-  answers: [Piles; full_set],
-) {
-  require takes_step(evidence, order, stage, lid, bowl)
-  require covers(answers, order, stage.filled + 1), is_noted(answers[lid], stage, bowl)
-  claim covers(answers, order, stage.filled)
-}
-
 proof fn step_taken(
   evidence: Evidence,
   stage: Stage,
@@ -198,18 +185,7 @@ proof fn step_taken(
     }
   } by {
     step_leads_on(evidence, order, stage, lid, bowl)
-    step_is_covered(evidence, order, stage, lid, bowl, after)
   }
-}
-
-proof fn stays_sound(
-  evidence: Evidence,
-  ways: Map<Int, Int>,
-  before: [Piles; full_set],
-  after: [Piles; full_set],
-) {
-  require is_sound(evidence, ways, before), keeps(before, after)
-  claim is_sound(evidence, ways, after)
 }
 
 proof fn steps_stay_explored(
@@ -247,7 +223,6 @@ proof fn all_steps_explored(
   } by {
     lid = holder_of(order.lids, evidence.count, stage.filled)
     bowl = holder_of(order.bowls, evidence.count, stage.filled)
-    prove takes_step(evidence, order, stage, lid, bowl)
     prove is_step_explored(evidence, stage, lid, bowl, ways, answers)
   }
 }
