@@ -1,0 +1,12 @@
+// Steps that the page tests share.
+import test_tabs { BrowserTab, css }
+
+// Makes tries such as "A1 B12" on the shelves.
+pub fn make_tries(tab: BrowserTab, tries: Str) {
+  for pair in tries.words() {
+    tab.click("Lid {pair[..1]}")
+    tab.click("Bowl {pair[1..]}")
+  }
+}
+
+pub fn caption(tab: BrowserTab) -> Text { tab.texts(css(".close-up strong")).join("") }

@@ -1,0 +1,49 @@
+// The two shelves. Every piece is drawn at one size, since none of them has a size yet.
+import ../play
+import ../rules/sizes { Piece, pieces }
+import ../words { letter, number }
+import ./pottery { Bowl, Lid }
+
+pub view Shelves() {
+  <div class="shelves">
+    <div class="shelf" role="group" aria-label="Lids">
+      for lid in pieces(play.known.count) { <LidButton lid={lid}/> }
+    </div>
+    <div class="shelf" role="group" aria-label="Bowls">
+      for bowl in pieces(play.known.count) { <BowlButton bowl={bowl}/> }
+    </div>
+  </div>
+}
+
+// A lid that has found its bowl can still be borrowed, to try on others.
+view LidButton(lid: Piece) {
+  live home = play.known.bowl_under(lid)
+
+  <button
+    class="plain piece lid"
+    class.away={@home is not none}
+    aria-label="Lid {letter(lid)}"
+    aria-description={@home.map(bowl => "Fits bowl {number(bowl)}")}
+    aria-pressed={play.held == lid}
+    on.click={play.pick_up(lid)}
+  >
+    <svg viewBox="-32 -50 64 50" aria-hidden="true"><Lid mark={letter(lid)}/></svg>
+  </button>
+}
+
+view BowlButton(bowl: Piece) {
+  live cover = play.known.lid_on(bowl)
+
+  <button
+    class="plain piece bowl"
+    id="bowl-{bowl}"
+    aria-label="Bowl {number(bowl)}"
+    aria-description={@cover.map(lid => "Has lid {letter(lid)}")}
+    on.click={if event.click_count < 2 { play.try_held_on(bowl) }}
+  >
+    <svg viewBox="-32 -32 64 68" aria-hidden="true">
+      <Bowl mark={number(bowl)}/>
+      if @cover is some(lid) { <g class="cover"><Lid mark={letter(lid)}/></g> }
+    </svg>
+  </button>
+}
