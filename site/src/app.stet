@@ -1,11 +1,12 @@
 import site
+import ./keys
 import ./views/close_up { CloseUp }
 import ./views/shelves { Shelves }
 
 const config = site.Config { wasm: ["site/src/rules/survey"] }
 
 view Page() {
-  <main>
+  <main on.keydown={keys.press(event)}>
     <header class="masthead">
       <hgroup>
         <h1>"A Lid for Every Bowl"</h1>

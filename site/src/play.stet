@@ -16,6 +16,8 @@ pub fn pick_up(lid: Piece) {
   @needs_a_lid = false
 }
 
+pub fn put_down() { @held = none }
+
 pub fn try_held_on(bowl: Piece) {
   if @held is some(lid) { try_pair(Pair { lid, bowl }) } else { @needs_a_lid = true }
 }

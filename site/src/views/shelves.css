@@ -33,6 +33,10 @@
   filter: drop-shadow(0 0 7px #ffe9b0b0);
 }
 
+.lid { cursor: grab; touch-action: none }
+.carried { position: relative; z-index: 1; cursor: grabbing }
+.bowl.aimed-at svg { filter: drop-shadow(0 0 8px #ffe9b0) }
+
 .cover { animation: settle 0.4s ease-in }
 
 @keyframes settle { from { transform: translateY(-24px); opacity: 0 } }

@@ -1,4 +1,5 @@
 // The two shelves. Every piece is drawn at one size, since none of them has a size yet.
+import ../dragging
 import ../play
 import ../rules/sizes { Piece, pieces }
 import ../words { letter, number }
@@ -18,16 +19,29 @@ pub view Shelves() {
 // A lid that has found its bowl can still be borrowed, to try on others.
 view LidButton(lid: Piece) {
   live home = play.known.bowl_under(lid)
+  live offset = if dragging.carry is some(carry) and carry.lid == lid { carry.offset } else { none }
+
+  (x, y) = @offset else (0.0, 0.0)
 
   <button
     class="plain piece lid"
+    class.carried={@offset is not none}
     class.away={@home is not none}
     aria-label="Lid {letter(lid)}"
     aria-description={@home.map(bowl => "Fits bowl {number(bowl)}")}
     aria-pressed={play.held == lid}
-    on.click={play.pick_up(lid)}
+    on.pointerdown={dragging.begin(lid, event)}
+    on.pointermove={dragging.move(event)}
+    on.pointerup={dragging.drop(event)}
+    on.pointercancel={dragging.cancel()}
+    on.click={
+      // A pointer has picked the lid up already, and may since have dropped it on its bowl.
+      if event.click_count == 0 { play.pick_up(lid) }
+    }
   >
-    <svg viewBox="-32 -50 64 50" aria-hidden="true"><Lid mark={letter(lid)}/></svg>
+    <svg viewBox="-32 -50 64 50" aria-hidden="true" style.translate="{x}px {y}px">
+      <Lid mark={letter(lid)}/>
+    </svg>
   </button>
 }
 
@@ -36,6 +50,7 @@ view BowlButton(bowl: Piece) {
 
   <button
     class="plain piece bowl"
+    class.aimed-at={dragging.carry?.over == bowl}
     id="bowl-{bowl}"
     aria-label="Bowl {number(bowl)}"
     aria-description={@cover.map(lid => "Has lid {letter(lid)}")}
