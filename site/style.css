@@ -15,9 +15,11 @@
   --lid: #eda672;
   --bowl: #94c6de;
   --fit: #f6d353;
+  --lid-ink: light-dark(#a04f18, #eda672);
+  --bowl-ink: light-dark(#256688, #94c6de);
 }
 
-body { background: var(--paper) }
+html, body { background: var(--paper) }
 
 main {
   display: grid;
@@ -51,7 +53,27 @@ h1 { font-size: 1.9rem; line-height: 1.15 }
 
 .cupboard :focus-visible { outline: 2px solid var(--cream) }
 
+.panels { display: grid; grid-template-columns: minmax(0, 1fr) 380px; gap: 14px }
+
+.panel {
+  display: flex;
+  flex-direction: column;
+  gap: 6px;
+  padding: 12px 16px;
+  border: 1px solid var(--rule);
+  border-radius: 12px;
+  background: var(--panel);
+}
+
+.panel > header { display: flex; flex-wrap: wrap; gap: 4px 14px; align-items: center }
+.panel h2 { margin-right: auto; font-size: 1.2rem }
+
+.legend { display: flex; flex-wrap: wrap; gap: 4px 12px; justify-content: center; margin-top: auto; color: var(--muted-foreground); font-size: 0.8rem }
+.legend span { display: flex; gap: 5px; align-items: center }
+.legend i { width: 16px; height: 16px; border-radius: 4px; font-style: normal; line-height: 16px; text-align: center }
+
 @media (max-width: 900px) {
+  .panels { display: flex; flex-direction: column-reverse }
   .cupboard { grid-template-columns: minmax(0, 1fr); gap: 7px; padding: 7px }
 }
 

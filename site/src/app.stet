@@ -1,6 +1,9 @@
 import site
+import widgets/tooltips
 import ./keys
 import ./views/close_up { CloseUp }
+import ./views/figures { Figures }
+import ./views/grid { Grid }
 import ./views/shelves { Shelves }
 
 const config = site.Config { wasm: ["site/src/rules/survey"] }
@@ -17,5 +20,10 @@ view Page() {
       <Shelves/>
       <CloseUp/>
     </section>
+    <Figures/>
+    <div class="panels">
+      <Grid/>
+    </div>
+    <tooltips.Tooltips/>
   </main>
 }

@@ -10,3 +10,5 @@ pub fn make_tries(tab: BrowserTab, tries: Str) {
 }
 
 pub fn caption(tab: BrowserTab) -> Text { tab.texts(css(".close-up strong")).join("") }
+
+pub fn figures(tab: BrowserTab) -> List<Text> { tab.texts(css(".figures dd")) }

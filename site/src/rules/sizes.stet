@@ -24,6 +24,8 @@ pub data Span { smallest: Int, largest: Int }
 
 pub const no_sizes = Span { smallest: full_set, largest: -1 }
 
+pub fn Span.twice_middle(self) -> Int { @smallest + @largest }
+
 pub fn Span.include(edit self, other: Span) {
   @smallest = min(@smallest, other.smallest)
   @largest = max(@largest, other.largest)

@@ -1,0 +1,38 @@
+.grid {
+  position: relative;
+  width: 100%;
+  max-width: 520px;
+  aspect-ratio: 1;
+  margin-inline: auto;
+  container-type: inline-size;
+  user-select: none;
+}
+
+.grid > * {
+  --step: calc(100cqw / var(--cells));
+  position: absolute;
+  display: grid;
+  place-content: center;
+  width: calc(var(--step) - 2px);
+  height: calc(var(--step) - 2px);
+  min-height: 0;
+  padding: 0;
+  border-radius: 4px;
+  font-size: calc(var(--step) * 0.25 + 7px);
+  translate: calc(var(--step) * var(--column, 0)) calc(var(--step) * var(--row, 0));
+  transition: translate 0.5s 0.15s, background-color 0.4s;
+}
+
+.row-name { color: var(--lid-ink) }
+.row-name.held { color: var(--stamp); background: var(--lid) }
+.column-name { color: var(--bowl-ink) }
+
+.square { color: var(--muted-foreground); background: color-mix(in srgb, var(--rule) 38%, var(--panel)); cursor: pointer }
+.square:hover, .latest { box-shadow: inset 0 0 0 2px var(--foreground) }
+
+.falls_in { --tint: #6db0d3 }
+.fits { --tint: var(--fit) }
+.overhangs { --tint: #e9965b }
+.falls_in, .fits, .overhangs { color: var(--foreground); background: color-mix(in srgb, var(--tint) 35%, var(--panel)) }
+.fits:not(.tried) { border: 2px dashed #c79a0e }
+.tried { color: var(--stamp); background: var(--tint); font-weight: 700 }

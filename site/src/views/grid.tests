@@ -1,0 +1,54 @@
+import test_tabs { BrowserTab, css, open_tab, wait }
+import ../steps { caption, figures, make_tries }
+
+with test_tabs
+
+fn row(tab: BrowserTab, lid: Int) -> Text {
+  tab.texts(css("[id^=square-{lid}-]")).map(sign => if sign == "" { "." } else { sign }).join("")
+}
+
+test "the figures after one miss are the ones that arithmetic gives" {
+  tab = open_tab("/")
+  expect figures(tab) == ["0", "0 of 12", "0 of 144", "229,442,532,802,560,000"]
+  tab.double_click("Lid A on bowl 3")
+  expect caption(tab) == "Lid A falls into bowl 3"
+  make_tries(tab, "A3")
+  expect figures(tab) == ["1", "0 of 12", "1 of 144", "105,161,160,867,840,000"]
+}
+
+test "the grid shows what was tried, and what follows unless that's turned off" {
+  tab = open_tab("/")
+  make_tries(tab, "A1 A2 A3 A4 A5 A6 A7 A8 A9 A10")
+  expect [row(tab, 0), row(tab, 1)] == ["<<<<<<<<<<..", "............"]
+  make_tries(tab, "A11")
+  expect [row(tab, 0), row(tab, 1)] == ["<<<<<<<<<<=≠", "..........≠."]
+  expect figures(tab)[..3] == ["11", "1 of 12", "11 of 144"]
+
+  // Falling in would make bowl 11 the smallest, which settles eleven pairs. So A overhangs.
+  make_tries(tab, "A12")
+  expect [row(tab, 0), row(tab, 1)] == ["<<<<<<<<<<=>", "..........≠≥"]
+  tab.click("Deduce")
+  expect [row(tab, 0), row(tab, 1)] == ["<<<<<<<<<<=>", "............"]
+  expect tab.count(css(".square.tried")) == 12
+}
+
+test "sorting moves a large bowl to the right and a small lid to the top, with their names" {
+  tab = open_tab("/")
+  tab.set_reduced_motion(true)
+  make_tries(tab, "C1")
+  tried = tab.bounding_box("Lid C on bowl 1")
+  other = tab.bounding_box("Lid A on bowl 12")
+  expect tried.x > other.x and tried.y < other.y
+  expect tab.bounding_box(css(".row-name", text: "C")).y == tried.y
+  expect tab.bounding_box(css(".column-name", text: "1")).x == tried.x
+  tab.click("Sort")
+  expect tab.bounding_box("Lid C on bowl 1").x < other.x
+}
+
+test "the arrow keys follow the squares as they're shown" {
+  tab = open_tab("/")
+  make_tries(tab, "C1")
+  tab.focus("Lid C on bowl 1")
+  for key in ["left", "down", "enter"] { tab.press(key) }
+  expect caption(tab) == "Lid A overhangs bowl 12"
+}
