@@ -30,6 +30,7 @@ main {
   padding: 16px clamp(10px, 2.5vw, 32px) 48px;
 }
 
+h2, h3 { font-family: var(--font-heading) }
 h1 { font-size: 1.9rem; line-height: 1.15 }
 
 .masthead { display: flex; flex-wrap: wrap; gap: 10px 24px; align-items: center; justify-content: space-between }

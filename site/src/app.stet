@@ -2,6 +2,7 @@ import site
 import widgets/tooltips
 import ./keys
 import ./views/close_up { CloseUp }
+import ./views/diagram { Diagram }
 import ./views/figures { Figures }
 import ./views/grid { Grid }
 import ./views/shelves { Shelves }
@@ -22,6 +23,7 @@ view Page() {
     </section>
     <Figures/>
     <div class="panels">
+      <Diagram/>
       <Grid/>
     </div>
     <tooltips.Tooltips/>

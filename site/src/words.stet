@@ -1,5 +1,6 @@
 // What the page calls things. Lids have letters and bowls have numbers.
-import ./rules/sizes { Answer, Clue, Piece }
+import ./rules/chains { Item }
+import ./rules/sizes { Answer, Clue, Piece, Span }
 
 pub fn letter(lid: Piece) -> Text { "{Char(u8(65 + lid))}" }
 
@@ -13,4 +14,27 @@ pub table verb(answer: Answer) -> Str {
 
 pub fn sentence(clue: Clue) -> Text {
   "Lid {letter(clue.lid)} {verb(clue.answer)} bowl {number(clue.bowl)}"
+}
+
+pub fn mark(item: Item) -> Text {
+  match item {
+    :lid(lid) => letter(lid)
+    :bowl(bowl) => number(bowl)
+  }
+}
+
+// Sizes are given as ordinals, so that they aren't taken for the numbers of bowls.
+pub fn ordinal(size: Int) -> Text {
+  match size {
+    0 => "1st"
+    1 => "2nd"
+    2 => "3rd"
+    else => "{size + 1}th"
+  }
+}
+
+pub fn size_of(item: Item, span: Span) -> Text {
+  kind = if item is :lid(_) { "Lid" } else { "Bowl" }
+  up_to = if span.largest == span.smallest { "" } else { " to {ordinal(span.largest)}" }
+  "{kind} {mark(item)}: {ordinal(span.smallest)}{up_to} smallest"
 }

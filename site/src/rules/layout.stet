@@ -46,6 +46,10 @@ pub fn Layout.new(known: Knowledge, previous: Layout? = none) -> Layout {
 // None for a piece that hasn't been tried.
 pub fn Layout.spot_of(self, item: Item) -> Spot? { @knots[try @find(item)].spot }
 
+pub fn Layout.is_matched(self, item: Item) -> Bool {
+  knot_of(@known, item) is :bowl(bowl) and @known.lid_on(bowl) is not none
+}
+
 pub fn span_of(known: Knowledge, item: Item) -> Span {
   match item {
     :lid(lid) => known.possible.lid_spans[lid]

@@ -1,0 +1,24 @@
+.diagram { width: 100%; margin-block: auto; overflow: visible; user-select: none }
+
+text { text-anchor: middle }
+.tick { fill: var(--muted-foreground); font-size: 11px; dominant-baseline: central }
+.rule { stroke: var(--rule); stroke-dasharray: 2 4 }
+.tray { fill: var(--rule); opacity: 0.4 }
+.invitation { fill: var(--muted-foreground); font: italic 21px var(--font-heading) }
+
+.thread, .band { transition: d 0.6s; animation: appear 0.3s 0.4s backwards }
+.thread { stroke: #9a8b76; stroke-width: 1.5 }
+.thread.lit { stroke: var(--foreground); stroke-width: 3 }
+.band { stroke: var(--bowl); stroke-width: 12; stroke-linecap: round; opacity: 0.3 }
+.band.of-lid { stroke: var(--lid) }
+
+.token { transition: translate 0.6s, transform 0.6s }
+.single { transform: translateY(-7px) }
+.single.of-lid { transform: translateY(7px) }
+.token path { stroke: var(--panel) }
+.token.held path { stroke: var(--foreground); stroke-width: 1.5 }
+.token text { fill: var(--stamp); font-size: 11.5px; font-weight: 700 }
+.lid { fill: var(--lid) }
+.bowl { fill: var(--bowl) }
+
+@keyframes appear { from { opacity: 0 } }

@@ -1,0 +1,117 @@
+// The player's knowledge as threads between pieces, which tighten into one line.
+import viewport
+import ../play
+import ../rules/chains { Item, ends }
+import ../rules/layout { Layout, span_of }
+import ../rules/sizes { Clue, pieces }
+import ../words
+import ./frame { Frame, Point }
+
+var laid_out = Layout(play.known)
+
+live bounds = Frame { count: @laid_out.known.count, is_upright: viewport.width <= 620 }
+
+task follow_the_game {
+  restart on play.known
+
+  @laid_out = Layout(play.known, previous: @laid_out)
+}
+
+pub view Diagram() {
+  <section class="panel" aria-labelledby="diagram-title">
+    <header>
+      <h2 id="diagram-title">"From smallest to largest"</h2>
+      <small class="muted">
+        "Each piece hangs midway along the band of sizes that it might have."
+      </small>
+    </header>
+    <svg
+      class="diagram"
+      viewBox="0 0 {@bounds.width()} {@bounds.height()}"
+      role="group"
+      aria-label="The sizes that each piece might have"
+    >
+      <Backdrop/>
+      if @laid_out.known.clues.last() is some(clue) {
+        <Band item={:lid(clue.lid)}/>
+        <Band item={:bowl(clue.bowl)}/>
+      }
+      for thread in @laid_out.threads key (thread.lid, thread.bowl) { <Thread clue={thread}/> }
+      for piece in pieces(@bounds.count) { <Token item={:lid(piece)}/> }
+      for piece in pieces(@bounds.count) { <Token item={:bowl(piece)}/> }
+    </svg>
+  </section>
+}
+
+view Backdrop() {
+  <g aria-hidden="true">
+    for size in pieces(@bounds.count) {
+      (from, to) = @bounds.rule(size)
+      tick = @bounds.tick(size)
+      <Stroke class="rule" from={from} to={to}/>
+      <text class="tick" x={tick.x} y={tick.y}>{words.ordinal(size)}</text>
+    }
+    if pieces(@bounds.count).any(
+      piece => @laid_out.spot_of(:lid(piece)) is none or @laid_out.spot_of(:bowl(piece)) is none
+    ) {
+      top = @bounds.tray_top()
+      <rect class="tray" y={top} width={@bounds.width()} height={@bounds.height() - top} rx="6"/>
+    }
+  </g>
+  if @laid_out.known.clues.is_empty() {
+    middle = @bounds.width() / 2.0
+    <text class="invitation" x={middle} y="170">"Each try ties a lid to a bowl."</text>
+    <text class="invitation" x={middle} y="200">"Pull the tangle into one straight line."</text>
+  }
+}
+
+// A path can glide to its new place, where a <line> would jump.
+view Stroke(from: Point, to: Point, ...path) {<path d="M{from.x} {from.y}L{to.x} {to.y}" .../>}
+
+view Thread(clue: Clue) {
+  (smaller, larger) = ends(clue)
+
+  <Stroke
+    class="thread"
+    class.lit={play.turn?.clue == clue}
+    id="thread-{clue.lid}-{clue.bowl}"
+    from={@bounds.place(@laid_out, smaller)}
+    to={@bounds.place(@laid_out, larger)}
+  />
+}
+
+view Band(item: Item) {
+  spot = @laid_out.spot_of(item) else return
+  span = span_of(@laid_out.known, item)
+
+  <Stroke
+    class="band"
+    class.of-lid={item is :lid(_)}
+    from={@bounds.in_lane(2 * span.smallest, spot.lane, @laid_out.lanes)}
+    to={@bounds.in_lane(2 * span.largest, spot.lane, @laid_out.lanes)}
+  />
+}
+
+view Token(item: Item) {
+  at = @bounds.place(@laid_out, item)
+  label = words.size_of(item, span_of(@laid_out.known, item))
+
+  <g
+    class="token"
+    class.single={not @laid_out.is_matched(item)}
+    class.of-lid={item is :lid(_)}
+    class.held={item is :lid(lid) and play.held == lid}
+    role="img"
+    aria-label={label}
+    data-tip={label}
+    style.translate="{at.x}px {at.y}px"
+  >
+    if item is :lid(_) {
+      <path class="lid" d="M-14.5 0C-13-10-8-14-3-14.5V-17H3V-14.5C8-14 13-10 14.5 0Z"/>
+      <text y="-2.5">{words.mark(item)}</text>
+    } else {
+      <path class="bowl" d="M-14.5 0C-14 9-11 13-6 15H6C11 13 14 9 14.5 0Z"/>
+      <text y="11">{words.mark(item)}</text>
+    }
+  </g>
+}
