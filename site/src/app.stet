@@ -1,5 +1,7 @@
 import site
+import widgets/dialog
 import widgets/tooltips
+import ./views/toolbar { Toolbar }
 import ./keys
 import ./views/close_up { CloseUp }
 import ./views/diagram { Diagram }
@@ -16,6 +18,7 @@ view Page() {
         <h1>"A Lid for Every Bowl"</h1>
         <p>"They all shrank differently in the kiln, and the cupboard hasn’t decided how."</p>
       </hgroup>
+      <Toolbar/>
     </header>
     <section class="cupboard" aria-label="The cupboard">
       <Shelves/>
@@ -26,6 +29,7 @@ view Page() {
       <Diagram/>
       <Grid/>
     </div>
+    <dialog.ConfirmDialog/>
     <tooltips.Tooltips/>
   </main>
 }

@@ -1,8 +1,17 @@
 // The game in progress.
 import ./rules/game { Game }
+import ./rules/rivals { Dishes, Rival }
 import ./rules/sizes { Pair, Piece }
+import ./saving
 
-pub var game = Game(12)
+const rivals_pace = 900ms
+
+pub var dishes = saving.load().dishes
+pub var game = saving.load().replayed()
+
+// A game that a rival had a hand in sets no record.
+pub var is_helped = saving.load().is_helped
+pub var watched: Rival? = none
 
 // A lid stays in hand after a miss, so that it can be taken along the shelf.
 pub var held: Piece? = none
@@ -10,23 +19,61 @@ pub var needs_a_lid = false
 
 pub live known = @game.known
 pub live turn = @game.turns.last()
+pub live is_finished = @game.known.is_finished()
 
-pub fn pick_up(lid: Piece) {
-  @held = lid
-  @needs_a_lid = false
+pub fn start(chosen: Dishes) {
+  put_down()
+  @dishes = chosen
+  @game = Game(chosen.count)
+  @is_helped = false
+  saving.save(@dishes, @game, @is_helped)
 }
 
-pub fn put_down() { @held = none }
+pub fn pick_up(lid: Piece) {
+  put_down()
+  if not @is_finished { @held = lid }
+}
+
+// Whatever the player does with a lid takes the game back from a rival.
+pub fn put_down() {
+  @held = none
+  @needs_a_lid = false
+  @watched = none
+}
 
 pub fn try_held_on(bowl: Piece) {
-  if @held is some(lid) { try_pair(Pair { lid, bowl }) } else { @needs_a_lid = true }
+  if @held is some(lid) { try_pair(Pair { lid, bowl }) } else { @needs_a_lid = not @is_finished }
 }
 
 pub fn try_pair(pair: Pair) {
-  if @game.known.is_finished() { return }
+  if @is_finished { return }
+  pick_up(pair.lid)
 
   // The same try twice running is a slip of the finger, and its answer is still showing.
-  if @game.known.clues.last()?.pair() != pair { @game.try_on(pair) }
-  pick_up(pair.lid)
-  if @game.known.bowl_under(pair.lid) == pair.bowl { @held = none }
+  if @game.known.clues.last()?.pair() != pair { make_try(pair) }
+  if @game.known.bowl_under(pair.lid) == pair.bowl { put_down() }
+}
+
+fn make_try(pair: Pair) {
+  @game.try_on(pair)
+  @needs_a_lid = false
+  saving.save(@dishes, @game, @is_helped)
+  if @is_finished and not @is_helped { saving.record(@dishes, @game.turns.size) }
+}
+
+pub fn watch(rival: Rival) {
+  put_down()
+  @watched = rival
+}
+
+task play_for_rival {
+  restart on @watched
+
+  while @watched?.next_try(@game.known) is some(pair) {
+    @is_helped = true
+    make_try(pair)
+    await sleep(rivals_pace)
+  }
+
+  @watched = none
 }

@@ -1,5 +1,5 @@
 // Steps that the page tests share.
-import test_tabs { BrowserTab, css }
+import test_tabs { BrowserTab, css, open_tab }
 
 // Makes tries such as "A1 B12" on the shelves.
 pub fn make_tries(tab: BrowserTab, tries: Str) {
@@ -12,3 +12,10 @@ pub fn make_tries(tab: BrowserTab, tries: Str) {
 pub fn caption(tab: BrowserTab) -> Text { tab.texts(css(".close-up strong")).join("") }
 
 pub fn figures(tab: BrowserTab) -> List<Text> { tab.texts(css(".figures dd")) }
+
+pub fn four_bowls() -> BrowserTab {
+  tab = open_tab("/")
+  tab.click("New game")
+  tab.click("4 bowls")
+  tab
+}

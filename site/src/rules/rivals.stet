@@ -1,4 +1,5 @@
 // Ways of playing, which the player can watch and try to beat. They know only what the player does.
+import json { Json }
 import ./knowledge { Knowledge }
 import ./sizes { Count, Pair, all_pairs, pieces }
 
@@ -14,6 +15,8 @@ pub table Dishes | count: Count {
   eight          | 8
   twelve         | 12
 }
+
+pub Dishes is Json
 
 // Neither the cupboard nor a rival uses chance, so their games always go the same way. Playing them
 // takes too long to do as the page opens, and the tests check these scores instead.

@@ -1,5 +1,6 @@
 // What a size order is, and what it means for one to explain the cupboard's answers. Every claim
 // about the game is stated in these terms.
+import json { Json }
 
 pub const full_set = 12
 
@@ -10,6 +11,7 @@ pub type Count = Int where 1 <= it <= full_set
 pub type Piece = Int where 0 <= it < full_set
 
 pub data Pair { lid: Piece, bowl: Piece }
+pub Pair is Json
 
 pub type Answer = falls_in | fits | overhangs
 

@@ -1,0 +1,36 @@
+// What the browser remembers between visits.
+import json { Json }
+import storage
+import ./rules/game { Game }
+import ./rules/rivals { Dishes }
+import ./rules/sizes { Pair }
+
+// The answers aren't saved, since the cupboard gives the same ones again. So no saved game, however
+// it has been edited, can hold an answer that breaks the rules.
+pub data SavedGame { dishes: Dishes = :twelve, tries: List<Pair> = [], is_helped: Bool = false }
+SavedGame is Json
+
+live latest = storage.slot("game", SavedGame {})
+live best_scores = storage.slot("best", Map<Text, Int>())
+
+pub fn load() -> SavedGame { @latest.value }
+
+pub fn save(dishes: Dishes, game: Game, is_helped: Bool) {
+  @latest.set(SavedGame { dishes, tries: game.known.clues.map(clue => clue.pair()), is_helped })
+}
+
+pub fn SavedGame.replayed(self) -> Game {
+  var game = Game(@dishes.count)
+  for pair in @tries {
+    if game.known.is_finished() or not pair.is_among(@dishes.count) { break }
+    game.try_on(pair)
+  }
+
+  game
+}
+
+pub fn best(dishes: Dishes) -> Int? { @best_scores.value.get(dishes.name) }
+
+pub fn record(dishes: Dishes, tries: Int) {
+  @best_scores.change(it => it[dishes.name] = min(tries, it.get(dishes.name) else tries))
+}

@@ -1,0 +1,52 @@
+// The buttons beside the title.
+import icons { Icon }
+import widgets/dialog
+import widgets/menus
+import ../play
+import ../rules/rivals { Dishes, Rival, score }
+
+action start_over(dishes: Dishes) {
+  skip if running
+
+  play.put_down()
+  if not play.is_finished and not play.game.turns.is_empty() {
+    detail = "The tries that have been made so far will be lost."
+    if not await dialog.confirm("Leave this game?", detail: detail, accept: "Start over") { return }
+  }
+
+  play.start(dishes)
+}
+
+pub view Toolbar() {
+  <div class="row toolbar">
+    if not play.is_finished { <Watch/> }
+    <menus.Menu class.primary={play.is_finished}>
+      view label() { <Icon name={icons.rotate_ccw}/>"New game" }
+      for dishes in Dishes.all.reversed() {
+        <menus.MenuItem on.click={start_over(dishes)}>"{dishes.count} bowls"</menus.MenuItem>
+      }
+    </menus.Menu>
+  </div>
+}
+
+view Watch() {
+  if play.watched is some(rival) {
+    <button class="primary" autofocus on.click={play.put_down()}>
+      <Icon name={icons.pause}/>"Stop {rival.title}"
+    </button>
+  } else {
+    <menus.Menu>
+      view label() { <Icon name={icons.play}/>"Watch" }
+      for rival in Rival.all {
+        <menus.MenuItem aria-label="Let {rival.title} take over" on.click={play.watch(rival)}>
+          <span class="rival">
+            <b>"Let {rival.title} take over"</b>
+            <small class="muted">
+              "{rival.method} Needs {score(rival, play.dishes)} tries from the start."
+            </small>
+          </span>
+        </menus.MenuItem>
+      }
+    </menus.Menu>
+  }
+}
