@@ -54,6 +54,30 @@ h1 { font-size: 1.9rem; line-height: 1.15 }
 
 .cupboard :focus-visible { outline: 2px solid var(--cream) }
 
+/* The plank is a background that repeats, so that each row has one when a shelf wraps. */
+.shelf {
+  --across: 12;
+  --row: 104px;
+  display: flex;
+  flex-wrap: wrap;
+  justify-content: center;
+  padding-inline: 10px;
+  background: linear-gradient(to top, #0004 4px, #8a5a2c 4px 11px, #c8945a 11px 14px, #0000 14px) top / 100% var(--row);
+}
+
+.piece {
+  display: flex;
+  align-items: end;
+  justify-content: center;
+  width: calc(100% / var(--across));
+  height: calc(var(--row) - 14px);
+  margin-bottom: 14px;
+  padding: 0 2px;
+  background: none;
+}
+
+.piece svg { width: 100%; max-height: 100%; overflow: visible }
+
 .panels { display: grid; grid-template-columns: minmax(0, 1fr) 380px; gap: 14px }
 
 .panel {
@@ -76,6 +100,10 @@ h1 { font-size: 1.9rem; line-height: 1.15 }
 @media (max-width: 900px) {
   .panels { display: flex; flex-direction: column-reverse }
   .cupboard { grid-template-columns: minmax(0, 1fr); gap: 7px; padding: 7px }
+}
+
+@media (max-width: 620px) {
+  .shelf { --across: 6; --row: 72px }
 }
 
 @media (prefers-reduced-motion: reduce) {

@@ -3,8 +3,10 @@ import widgets/dialog
 import widgets/tooltips
 import ./views/toolbar { Toolbar }
 import ./keys
+import ./play
 import ./views/close_up { CloseUp }
 import ./views/diagram { Diagram }
+import ./views/ending { Ending, Scoreboard }
 import ./views/figures { Figures }
 import ./views/grid { Grid }
 import ./views/shelves { Shelves }
@@ -21,9 +23,10 @@ view Page() {
       <Toolbar/>
     </header>
     <section class="cupboard" aria-label="The cupboard">
-      <Shelves/>
+      if play.is_finished { <Ending/> } else { <Shelves/> }
       <CloseUp/>
     </section>
+    if play.is_finished { <div class="panels"><Scoreboard/></div> }
     <Figures/>
     <div class="panels">
       <Diagram/>

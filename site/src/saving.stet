@@ -10,8 +10,11 @@ import ./rules/sizes { Pair }
 pub data SavedGame { dishes: Dishes = :twelve, tries: List<Pair> = [], is_helped: Bool = false }
 SavedGame is Json
 
+data Records { fewest_tries: Map<Text, Int> = Map() }
+Records is Json
+
 live latest = storage.slot("game", SavedGame {})
-live best_scores = storage.slot("best", Map<Text, Int>())
+live records = storage.slot("records", Records {})
 
 pub fn load() -> SavedGame { @latest.value }
 
@@ -29,8 +32,11 @@ pub fn SavedGame.replayed(self) -> Game {
   game
 }
 
-pub fn best(dishes: Dishes) -> Int? { @best_scores.value.get(dishes.name) }
+pub fn best(dishes: Dishes) -> Int? { @records.value.fewest_tries.get(dishes.name) }
 
 pub fn record(dishes: Dishes, tries: Int) {
-  @best_scores.change(it => it[dishes.name] = min(tries, it.get(dishes.name) else tries))
+  @records.change(it => {
+    edit fewest = it.fewest_tries.get_or_insert(dishes.name, tries)
+    fewest = min(fewest, tries)
+  })
 }

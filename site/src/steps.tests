@@ -1,6 +1,10 @@
 // Steps that the page tests share.
 import test_tabs { BrowserTab, css, open_tab }
 
+// Two whole games with four bowls. The careless one wastes its 3rd, 7th and 11th tries.
+pub const quick_game = "A1 A2 A3 B1 B2 C1 D4"
+pub const careless_game = "A1 A2 A1 A3 A4 B3 B4 B1 B2 C1 D1 C4 D2"
+
 // Makes tries such as "A1 B12" on the shelves.
 pub fn make_tries(tab: BrowserTab, tries: Str) {
   for pair in tries.words() {

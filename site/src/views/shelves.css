@@ -1,29 +1,7 @@
 .shelves { display: grid; align-content: end; padding-bottom: 14px; user-select: none }
 
-/* The plank is a background that repeats, so that each row has one when a shelf wraps. */
-.shelf {
-  --across: 12;
-  --row: 104px;
-  display: flex;
-  flex-wrap: wrap;
-  justify-content: center;
-  padding-inline: 10px;
-  background: linear-gradient(to top, #0004 4px, #8a5a2c 4px 11px, #c8945a 11px 14px, #0000 14px) top / 100% var(--row);
-}
-
-.piece {
-  display: flex;
-  align-items: end;
-  justify-content: center;
-  width: calc(100% / var(--across));
-  height: calc(var(--row) - 14px);
-  margin-bottom: 14px;
-  padding: 0 2px;
-  background: none;
-  cursor: pointer;
-}
-
-.piece svg { width: 100%; max-height: 100%; overflow: visible; transition: transform 0.15s, filter 0.15s, opacity 0.3s }
+.piece { cursor: pointer }
+.piece svg { transition: transform 0.15s, filter 0.15s, opacity 0.3s }
 .piece:hover svg { filter: brightness(1.12) }
 .away svg { opacity: 0.35 }
 
@@ -43,6 +21,5 @@
 
 @media (max-width: 620px) {
   .shelves { padding-bottom: 6px }
-  .shelf { --across: 6; --row: 72px }
   .shelf:first-child { --row: 60px }
 }
