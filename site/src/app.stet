@@ -3,15 +3,20 @@ import widgets/dialog
 import widgets/tooltips
 import ./views/toolbar { Toolbar }
 import ./keys
+import ./lessons { lessons_of }
 import ./play
 import ./views/close_up { CloseUp }
 import ./views/diagram { Diagram }
 import ./views/ending { Ending, Scoreboard }
 import ./views/figures { Figures }
 import ./views/grid { Grid }
+import ./views/ledger { Ledger }
 import ./views/shelves { Shelves }
+import ./views/timeline { Timeline }
 
 const config = site.Config { wasm: ["site/src/rules/survey"] }
+
+live hindsight = if play.is_finished { lessons_of(play.game) } else { [] }
 
 view Page() {
   <main on.keydown={keys.press(event)}>
@@ -26,12 +31,15 @@ view Page() {
       if play.is_finished { <Ending/> } else { <Shelves/> }
       <CloseUp/>
     </section>
-    if play.is_finished { <div class="panels"><Scoreboard/></div> }
+    if play.is_finished {
+      <div class="panels"><Timeline lessons={@hindsight}/><Scoreboard/></div>
+    }
     <Figures/>
     <div class="panels">
       <Diagram/>
       <Grid/>
     </div>
+    if play.is_finished { <Ledger lessons={@hindsight}/> }
     <dialog.ConfirmDialog/>
     <tooltips.Tooltips/>
   </main>

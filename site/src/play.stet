@@ -17,8 +17,12 @@ pub var watched: Rival? = none
 pub var held: Piece? = none
 pub var needs_a_lid = false
 
-pub live known = @game.known
-pub live turn = @game.turns.last()
+// A finished game can be wound back to how it stood after this many tries.
+var reviewed: Size? = none
+
+// The knowledge and the turn that the page shows.
+pub live known = @game.known_after(@reviewed else @game.turns.size)
+pub live turn = @game.turns[..@known.clues.size].last()
 pub live is_finished = @game.known.is_finished()
 
 pub fn start(chosen: Dishes) {
@@ -26,6 +30,7 @@ pub fn start(chosen: Dishes) {
   @dishes = chosen
   @game = Game(chosen.count)
   @is_helped = false
+  @reviewed = none
   saving.save(@dishes, @game, @is_helped)
 }
 
@@ -59,6 +64,10 @@ fn make_try(pair: Pair) {
   @needs_a_lid = false
   saving.save(@dishes, @game, @is_helped)
   if @is_finished and not @is_helped { saving.record(@dishes, @game.turns.size) }
+}
+
+pub fn review(tries: Size) {
+  if @is_finished and tries <= @game.turns.size { @reviewed = tries }
 }
 
 pub fn watch(rival: Rival) {

@@ -12,6 +12,12 @@ pub table verb(answer: Answer) -> Str {
   :overhangs => "overhangs"
 }
 
+pub table noun(answer: Answer) -> Str {
+  :falls_in  => "a fall"
+  :fits      => "a fit"
+  :overhangs => "an overhang"
+}
+
 pub fn sentence(clue: Clue) -> Text {
   "Lid {letter(clue.lid)} {verb(clue.answer)} bowl {number(clue.bowl)}"
 }

@@ -1,5 +1,6 @@
 // The player's knowledge as threads between pieces, which tighten into one line.
 import viewport
+import ../lessons { giveaways }
 import ../play
 import ../rules/chains { Item, ends }
 import ../rules/layout { Layout, span_of }
@@ -10,6 +11,16 @@ import ./frame { Frame, Point }
 var laid_out = Layout(play.known)
 
 live bounds = Frame { count: @laid_out.known.count, is_upright: viewport.width <= 620 }
+
+// In a finished game, a wasted try lights the answers that had implied it, in place of its own.
+live lit: List<Clue> = match play.turn {
+  some(turn) if play.is_finished and turn.verdict == :wasted => giveaways(turn)
+  some(turn) => [turn.clue]
+  none => []
+}
+
+live threads =
+  @laid_out.threads + @lit.filter(clue => clue.answer != :fits and not @laid_out.threads.has(clue))
 
 task follow_the_game {
   restart on play.known
@@ -36,7 +47,7 @@ pub view Diagram() {
         <Band item={:lid(clue.lid)}/>
         <Band item={:bowl(clue.bowl)}/>
       }
-      for thread in @laid_out.threads key (thread.lid, thread.bowl) { <Thread clue={thread}/> }
+      for thread in @threads key (thread.lid, thread.bowl) { <Thread clue={thread}/> }
       for piece in pieces(@bounds.count) { <Token item={:lid(piece)}/> }
       for piece in pieces(@bounds.count) { <Token item={:bowl(piece)}/> }
     </svg>
@@ -73,7 +84,7 @@ view Thread(clue: Clue) {
 
   <Stroke
     class="thread"
-    class.lit={play.turn?.clue == clue}
+    class.lit={@lit.has(clue)}
     id="thread-{clue.lid}-{clue.bowl}"
     from={@bounds.place(@laid_out, smaller)}
     to={@bounds.place(@laid_out, larger)}

@@ -28,7 +28,8 @@
 .column-name { color: var(--bowl-ink) }
 
 .square { color: var(--muted-foreground); background: color-mix(in srgb, var(--rule) 38%, var(--panel)); cursor: pointer }
-.square:hover, .latest { box-shadow: inset 0 0 0 2px var(--foreground) }
+.square.over { cursor: default }
+.square:not(.over):hover, .latest { box-shadow: inset 0 0 0 2px var(--foreground) }
 
 .falls_in { --tint: #6db0d3 }
 .fits { --tint: var(--fit) }

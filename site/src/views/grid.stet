@@ -86,6 +86,7 @@ view Square(pair: Pair) {
 
   <button
     class="plain square {@mark.name}"
+    class.over={play.is_finished}
     class.tried={@is_tried}
     class.latest={play.turn?.clue.pair() == pair}
     id="square-{pair.lid}-{pair.bowl}"

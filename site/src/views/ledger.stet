@@ -1,0 +1,54 @@
+// Every try of a finished game, to sort or filter.
+import extra/data_table
+import ../lessons { Lesson, verdict_name }
+import ../play
+
+pub view Ledger(lessons: List<Lesson>) {
+  var only_wasted = false
+
+  live columns = [
+    data_table.column("number", "Try"),
+    data_table.column("answer", "Answer"),
+    data_table.column("verdict", "Verdict"),
+    data_table.column("bits", "Bits"),
+    data_table.column("why", "Why", sortable: false, cell_class: "wrap"),
+  ]
+  live rows = lessons.filter(lesson => lesson.verdict == :wasted or not @only_wasted)
+  live table = data_table.table(@rows, lesson => "{lesson.number}", @columns, is_paged: false)
+
+  <section class="panel" aria-labelledby="ledger-title">
+    <header>
+      <h2 id="ledger-title">"Try by try"</h2>
+      <label><input type="checkbox" role="switch" checked={edit @only_wasted}/>"Only wasted"</label>
+    </header>
+    <data_table.Table
+      table={@table}
+      label="Tries"
+      empty="No try was wasted."
+      style.max-height="70vh"
+    >
+      view cell(lesson, field) { <Cell lesson={lesson} field={field}/> }
+    </data_table.Table>
+  </section>
+}
+
+fn wind_back(lesson: Lesson) {
+  play.review(lesson.number)
+  Window.scroll_to("timeline")
+}
+
+view Cell(lesson: Lesson, field: Str) {
+  match field {
+    "number" => "{lesson.number}"
+    "answer" => <button class="link" on.click={wind_back(lesson)}>{lesson.answer}</button>
+    "verdict" => <span
+      class="badge"
+      class.danger={lesson.verdict == :wasted}
+      class.warning={lesson.verdict == :closing}
+    >
+      {verdict_name(lesson.verdict)}
+    </span>
+    "bits" => "{lesson.bits.to_fixed(2)}"
+    else => "{lesson.why}"
+  }
+}

@@ -1,0 +1,12 @@
+svg { width: 100%; height: 78px; cursor: pointer }
+input { width: 100% }
+
+rect { fill: var(--tint) }
+i { background: var(--tint) }
+.informative { --tint: #5c9c94 }
+.closing { --tint: var(--fit) }
+.wasted { --tint: #d6452f }
+.slot { --tint: transparent }
+.shown .slot, g:hover .slot { --tint: var(--rule) }
+
+.lesson { min-height: 2lh }

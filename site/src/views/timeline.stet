@@ -1,0 +1,59 @@
+// A bar for each try of a finished game. Choosing one winds the whole page back to it.
+import ../lessons { Lesson, verdict_name }
+import ../play
+
+const bar_step = 10
+const tallest = 60.0
+
+pub view Timeline(lessons: [Lesson]) {
+  shown = play.known.clues.size
+
+  <section class="panel" id="timeline" aria-labelledby="timeline-title">
+    <header>
+      <h2 id="timeline-title">"What each try taught"</h2>
+      <div class="legend">
+        <span><i class="informative"></i>"bits learned"</span>
+        <span><i class="closing"></i>"sure fit"</span>
+        <span><i class="wasted"></i>"wasted"</span>
+      </div>
+    </header>
+    <Bars lessons={lessons} shown={shown}/>
+    <input
+      type="range"
+      aria-label="Wind back to try"
+      min="1"
+      max={lessons.size}
+      value={shown}
+      on.input={play.review(value)}
+    />
+    if lessons.first_where(lesson => lesson.number == shown) is some(lesson) {
+      <p class="lesson">
+        <b>
+          "Try {lesson.number}: {verdict_name(lesson.verdict).lower_ascii()}"
+          if lesson.verdict == :informative { ", {lesson.bits.to_fixed(2)} bits" }
+        </b>
+        ". {lesson.why}"
+      </p>
+    }
+  </section>
+}
+
+// The tries that taught nothing hang below the line.
+view Bars(lessons: [Lesson], shown: Size) {
+  most = lessons.max_by(lesson => lesson.bits)?.bits else return
+
+  <svg viewBox="0 -62 {bar_step * lessons.size} 78" preserveAspectRatio="none" aria-hidden="true">
+    for lesson in lessons {
+      x = bar_step * (lesson.number - 1)
+      height = tallest * lesson.bits / most
+      <g class.shown={lesson.number == shown} on.click={play.review(lesson.number)}>
+        <rect class="slot" x={x} y="-62" width={bar_step} height="78"/>
+        if lesson.verdict == :informative {
+          <rect class="informative" x={x + 1} y={-height} width="8" height={height}/>
+        } else {
+          <rect class={lesson.verdict.name} x={x + 1} y="2" width="8" height="12"/>
+        }
+      </g>
+    }
+  </svg>
+}
