@@ -4,7 +4,7 @@ import ./knowledge { Knowledge }
 import ./sizes { Answer, Clue, Count, Pair, implies }
 
 // A fit that was already certain taught nothing either, but the lid still had to go on its bowl. So
-// that's `closing`, and isn't held against the player.
+// the first time, that's `closing`, and isn't held against the player.
 pub type Verdict = informative | closing | wasted
 
 // An answer that the cupboard could have given, and how many other pairs it would have settled.
@@ -40,7 +40,7 @@ pub fn Game.try_on(edit self, tried: Pair) {
   reply = most_awkward(replies, tried)
   @turns.push(Turn {
     clue: tried.answered(reply.answer),
-    verdict: verdict_on(@known.implied(tried)),
+    verdict: verdict_on(@known, tried),
     choices: replies.map(other => Choice { answer: other.answer, settles: other.settles }),
     before: @known,
   })
@@ -48,9 +48,9 @@ pub fn Game.try_on(edit self, tried: Pair) {
   @known = reply.leaves
 }
 
-fn verdict_on(implied: Answer?) -> Verdict {
-  answer = implied else return :informative
-  if answer == :fits { :closing } else { :wasted }
+fn verdict_on(known: Knowledge, tried: Pair) -> Verdict {
+  answer = known.implied(tried) else return :informative
+  if answer == :fits and not known.is_tried(tried) { :closing } else { :wasted }
 }
 
 // What was known once this many tries had been made.

@@ -11,7 +11,9 @@ test "the verdicts are the model's" (count: SmallCount, drawn: [Pair; 14]) {
     giving = orders.count(order => answer_in(order, tried.lid, tried.bowl) == turn.clue.answer)
     expect turn.clue.pair() == tried and giving > 0
     expect (turn.verdict == :informative) == (giving < orders.size)
-    expect (turn.verdict == :wasted) == (giving == orders.size and turn.clue.answer != :fits)
+    is_repeat = game.turns[..at].any(earlier => earlier.clue == turn.clue)
+    is_needed = giving < orders.size or (turn.clue.answer == :fits and not is_repeat)
+    expect (turn.verdict == :wasted) == not is_needed
     expect game.known_after(at).possible.orders == orders.size
     expect game.known_after(at + 1).possible.orders == giving
   }
