@@ -81,6 +81,7 @@ h1 { font-size: 1.9rem; line-height: 1.15 }
 .panels { display: grid; grid-template-columns: minmax(0, 1fr) 380px; gap: 14px }
 
 .panel {
+  --background: var(--panel);
   display: flex;
   flex-direction: column;
   gap: 6px;
@@ -90,15 +91,16 @@ h1 { font-size: 1.9rem; line-height: 1.15 }
   background: var(--panel);
 }
 
+.panel > footer { margin-top: auto }
 .panel > header { display: flex; flex-wrap: wrap; gap: 4px 14px; align-items: center }
-.panel h2 { margin-right: auto; font-size: 1.2rem }
+.panel h2 { margin: 0 auto 0 0; font-size: 1.2rem }
 
-.legend { display: flex; flex-wrap: wrap; gap: 4px 12px; justify-content: center; margin-top: auto; color: var(--muted-foreground); font-size: 0.8rem }
+.legend { display: flex; flex-wrap: wrap; gap: 4px 12px; justify-content: center; color: var(--muted-foreground); font-size: 0.8rem }
 .legend span { display: flex; gap: 5px; align-items: center }
 .legend i { width: 16px; height: 16px; border-radius: 4px; font-style: normal; line-height: 16px; text-align: center }
 
 @media (max-width: 900px) {
-  .panels { display: flex; flex-direction: column-reverse }
+  .panels { grid-template-columns: minmax(0, 1fr) }
   .cupboard { grid-template-columns: minmax(0, 1fr); gap: 7px; padding: 7px }
 }
 

@@ -23,7 +23,9 @@ view Page() {
     <header class="masthead">
       <hgroup>
         <h1>"A Lid for Every Bowl"</h1>
-        <p>"They all shrank differently in the kiln, and the cupboard hasn’t decided how."</p>
+        <p>
+          "Each shrank differently in the kiln, and the cupboard is making up the sizes as you go. Match them in the fewest tries."
+        </p>
       </hgroup>
       <Toolbar/>
     </header>

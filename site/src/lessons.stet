@@ -43,6 +43,10 @@ fn explain(turn: Turn) -> Text {
 }
 
 fn explain_choice(turn: Turn) -> Text {
+  if turn.choices.all(choice => choice.settles == 0) {
+    return "No answer would have settled another pair."
+  }
+
   choices = turn.choices.map(choice => "{choice.settles} by {words.noun(choice.answer)}")
   "Other pairs that the cupboard stood to settle: {choices.join(", ")}."
 }

@@ -15,7 +15,6 @@ fn column(tab: BrowserTab, number: Int) -> List<Text> {
 
 test "each wasted try is listed with what had implied it" {
   tab = finished(careless_game)
-  tab.click("Only wasted")
   expect column(tab, 2)
     == ["Lid A falls into bowl 1", "Lid B overhangs bowl 4", "Lid D overhangs bowl 1"]
   expect column(tab, 5) == [

@@ -17,8 +17,10 @@ pub fn caption(tab: BrowserTab) -> Text { tab.texts(css(".close-up strong")).joi
 
 pub fn figures(tab: BrowserTab) -> List<Text> { tab.texts(css(".figures dd")) }
 
+// Without its animations, which a test would have to sit through.
 pub fn four_bowls() -> BrowserTab {
   tab = open_tab("/")
+  tab.set_reduced_motion(true)
   tab.click("New game")
   tab.click("4 bowls")
   tab

@@ -10,7 +10,7 @@ const sweeps = 3
 
 // What each flaw costs. A thread that runs behind a piece would seem to be tied to it.
 const cost_of_overlap = 1_000_000
-const cost_of_grazing = 120
+const cost_of_hiding = 300
 const cost_of_crossing = 8
 
 // Columns are half a size apart.
@@ -110,8 +110,8 @@ fn Layout.cost(self, ties: [Tie], moved: Size, spot: Spot) -> Int {
       total += @thread_cost(ties, moved, Line { from: spot, to })
     } else if tie.1 == moved {
       total += @thread_cost(ties, moved, Line { from, to: spot })
-    } else if (Line { from, to }).grazes(spot) {
-      total += cost_of_grazing
+    } else {
+      total += Line { from, to }.grazing(spot)
     }
   }
 
@@ -121,7 +121,7 @@ fn Layout.cost(self, ties: [Tie], moved: Size, spot: Spot) -> Int {
 fn Layout.thread_cost(self, ties: [Tie], moved: Size, line: Line) -> Int {
   var total = 2 * (line.to.lane - line.from.lane).abs()
   for at, knot in @knots {
-    if at != moved and line.grazes(knot.spot) { total += cost_of_grazing }
+    if at != moved { total += line.grazing(knot.spot) }
   }
 
   for tie in ties {
@@ -144,8 +144,9 @@ fn Line.side_of(self, spot: Spot) -> Int {
 
 fn Line.splits(self, other: Line) -> Bool { @side_of(other.from) * @side_of(other.to) < 0 }
 
-// Whether the line passes within two thirds of a lane of the spot.
-fn Line.grazes(self, spot: Spot) -> Bool {
-  @from.column < spot.column < @to.column
-    and 3 * @side_of(spot).abs() < 2 * (@to.column - @from.column)
+// What it costs for the line to pass this near the spot. That's nothing from 0.7 of a lane away.
+fn Line.grazing(self, spot: Spot) -> Int {
+  if not (@from.column < spot.column < @to.column) { return 0 }
+  length_squared = (@to.column - @from.column).pow(2) + (@to.lane - @from.lane).pow(2)
+  max(cost_of_hiding - 2 * cost_of_hiding * @side_of(spot).pow(2) / length_squared, 0)
 }

@@ -72,7 +72,7 @@ view Backdrop() {
   if @laid_out.known.clues.is_empty() {
     middle = @bounds.width() / 2.0
     <text class="invitation" x={middle} y="170">"Each try ties a lid to a bowl."</text>
-    <text class="invitation" x={middle} y="200">"Pull the tangle into one straight line."</text>
+    <text class="invitation" x={middle} y="200">"The more you learn, the tighter they pull."</text>
   }
 }
 

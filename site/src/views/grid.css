@@ -37,3 +37,8 @@
 .falls_in, .fits, .overhangs { color: var(--foreground); background: color-mix(in srgb, var(--tint) 35%, var(--panel)) }
 .fits:not(.tried) { border: 2px dashed #c79a0e }
 .tried { color: var(--stamp); background: var(--tint); font-weight: 700 }
+
+/* The grid is for playing on, so in one column it goes next to the cupboard. */
+@media (max-width: 900px) {
+  .panel { order: -1 }
+}

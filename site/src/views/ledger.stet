@@ -4,13 +4,13 @@ import ../lessons { Lesson, verdict_name }
 import ../play
 
 pub view Ledger(lessons: List<Lesson>) {
-  var only_wasted = false
+  var only_wasted = lessons.any(lesson => lesson.verdict == :wasted)
 
   live columns = [
-    data_table.column("number", "Try"),
-    data_table.column("answer", "Answer"),
-    data_table.column("verdict", "Verdict"),
-    data_table.column("bits", "Bits"),
+    data_table.column("number", "Try", width: 70),
+    data_table.column("answer", "Answer", width: 230),
+    data_table.column("verdict", "Verdict", width: 110),
+    data_table.column("bits", "Bits", width: 80),
     data_table.column("why", "Why", sortable: false, cell_class: "wrap"),
   ]
   live rows = lessons.filter(lesson => lesson.verdict == :wasted or not @only_wasted)

@@ -3,7 +3,7 @@
 .piece { cursor: pointer }
 .piece svg { transition: transform 0.15s, filter 0.15s, opacity 0.3s }
 .piece:hover svg { filter: brightness(1.12) }
-.away svg { opacity: 0.35 }
+.away svg { opacity: 0.5; filter: saturate(0.4) }
 
 .lid[aria-pressed="true"] svg {
   opacity: 1;
