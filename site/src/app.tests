@@ -36,3 +36,11 @@ test "a lid that fits leaves the hand and sits on its bowl, even after a double 
   expect tab.texts(css("#bowl-10 text")) == ["11", "A"]
   expect tab.attribute("Lid A", "aria-pressed") == "false"
 }
+
+test "the shelf is labeled with the answers of the lid in hand" {
+  tab = open_tab("/")
+  make_tries(tab, "A1 A5 C2")
+  expect tab.texts(css(".tag")) == ["overhangs"] and tab.count(css("#bowl-1 .tag")) == 1
+  tab.click("Lid A")
+  expect tab.texts(css("#bowl-0 .tag, #bowl-1 .tag, #bowl-4 .tag")) == ["falls in", "falls in"]
+}

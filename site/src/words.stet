@@ -12,6 +12,12 @@ pub table verb(answer: Answer) -> Str {
   :overhangs => "overhangs"
 }
 
+pub table outcome(answer: Answer) -> Str {
+  :falls_in  => "falls in"
+  :fits      => "fits"
+  :overhangs => "overhangs"
+}
+
 pub table noun(answer: Answer) -> Str {
   :falls_in  => "a fall"
   :fits      => "a fit"

@@ -77,7 +77,11 @@ pub fn Knowledge.open_pairs(self) -> List<Pair> {
   all_pairs(@count).filter(pair => not @is_settled(pair))
 }
 
-pub fn Knowledge.is_tried(self, pair: Pair) -> Bool { @clues.any(clue => clue.pair() == pair) }
+pub fn Knowledge.seen(self, pair: Pair) -> Answer? {
+  @clues.first_where(clue => clue.pair() == pair)?.answer
+}
+
+pub fn Knowledge.is_tried(self, pair: Pair) -> Bool { @seen(pair) is not none }
 
 // The bowl that this lid has been seen to fit.
 pub fn Knowledge.bowl_under(self, lid: Piece) -> Piece? {

@@ -15,6 +15,24 @@
 .carried { position: relative; z-index: 1; cursor: grabbing }
 .bowl.aimed-at svg { filter: drop-shadow(0 0 8px #ffe9b0) }
 
+/* A label on the edge of the shelf says how the lid in hand has already done on this bowl. */
+.bowl { position: relative }
+
+.tag {
+  position: absolute;
+  top: calc(100% + 1px);
+  padding-inline: 3px;
+  border-radius: 3px;
+  color: var(--stamp);
+  font-size: clamp(9px, 1vw, 11px);
+  line-height: 1.35;
+  white-space: nowrap;
+}
+
+.tag.falls_in { background: var(--bowl) }
+.tag.fits { background: var(--fit) }
+.tag.overhangs { background: var(--lid) }
+
 .cover { animation: settle 0.4s ease-in }
 
 @keyframes settle { from { transform: translateY(-24px); opacity: 0 } }

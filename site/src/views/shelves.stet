@@ -1,8 +1,8 @@
 // The two shelves. Every piece is drawn at one size, since none of them has a size yet.
 import ../dragging
 import ../play
-import ../rules/sizes { Piece, pieces }
-import ../words { letter, number }
+import ../rules/sizes { Pair, Piece, pieces }
+import ../words { letter, number, outcome }
 import ./pottery { Bowl, Lid }
 
 pub view Shelves() {
@@ -47,6 +47,7 @@ view LidButton(lid: Piece) {
 
 view BowlButton(bowl: Piece) {
   live cover = play.known.lid_on(bowl)
+  live seen = if play.held is some(lid) { play.known.seen(Pair { lid, bowl }) } else { none }
 
   <button
     class="plain piece bowl"
@@ -60,5 +61,6 @@ view BowlButton(bowl: Piece) {
       <Bowl mark={number(bowl)}/>
       if @cover is some(lid) { <g class="cover"><Lid mark={letter(lid)}/></g> }
     </svg>
+    if @seen is some(answer) { <span class="tag {answer.name}">{outcome(answer)}</span> }
   </button>
 }
