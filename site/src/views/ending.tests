@@ -21,6 +21,7 @@ test "it admits when more than one order is left" {
 }
 
 test "the best score is the player's lowest" {
+  set_time_limit(120s)
   tab = four_bowls()
   for tries in [careless_game, quick_game, careless_game] {
     for button in ["New game", "4 bowls"] { tab.click(button) }

@@ -2,6 +2,7 @@
 import icons { Icon }
 import widgets/dialog
 import widgets/menus
+import ./help { Help }
 import ../play
 import ../rules/rivals { Dishes, Rival, score }
 
@@ -18,7 +19,11 @@ action start_over(dishes: Dishes) {
 }
 
 pub view Toolbar() {
+  var shows_help = false
+
   <div class="row toolbar">
+    <button class="ghost" on.click={@shows_help = true}>"How it works"</button>
+    if @shows_help { <Help on.close={@shows_help = false}/> }
     if not play.is_finished { <Watch/> }
     <menus.Menu class.primary={play.is_finished}>
       view label() { <Icon name={icons.rotate_ccw}/>"New game" }

@@ -1,0 +1,35 @@
+// How to play, with the cupboard's evidence that it plays fair.
+import widgets/dialog
+import ../play
+import ./line_up { LineUp }
+
+pub view Help(on.close) {
+  <dialog.Dialog class="help" aria-labelledby="help-title" on.close={on.close()}>
+    <h2 id="help-title" tabindex="-1" autofocus>"How it works"</h2>
+    <p>
+      "Each lid fits exactly one bowl. You can’t compare two lids or two bowls. You can only try a "
+      "lid on a bowl, and see it fall in, overhang or fit. The game ends when every lid is on."
+    </p>
+    <ul>
+      <li>"Click a lid and then a bowl, drag a lid to a bowl, or click a square of the grid."</li>
+      <li>
+        "Or type a lid’s letter and a bowl’s number. Bowls 10, 11 and 12 are "
+        <kbd>"0"</kbd>" "<kbd>"-"</kbd>" "<kbd>"="</kbd>"."
+      </li>
+      <li>"Matched lids and bowls can still be tried with others, and make good yardsticks."</li>
+      <li>
+        "A pair is settled once only one answer is left for it. In the grid, ≤, ≥ and ≠ mean that "
+        "two are left. For a harder game, turn off Deduce."
+      </li>
+    </ul>
+    <h3>"Is the cupboard cheating?"</h3>
+    <p>
+      "Nearly. It hasn’t chosen the sizes, and gives whichever answer settles the fewest other "
+      "pairs. But it never contradicts itself. Here’s a size order that agrees with everything "
+      "it has said so far:"
+    </p>
+    <div class="cupboard evidence"><div><LineUp known={play.game.known}/></div></div>
+    <p class="muted">"Don’t rely on it. The cupboard may swap it for another at your next try."</p>
+    <footer><button class="primary" on.click={on.close()}>"Back to the bowls"</button></footer>
+  </dialog.Dialog>
+}
