@@ -44,3 +44,10 @@ test "the shelf is labeled with the answers of the lid in hand" {
   tab.click("Lid A")
   expect tab.texts(css("#bowl-0 .tag, #bowl-1 .tag, #bowl-4 .tag")) == ["falls in", "falls in"]
 }
+
+test "the sound stays off after a reload" {
+  tab = open_tab("/")
+  tab.click("Turn sound off")
+  tab.reload()
+  expect tab.is_visible("Turn sound on")
+}

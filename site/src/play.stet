@@ -1,4 +1,5 @@
 // The game in progress.
+import ./clinks
 import ./rules/game { Game }
 import ./rules/rivals { Dishes, Rival }
 import ./rules/sizes { Pair, Piece }
@@ -61,6 +62,7 @@ pub fn try_pair(pair: Pair) {
 
 fn make_try(pair: Pair) {
   @game.try_on(pair)
+  if @turn is some(turn) { clinks.play(turn.clue.answer) }
   @needs_a_lid = false
   saving.save(@dishes, @game, @is_helped)
   if @is_finished and not @is_helped { saving.record(@dishes, @game.turns.size) }

@@ -3,6 +3,7 @@ import icons { Icon }
 import widgets/dialog
 import widgets/menus
 import ./help { Help }
+import ../clinks
 import ../play
 import ../rules/rivals { Dishes, Rival, score }
 
@@ -22,6 +23,13 @@ pub view Toolbar() {
   var shows_help = false
 
   <div class="row toolbar">
+    <button
+      class="ghost icon"
+      aria-label={if clinks.is_muted { "Turn sound on" } else { "Turn sound off" }}
+      on.click={clinks.toggle()}
+    >
+      <Icon name={if clinks.is_muted { icons.volume_x } else { icons.volume_2 }}/>
+    </button>
     <button class="ghost" on.click={@shows_help = true}>"How it works"</button>
     if @shows_help { <Help on.close={@shows_help = false}/> }
     if not play.is_finished { <Watch/> }
