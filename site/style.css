@@ -34,6 +34,7 @@ h2, h3 { font-family: var(--font-heading) }
 h1 { font-size: 1.9rem; line-height: 1.15 }
 
 .masthead { display: flex; flex-wrap: wrap; gap: 10px 24px; align-items: center; justify-content: space-between }
+.masthead hgroup { flex: 1 1 20rem }
 
 .cupboard {
   display: grid;
@@ -56,7 +57,7 @@ h1 { font-size: 1.9rem; line-height: 1.15 }
 
 /* The plank is a background that repeats, so that each row has one when a shelf wraps. */
 .shelf {
-  --across: 12;
+  --across: max(var(--count), 7);
   --row: 104px;
   display: flex;
   flex-wrap: wrap;
@@ -78,7 +79,7 @@ h1 { font-size: 1.9rem; line-height: 1.15 }
 
 .piece svg { width: 100%; max-height: 100%; overflow: visible }
 
-.panels { display: grid; grid-template-columns: minmax(0, 1fr) 380px; gap: 14px }
+.panels { display: grid; grid-template-columns: minmax(0, 2.15fr) minmax(320px, 1fr); gap: 14px }
 
 .panel {
   --background: var(--panel);
@@ -105,7 +106,7 @@ h1 { font-size: 1.9rem; line-height: 1.15 }
 }
 
 @media (max-width: 620px) {
-  .shelf { --across: 6; --row: 72px }
+  .shelf { --across: max(var(--count) / 2, 4); --row: 72px }
 }
 
 @media (prefers-reduced-motion: reduce) {

@@ -19,7 +19,7 @@ const config = site.Config { wasm: ["site/src/rules/survey"] }
 live hindsight = if play.is_finished { lessons_of(play.game) } else { [] }
 
 view Page() {
-  <main on.keydown={keys.press(event)}>
+  <main style.--count={play.known.count} on.keydown={keys.press(event)}>
     <header class="masthead">
       <hgroup>
         <h1>"A Lid for Every Bowl"</h1>

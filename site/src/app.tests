@@ -1,5 +1,5 @@
 import test_tabs { css, open_tab }
-import ./steps { caption, make_tries }
+import ./steps { caption, make_tries, quick_game }
 
 with test_tabs
 
@@ -50,4 +50,20 @@ test "the sound stays off after a reload" {
   tab.click("Turn sound off")
   tab.reload()
   expect tab.is_visible("Turn sound on")
+}
+
+test "the page fits a small phone, during a game and after it" {
+  tab = open_tab("/")
+  tab.resize(340, 700)
+  tab.set_reduced_motion(true)
+  expect not tab.overflows_horizontally(css("html"))
+  for button in ["New game", "4 bowls"] { tab.click(button) }
+  make_tries(tab, quick_game)
+  expect not tab.overflows_horizontally(css("html"))
+}
+
+test "clicking about at random breaks nothing" {
+  set_time_limit(120s)
+  tab = open_tab("/")
+  tab.run_random_steps(60)
 }

@@ -5,7 +5,6 @@ import ./chains { Item, ends, essential }
 import ./knowledge { Knowledge }
 import ./sizes { Clue, Span }
 
-const usual_lanes = 11
 const sweeps = 3
 
 // What each flaw costs. A thread that runs behind a piece would seem to be tied to it.
@@ -28,6 +27,7 @@ pub type Layout {
 
 // Pieces stay near their lanes in `previous`, so that the eye can follow them.
 pub fn Layout.new(known: Knowledge, previous: Layout? = none) -> Layout {
+  usual_lanes = min(Int(known.count) + 1, 11)
   knots = tried_knots(known).map(item => Knot {
     item,
     spot: Spot {

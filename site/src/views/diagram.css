@@ -12,7 +12,7 @@ text { text-anchor: middle }
 .band { stroke: var(--bowl); stroke-width: 12; stroke-linecap: round; opacity: 0.3 }
 .band.of-lid { stroke: var(--lid) }
 
-.token { transition: translate 0.6s, transform 0.6s }
+.token { transition: translate 0.6s, scale 0.6s, transform 0.6s }
 .single { transform: translateY(-7px) }
 .single.of-lid { transform: translateY(7px) }
 .token path { stroke: var(--panel) }

@@ -115,6 +115,7 @@ view Token(item: Item) {
     role="img"
     aria-label={label}
     data-tip={label}
+    style.scale={@bounds.scale(@laid_out, item)}
     style.translate="{at.x}px {at.y}px"
   >
     if item is :lid(_) {

@@ -35,6 +35,13 @@ pub fn Frame.in_lane(self, column: Int, lane: Int, lanes: Int) -> Point {
   @point(column, lanes_from + (lanes_to - lanes_from) * (F64(lane) + 0.5) / F64(lanes))
 }
 
+// Pieces grow where there are few lanes, and shrink where there's a crowd.
+pub fn Frame.scale(self, layout: Layout, item: Item) -> F64 {
+  if layout.spot_of(item) is none { return 1.0 }
+  lane_width = (lanes_to - lanes_from) / F64(layout.lanes)
+  min(lane_width / 30.0, if @is_upright { 1.0 } else { 1.7 })
+}
+
 pub fn Frame.tick(self, size: Int) -> Point { @point(2 * size, 8.0) }
 
 pub fn Frame.rule(self, size: Int) -> (Point, Point) {

@@ -2,7 +2,7 @@
 
 svg {
   transform-origin: bottom;
-  scale: calc(0.72 + 0.46 * var(--size) / var(--sizes));
+  scale: calc(0.72 + 0.46 * var(--size) / var(--count));
   animation: arrive 0.4s calc(var(--size) * 70ms) backwards;
 }
 

@@ -10,7 +10,7 @@ pub view LineUp(known: Knowledge) {
 
   <ol class="shelf line-up" aria-label="From smallest to largest">
     for size in pieces(known.count) {
-      <li class="piece" style.--size={size} style.--sizes={known.count}>
+      <li class="piece" style.--size={size}>
         <Pot lid={lids[size]} bowl={bowls[size]}/>
       </li>
     }
