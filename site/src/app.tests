@@ -1,5 +1,5 @@
 import test_tabs { css, open_tab }
-import ./steps { caption, make_tries, quick_game }
+import ./steps { caption, four_bowls, make_tries, quick_game }
 
 with test_tabs
 
@@ -66,4 +66,15 @@ test "clicking about at random breaks nothing" {
   set_time_limit(120s)
   tab = open_tab("/")
   tab.run_random_steps(60)
+}
+
+test "the close-up counts the other pairs that an answer settles" {
+  tab = four_bowls()
+  make_tries(tab, "A1 A2 B1 A3")
+  expect tab.texts(css(".close-up span")) == ["Just right."]
+
+  // Since 3 = A < 2 < C, lid C must overhang bowl 3 too.
+  make_tries(tab, "C2")
+  expect tab.texts(css(".close-up span")) == ["Too large. That settles 1 other pair."]
+  expect tab.texts(css("#square-2-2.overhangs:not(.tried)")) == [">"]
 }

@@ -43,6 +43,8 @@ test "winding back shows the page as it was, and lights the chain behind a waste
   expect tab.count(css(".square.tried")) == 3
   expect tab.has_text(css(".lesson"), "Try 4: useful, 1.00 bits.")
   expect tab.has_text(css(".lesson"), ": 4 by a fall, 0 by a fit, 1 by an overhang.")
+  tab.click(css("#timeline g:nth-child(2)"))
+  expect caption(tab) == "Lid A falls into bowl 2"
   tab.click("Lid B overhangs bowl 4")
   expect figures(tab)[0] == "7"
   expect tab.count(css(".lit")) == 2 and tab.count(css("#thread-0-3.lit, #thread-1-2.lit")) == 2

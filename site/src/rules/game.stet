@@ -27,7 +27,7 @@ pub fn Game.new(count: Count) -> Game { Game { turns: [], known: Knowledge(count
 pub fn Game.try_on(edit self, tried: Pair) {
   require tried.is_among(@known.count)
   claim @turns.size == old @turns.size + 1 and @turns[..old @turns.size] == old @turns
-  claim @turns[old @turns.size].clue.pair() == tried
+  claim @turns[old @turns.size].clue.pair() == tried and @known.count == old @known.count
 
   // No answer that the cupboard can verify would have settled fewer other pairs.
   claim every answer: Answer {

@@ -46,7 +46,12 @@ view Bars(lessons: [Lesson], shown: Size) {
     for lesson in lessons {
       x = bar_step * (lesson.number - 1)
       height = tallest * lesson.bits / most
-      <g class.shown={lesson.number == shown} on.click={play.review(lesson.number)}>
+      // The slider does the same job for the keyboard.
+      <g
+        role="presentation"
+        class.shown={lesson.number == shown}
+        on.click={play.review(lesson.number)}
+      >
         <rect class="slot" x={x} y="-62" width={bar_step} height="78"/>
         if lesson.verdict == :informative {
           <rect class="informative" x={x + 1} y={-height} width="8" height={height}/>
