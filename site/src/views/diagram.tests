@@ -1,5 +1,5 @@
 import test_tabs { BrowserTab, css, open_tab }
-import ../steps { make_tries }
+import ../steps { four_bowls, make_tries }
 
 with test_tabs
 
@@ -24,4 +24,15 @@ test "pieces hang midway along their sizes, and a thread joins each pair that wa
   expect is_near(middle_of(tab, css(".band.of-lid")), lid)
   expect is_near(middle_of(tab, css("#thread-2-3.lit")), (lid + bowl) / 2.0)
   expect tab.count(css(".thread")) == 2
+}
+
+test "a thread goes once others have overtaken it" {
+  tab = four_bowls()
+  make_tries(tab, "A1 A2 A3 A4")
+  expect tab.count(css("#thread-0-1")) == 1
+
+  // This leaves 4 < A = 3 < B = 1 < 2.
+  make_tries(tab, "B3 B1 B2")
+  expect tab.count(css(".thread")) == 3
+  expect tab.count(css("#thread-0-3, #thread-0-0, #thread-1-1")) == 3
 }

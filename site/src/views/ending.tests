@@ -30,6 +30,8 @@ test "the best score is the player's lowest" {
 
   expect tab.texts(css(".scores li"))
     == ["Your best 7", "Plodder 7", "Quicksort 9", "Potter 11", "You 13"]
+  bars = tab.bounding_boxes(css(".scores i"))
+  expect bars.map(bar => (13.0 * bar.width / bars[4].width).round()) == [7.0, 7.0, 9.0, 11.0, 13.0]
 }
 
 test "a game that a rival helped with sets no record, even across a reload" {

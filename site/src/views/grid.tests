@@ -1,5 +1,5 @@
-import test_tabs { BrowserTab, css, open_tab, wait }
-import ../steps { caption, figures, make_tries }
+import test_tabs { BrowserTab, css, open_tab }
+import ../steps { caption, figures, four_bowls, make_tries }
 
 with test_tabs
 
@@ -51,4 +51,11 @@ test "the arrow keys follow the squares as they're shown" {
   tab.focus("Lid C on bowl 1")
   for key in ["left", "down", "enter"] { tab.press(key) }
   expect caption(tab) == "Lid A overhangs bowl 12"
+}
+
+test "after 4 < A = 3 < B = 1 < 2, lids C and D belong at the two ends" {
+  tab = four_bowls()
+  make_tries(tab, "A1 A2 A3 A4 B3 B1 B2")
+  expect [0, 1, 2, 3].map(lid => row(tab, lid)) == ["<<=>", "=<>>", "≠≤≠≥", "≠≤≠≥"]
+  expect figures(tab) == ["7", "2 of 4", "8 of 16", "2"]
 }
