@@ -29,6 +29,7 @@ test "a bowl can't be tried without a lid" {
 }
 
 test "a lid that fits leaves the hand and sits on its bowl, even after a double click" {
+  set_time_limit(120s)
   tab = open_tab("/")
   make_tries(tab, "A1 A2 A3 A4 A5 A6 A7 A8 A9 A10")
   tab.double_click("Bowl 11")

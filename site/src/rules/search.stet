@@ -84,6 +84,7 @@ fn Search.explore(edit self, evidence: Evidence, stage: Stage) -> Int {
 
   var total = 0
   for lid in 0..evidence.count {
+    // What's remembered of each stage stays right, and no answer that was found is lost.
     invariant is_sound(evidence, @ways, @answers) and keeps(old @answers, @answers)
 
     if not stage.is_lid_ready(evidence, lid) {

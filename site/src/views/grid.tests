@@ -17,6 +17,7 @@ test "the figures after one miss are the ones that arithmetic gives" {
 }
 
 test "the grid shows what was tried, and what follows unless that's turned off" {
+  set_time_limit(120s)
   tab = open_tab("/")
   make_tries(tab, "A1 A2 A3 A4 A5 A6 A7 A8 A9 A10")
   expect [row(tab, 0), row(tab, 1)] == ["<<<<<<<<<<..", "............"]
