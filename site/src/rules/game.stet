@@ -15,6 +15,10 @@ pub data Turn { clue: Clue, verdict: Verdict, choices: List<Choice>, before: Kno
 pub type Game { pub readonly turns: List<Turn>, pub readonly known: Knowledge }
   // The size order that `known` vouches for explains the answer of every turn.
   claim @known.clues == clues_in(@turns)
+  // Each turn remembers what was known at that try: all of the earlier answers, and no others.
+  claim every at, turn in @turns {
+    turn.before.count == @known.count and turn.before.clues == @known.clues[..at]
+  }
   // A try is called wasted only if the answers before it implied its own.
   claim every at, turn in @turns {
     if turn.verdict != :informative { implies(@known.count, @known.clues[..at], turn.clue) }
@@ -22,7 +26,11 @@ pub type Game { pub readonly turns: List<Turn>, pub readonly known: Knowledge }
 
 spec fn clues_in(turns: [Turn]) -> List<Clue> { turns.map(turn => turn.clue) }
 
-pub fn Game.new(count: Count) -> Game { Game { turns: [], known: Knowledge(count) } }
+pub fn Game.new(count: Count) -> Game {
+  claim result.known.count == count and result.turns.is_empty()
+
+  Game { turns: [], known: Knowledge(count) }
+}
 
 pub fn Game.try_on(edit self, tried: Pair) {
   require tried.is_among(@known.count)
@@ -56,6 +64,7 @@ fn verdict_on(known: Knowledge, tried: Pair) -> Verdict {
 // What was known once this many tries had been made.
 pub fn Game.known_after(self, tries: Size) -> Knowledge {
   require tries <= @turns.size
+  claim result.count == @known.count and result.clues == @known.clues[..tries]
 
   if tries == @turns.size { @known } else { @turns[tries].before }
 }

@@ -1,5 +1,6 @@
 import random
 import ./model { SmallCount, answer_in, orders_giving }
+import ./survey { Survey, survey }
 
 test "the verdicts are the model's" (count: SmallCount, drawn: [Pair; 14]) {
   var game = Game(count)
@@ -16,6 +17,17 @@ test "the verdicts are the model's" (count: SmallCount, drawn: [Pair; 14]) {
     expect (turn.verdict == :wasted) == not is_needed
     expect game.known_after(at).possible.orders == orders.size
     expect game.known_after(at + 1).possible.orders == giving
+  }
+}
+
+// An answer that's no news reuses the last survey, whose count and spans no claim covers.
+test "winding back shows what a fresh survey of the earlier answers finds" (drawn: [Pair; 20]) {
+  var game = Game(5)
+  for pair in drawn { game.try_on(Pair { lid: pair.lid % 5, bowl: pair.bowl % 5 }) }
+  for tries in 0..=drawn.size {
+    shown = game.known_after(tries).possible
+    fresh = survey(5, game.turns[..tries].map(turn => turn.clue))
+    expect shown == Survey { ..fresh, example: shown.example }
   }
 }
 
