@@ -42,6 +42,13 @@ pub fn most_awkward(replies: [Reply], tried: Pair) -> Reply {
   claim replies.has(result)
   claim every reply in replies { result.settles <= reply.settles }
 
+  // A miss wins a tie with a fit, and of two misses that tie, the one that leaves more orders wins.
+  claim every miss in replies {
+    if miss.answer != :fits and miss.settles == result.settles {
+      result.answer != :fits and result.leaves.possible.orders >= miss.leaves.possible.orders
+    }
+  }
+
   var best = 0
   for at in 1..replies.size {
     if is_more_awkward(replies[at], replies[best], tried) { best = at }

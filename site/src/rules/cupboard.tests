@@ -23,7 +23,18 @@ test "it allows a fit when both misses would give more away" {
   expect reply_to(known, tried).answer == :fits
 }
 
-test "it weighs just the answers that the model allows, and settles the fewest pairs" (
+test "a dead heat goes by a checkerboard" {
+  answers = all_pairs(2).map(pair => reply_to(Knowledge(12), pair).answer)
+  expect answers == [:falls_in, :overhangs, :overhangs, :falls_in]
+}
+
+data Weighed { answer: Answer, others: Int, orders: Int }
+
+fn weighed(reply: Reply) -> Weighed {
+  Weighed { answer: reply.answer, others: reply.settles, orders: reply.leaves.possible.orders }
+}
+
+test "it weighs just the answers that the model allows, and gives the most awkward" (
   count: SmallCount,
   drawn: [Pair; 8],
 ) {
@@ -31,17 +42,20 @@ test "it weighs just the answers that the model allows, and settles the fewest p
   for pair in drawn {
     tried = Pair { lid: pair.lid % count, bowl: pair.bowl % count }
     settled = settled_in(count, orders_giving(count, known.clues))
-    var expected = List<(Answer, Int)>()
+    var expected = List<Weighed>()
     for answer in Answer.all {
       orders = orders_giving(count, known.clues + [tried.answered(answer)])
       if orders.is_empty() { continue }
       others = settled_in(count, orders).count(other => other != tried and not settled.has(other))
-      expected.push((answer, others))
+      expected.push(Weighed { answer, others, orders: orders.size })
     }
 
-    expect verified_replies(known, tried).map(reply => (reply.answer, reply.settles)) == expected
+    expect verified_replies(known, tried).map(weighed) == expected
     chosen = reply_to(known, tried)
-    expect expected.all(((_, others)) => chosen.settles <= others)
+    expect expected.all(other => chosen.settles <= other.others)
+    checkered = if (Int(tried.lid) + tried.bowl) % 2 == 0 { Answer.falls_in } else { :overhangs }
+    expect weighed(chosen)
+      == expected.min_by(it => (it.others, it.answer == :fits, -it.orders, it.answer != checkered))
     known = chosen.leaves
   }
 }
