@@ -1,6 +1,6 @@
 // The clues, filed under each lid and each bowl, which is how the search needs them.
 import ./piece_set { PieceSet, Piles, has, plus }
-import ./sizes { Answer, Clue, Count, Order, Piece, full_set, is_ranking }
+import ./sizes { Answer, Clue, Count, Order, Piece, are_among, full_set, is_ranking }
 
 // What has been seen of the pieces on one shelf. Two of them are twins if they've been tried with
 // the same pieces and got the same answers, so that nothing tells them apart.
@@ -16,6 +16,9 @@ pub type Shelf {
 
 pub type Evidence { pub readonly count: Count, pub readonly lids: Shelf, pub readonly bowls: Shelf }
   claim tell_the_same(@lids.seen, @bowls.seen)
+  claim every clue: Clue {
+    if @lids.seen[clue.lid].holds(clue.bowl, clue.answer) { clue.pair().is_among(@count) }
+  }
 
 spec fn tell_the_same(lids: [Piles; full_set], bowls: [Piles; full_set]) -> Bool {
   every lid: Piece {
@@ -25,6 +28,10 @@ spec fn tell_the_same(lids: [Piles; full_set], bowls: [Piles; full_set]) -> Bool
       }
     }
   }
+}
+
+pub spec fn Evidence.has(self, clue: Clue) -> Bool {
+  @lids.seen[clue.lid].holds(clue.bowl, clue.answer)
 }
 
 pub spec fn Evidence.allows(self, order: Order) -> Bool {
@@ -38,13 +45,16 @@ pub spec fn Evidence.allows(self, order: Order) -> Bool {
 }
 
 pub fn Evidence.new(count: Count, clues: [Clue]) -> Evidence {
+  proved require are_among(count, clues)
   claim result.count == count
-  claim every order: Order {
-    if order.explains(count, clues) { result.allows(order) }
-  }
+  claim every order: Order { result.allows(order) == order.explains(count, clues) }
 
   var lids = [Piles {}; full_set], bowls = [Piles {}; full_set]
-  for clue in clues {
+  for at, clue in clues {
+    invariant every filed: Clue {
+      lids[filed.lid].holds(filed.bowl, filed.answer) == clues[..at].has(filed)
+    }
+
     lids[clue.lid].add(clue.bowl, clue.answer)
     bowls[clue.bowl].add(clue.lid, clue.answer)
   }

@@ -47,8 +47,9 @@ pub fn Game.try_on(edit self, tried: Pair) {
   // If a miss would have settled just as few, the lid doesn't fit, and no fewer orders are left.
   claim every miss: Answer {
     if miss != :fits
-      and (old @known).after(tried.answered(miss)) is some(instead)
-      and others_settled(old @known, instead, tried) == others_settled(old @known, @known, tried) {
+        and (old @known).after(tried.answered(miss)) is some(instead)
+        and others_settled(old @known, instead, tried)
+          == others_settled(old @known, @known, tried) {
       @turns[old @turns.size].clue.answer != :fits
         and @known.possible.orders >= instead.possible.orders
     }

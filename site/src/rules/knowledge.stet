@@ -1,5 +1,5 @@
 // All that the cupboard's answers have given away so far.
-import ./sizes { Answer, Clue, Count, Order, Pair, Piece, all_pairs, implies, pieces }
+import ./sizes { Answer, Clue, Count, Order, Pair, Piece, all_pairs, implies, is_possible, pieces }
 import ./survey { Survey, survey }
 
 // `witness` is the cupboard's proof of good faith. It isn't the secret order, since there is none:
@@ -20,16 +20,16 @@ pub type Knowledge {
 pub fn Knowledge.new(count: Count) -> Knowledge {
   claim result.count == count and result.clues.is_empty()
 
-  in_a_row = List.filled_by(count, size => Int(size))
-  witness = Order { lids: in_a_row, bowls: in_a_row }
-  Knowledge { count, clues: [], witness, possible: survey(count, []) }
+  Knowledge { count, clues: [], witness: Order.in_a_row(count), possible: survey(count, []) }
 }
 
-// What would be known after one more clue, or none if no order can be found to back it up.
+// What would be known after one more clue, or none if no size order could give it.
 pub fn Knowledge.after(self, clue: Clue) -> Knowledge? {
   claim if result is some(next) { next.count == @count and next.clues == @clues + [clue] }
   claim if @witness.gives(clue) { result is not none }
+  claim (result is not none) == is_possible(@count, @clues, clue)
 
+  if not clue.pair().is_among(@count) { return none }
   clues = @clues + [clue]
   if @witness.gives(clue) {
     is_news = @implied(clue.pair()) is none

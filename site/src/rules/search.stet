@@ -6,9 +6,10 @@
 // sizes in shelf order, since every other order is a tidy one with its twins shuffled.
 import ./evidence { Evidence }
 import ./piece_set { PieceSet, Piles, has, is_within, others, plus, union }
-import ./sizes { Answer, Order, Piece, Span, full_set, no_sizes }
-import ./tidying { holder_of, is_sought }
+import ./sizes { Answer, Clue, Order, Piece, Span, full_set, is_ranking, no_sizes }
+import ./tidying { holder_of, is_sought, traded }
 
+part proofs/retracing
 part proofs/search
 
 // The lids and the bowls that have the `filled` smallest sizes.
@@ -61,7 +62,15 @@ pub spec fn covers(answers: [Piles; full_set], order: Order, from: Int) -> Bool 
   }
 }
 
+// Whether it remembers an unbroken way through the stages, if there's any order to be found.
+pub spec fn Search.can_retrace(self, evidence: Evidence) -> Bool {
+  is_linked(evidence, @ways) and every order: Order {
+    if is_sought(evidence, order) { leads_on(evidence, @ways, Stage {}) }
+  }
+}
+
 pub fn Search.new(evidence: Evidence) -> Search {
+  claim result.can_retrace(evidence)
   claim every order: Order {
     if is_sought(evidence, order) { covers(result.answers, order, 0) }
   }
@@ -74,10 +83,12 @@ pub fn Search.new(evidence: Evidence) -> Search {
 
 // Returns how many tidy orders go on from this stage.
 fn Search.explore(edit self, evidence: Evidence, stage: Stage) -> Int {
-  proved require is_sound(evidence, @ways, @answers)
+  proved require is_sound(evidence, @ways, @answers), is_linked(evidence, @ways)
   claim is_sound(evidence, @ways, @answers)
   claim keeps(old @answers, @answers)
   claim is_explored(evidence, stage, result, @answers)
+  claim is_linked(evidence, @ways) and only_adds(old @ways, @ways, stage.filled)
+  claim (result > 0) == leads_on(evidence, @ways, stage)
 
   if stage.filled >= evidence.count { return 1 }
   if @ways.get(stage.key()) is some(ways) { return ways }
@@ -86,6 +97,8 @@ fn Search.explore(edit self, evidence: Evidence, stage: Stage) -> Int {
   for lid in 0..evidence.count {
     // What's remembered of each stage stays right, and no answer that was found is lost.
     invariant is_sound(evidence, @ways, @answers) and keeps(old @answers, @answers)
+    invariant is_linked(evidence, @ways) and only_adds(old @ways, @ways, stage.filled + 1)
+    invariant if total > 0 { has_way_on(evidence, @ways, stage) }
 
     if not stage.is_lid_ready(evidence, lid) {
       proof lid_skipped(evidence, stage, lid, total, @answers)
@@ -101,17 +114,22 @@ fn Search.explore(edit self, evidence: Evidence, stage: Stage) -> Int {
       }
 
       spec before = @answers
+      spec remembered = @ways
       ways = @explore(evidence, stage.after(lid, bowl))
       spec explored = @answers
       if ways > 0 { @note(stage, lid, bowl) }
       proof steps_stay_explored(evidence, stage, total, before, ways, @answers)
       proof step_taken(evidence, stage, lid, bowl, total, ways, explored, @answers)
+      proof way_stays(evidence, remembered, @ways, stage)
+      prove if ways > 0 { is_way_on(evidence, @ways, stage, lid, bowl) }
       total += ways
     }
   }
 
   proof all_steps_explored(evidence, stage, total, @answers)
+  spec later_stages = @ways
   @ways[stage.key()] = total
+  proof stays_linked(evidence, later_stages, @ways, stage)
   total
 }
 
@@ -132,22 +150,51 @@ fn Search.note(edit self, stage: Stage, lid: Piece, bowl: Piece) {
 
 // One of the orders, found by retracing the stages that led somewhere.
 pub fn Search.example(self, evidence: Evidence) -> Order? {
+  proved require @can_retrace(evidence)
+  claim if result is some(order) { evidence.allows(order) }
+  claim if result is none {
+    every order: Order { not is_sought(evidence, order) }
+  }
+
   var order = Order { lids: List.filled(evidence.count, 0), bowls: List.filled(evidence.count, 0) }
   var stage = Stage {}
+  spec var draft = Order.in_a_row(evidence.count)
   for size in 0..evidence.count {
+    invariant stage.filled == size and (size == 0 or leads_on(evidence, @ways, stage))
+    invariant size > 0 or stage == Stage {}
+    invariant is_draft(evidence, draft, stage)
+    invariant order.lids.size == evidence.count and order.bowls.size == evidence.count
+    invariant every piece in 0..evidence.count {
+      (draft.lids[piece] >= size or order.lids[piece] == draft.lids[piece])
+        and (draft.bowls[piece] >= size or order.bowls[piece] == draft.bowls[piece])
+    }
+
     (lid, bowl) = try @way_on(evidence, stage)
+    spec draft = redrafted(evidence, draft, stage, lid, bowl)
     order.lids[lid] = size
     order.bowls[bowl] = size
     stage = stage.after(lid, bowl)
   }
 
+  prove order.lids == draft.lids and order.bowls == draft.bowls
+  proof last_draft_is_allowed(evidence, draft, stage)
   order
 }
 
 fn Search.way_on(self, evidence: Evidence, stage: Stage) -> (Piece, Piece)? {
+  proved require stage.filled < evidence.count
+  claim if result is some((lid, bowl)) { is_way_on(evidence, @ways, stage, lid, bowl) }
+  claim if result is none { not has_way_on(evidence, @ways, stage) }
+
   for lid in 0..evidence.count {
+    invariant every done in 0..lid {
+      every bowl: Piece { not is_way_on(evidence, @ways, stage, done, bowl) }
+    }
+
     if not stage.is_lid_ready(evidence, lid) { continue }
     for bowl in 0..evidence.count {
+      invariant every done in 0..bowl { not is_way_on(evidence, @ways, stage, lid, done) }
+
       if not stage.is_bowl_ready(evidence, bowl) or not can_pair(evidence, lid, bowl) { continue }
       next = stage.after(lid, bowl)
       if next.filled == evidence.count or (@ways.get(next.key()) is some(ways) and ways > 0) {

@@ -51,6 +51,18 @@ pub fn Pair.answered(self, answer: Answer) -> Clue { Clue { lid: @lid, bowl: @bo
 
 pub fn Clue.pair(self) -> Pair { Pair { lid: @lid, bowl: @bowl } }
 
+pub fn are_among(count: Count, clues: [Clue]) -> Bool {
+  clues.all(clue => clue.lid < count and clue.bowl < count)
+}
+
+// The order in which both shelves run from smallest to largest.
+pub fn Order.in_a_row(count: Count) -> Order {
+  claim is_ranking(result.lids, count) and is_ranking(result.bowls, count)
+
+  sizes = List.filled_by(count, size => Int(size))
+  Order { lids: sizes, bowls: sizes }
+}
+
 pub fn Order.answer(self, lid: Piece, bowl: Piece) -> Answer {
   require lid < @lids.size, bowl < @bowls.size
 
@@ -82,6 +94,11 @@ pub spec fn implies(count: Count, clues: [Clue], clue: Clue) -> Bool {
   every order: Order {
     if order.explains(count, clues) { order.gives(clue) }
   }
+}
+
+// Whether some complete size order explains the clues, and gives this one too.
+pub spec fn is_possible(count: Count, clues: [Clue], clue: Clue) -> Bool {
+  any order: Order { order.explains(count, clues) and order.gives(clue) }
 }
 
 // A complete order leaves no lid without a bowl, and gives no lid two.

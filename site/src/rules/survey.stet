@@ -2,8 +2,8 @@
 import ./evidence { Evidence, Shelf }
 import ./piece_set { Piles }
 import ./search { Search, covers }
-import ./sizes { Answer, Clue, Count, Order, Piece, Span, full_set, no_sizes, pieces }
-import ./tidying { holder_of, is_sought, shuffle_is_allowed, tidied }
+import ./sizes { Answer, Clue, Count, Order, Piece, Span, are_among, full_set, no_sizes, pieces }
+import ./tidying { holder_of, is_sought, tidy_order }
 
 pub data Survey {
   // How many size orders explain the clues, and one of them.
@@ -16,6 +16,14 @@ pub data Survey {
 }
 
 export fn survey(count: Count, clues: List<Clue>) -> Survey {
+  require are_among(count, clues)
+
+  // It finds an example whenever there is one.
+  claim if result.example is some(order) { order.explains(count, clues) }
+  claim if result.example is none {
+    every order: Order { not order.explains(count, clues) }
+  }
+
   // It never rules out an answer that some complete size order would give.
   claim every order: Order {
     if order.explains(count, clues) { result.includes(order) }
@@ -29,6 +37,10 @@ export fn survey(count: Count, clues: List<Clue>) -> Survey {
     }
   } by {
     untidy_is_found(evidence, search, order, clue)
+  }
+
+  prove every order: Order {
+    if evidence.allows(order) { is_sought(evidence, tidy_order(evidence, order)) }
   }
 
   all = pieces(count)
@@ -111,13 +123,7 @@ proof fn untidy_is_found(evidence: Evidence, search: Search, order: Order, clue:
   claim is_found_for_twins(evidence, search, clue)
 
   count = evidence.count
-  tidy = Order {
-    lids: tidied(evidence.lids, order.lids, count, count),
-    bowls: tidied(evidence.bowls, order.bowls, count, count),
-  }
-
-  shuffle_is_allowed(evidence, order, tidy)
-  prove is_sought(evidence, tidy)
+  tidy = tidy_order(evidence, order)
   lid = holder_of(tidy.lids, count, order.lids[clue.lid])
   bowl = holder_of(tidy.bowls, count, order.bowls[clue.bowl])
   prove tidy.answer(lid, bowl) == clue.answer

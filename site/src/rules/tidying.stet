@@ -38,6 +38,19 @@ pub spec fn holder_of(sizes: [Int], count: Count, size: Int) -> Piece {
   sizes.find(size) else 0
 }
 
+// The ranking after two pieces have traded sizes.
+pub spec fn traded(sizes: List<Int>, count: Count, a: Piece, b: Piece) -> List<Int> {
+  opaque
+
+  require is_ranking(sizes, count), a < count, b < count
+  claim is_ranking(result, count)
+  claim every piece in 0..count {
+    result[piece] == sizes[if piece == a { b } else if piece == b { a } else { piece }]
+  }
+
+  sizes.with_item_at(a, sizes[b]).with_item_at(b, sizes[a])
+}
+
 // The first of a piece's twins, starting at `from`, that is no smaller than it.
 spec fn first_twin(shelf: Shelf, sizes: [Int], piece: Piece, from: Piece) -> Piece {
   opaque
@@ -79,7 +92,7 @@ proof fn shuffles_combine(shelf: Shelf, these: [Int], between: [Int], those: [In
   }
 }
 
-pub spec fn tidied(shelf: Shelf, sizes: List<Int>, count: Count, limit: Size) -> List<Int> {
+spec fn tidied(shelf: Shelf, sizes: List<Int>, count: Count, limit: Size) -> List<Int> {
   opaque
 
   require limit <= count, is_ranking(sizes, count)
@@ -93,7 +106,26 @@ pub spec fn tidied(shelf: Shelf, sizes: List<Int>, count: Count, limit: Size) ->
   next
 }
 
-pub proof fn shuffle_is_allowed(evidence: Evidence, order: Order, shuffled: Order) {
+// The same order, with its twins shuffled into shelf order.
+pub spec fn tidy_order(evidence: Evidence, order: Order) -> Order {
+  opaque
+
+  require evidence.allows(order)
+  claim is_sought(evidence, result)
+  claim is_shuffle(evidence.lids, result.lids, order.lids, evidence.count)
+  claim is_shuffle(evidence.bowls, result.bowls, order.bowls, evidence.count)
+
+  count = evidence.count
+  tidy = Order {
+    lids: tidied(evidence.lids, order.lids, count, count),
+    bowls: tidied(evidence.bowls, order.bowls, count, count),
+  }
+
+  proof shuffle_is_allowed(evidence, order, tidy)
+  tidy
+}
+
+proof fn shuffle_is_allowed(evidence: Evidence, order: Order, shuffled: Order) {
   require evidence.allows(order)
   require is_shuffle(evidence.lids, shuffled.lids, order.lids, evidence.count)
   require is_shuffle(evidence.bowls, shuffled.bowls, order.bowls, evidence.count)
