@@ -44,6 +44,12 @@ pub spec fn Evidence.allows(self, order: Order) -> Bool {
   }
 }
 
+pub spec fn Evidence.leaves_open(self, clue: Clue) -> Bool {
+  opaque
+
+  any order: Order { @allows(order) and order.gives(clue) }
+}
+
 pub fn Evidence.new(count: Count, clues: [Clue]) -> Evidence {
   proved require are_among(count, clues)
   claim result.count == count

@@ -16,6 +16,8 @@ pub type Knowledge {
   claim every order: Order {
     if order.explains(@count, @clues) { @possible.includes(order) }
   }
+  // And no answer is left open unless one would.
+  claim @possible.is_backed(@count, @clues)
 
 pub fn Knowledge.new(count: Count) -> Knowledge {
   claim result.count == count and result.clues.is_empty()
@@ -29,7 +31,6 @@ pub fn Knowledge.after(self, clue: Clue) -> Knowledge? {
   claim if @witness.gives(clue) { result is not none }
   claim (result is not none) == is_possible(@count, @clues, clue)
 
-  if not clue.pair().is_among(@count) { return none }
   clues = @clues + [clue]
   if @witness.gives(clue) {
     is_news = @implied(clue.pair()) is none
@@ -45,17 +46,23 @@ pub fn Knowledge.after(self, clue: Clue) -> Knowledge? {
 }
 
 pub fn Knowledge.allows(self, clue: Clue) -> Bool {
+  claim result == is_possible(@count, @clues, clue)
+
   @possible.allows(clue.lid, clue.bowl, clue.answer)
 }
 
 pub fn Knowledge.open_answers(self, pair: Pair) -> List<Answer> {
+  claim every answer: Answer {
+    result.has(answer) == is_possible(@count, @clues, pair.answered(answer))
+  }
+
   Answer.all.filter(answer => @allows(pair.answered(answer)))
 }
 
 // The pair's answer, if the clues leave it only one.
 pub fn Knowledge.implied(self, pair: Pair) -> Answer? {
-  claim if result is some(answer) and pair.is_among(@count) {
-    implies(@count, @clues, pair.answered(answer))
+  claim every answer: Answer {
+    (result == answer) == implies(@count, @clues, pair.answered(answer))
   }
 
   falls_in = @allows(pair.answered(:falls_in))

@@ -9,6 +9,7 @@ import ./piece_set { PieceSet, Piles, has, is_within, others, plus, union }
 import ./sizes { Answer, Clue, Order, Piece, Span, full_set, is_ranking, no_sizes }
 import ./tidying { holder_of, is_sought, traded }
 
+part proofs/backing
 part proofs/retracing
 part proofs/search
 
@@ -62,6 +63,17 @@ pub spec fn covers(answers: [Piles; full_set], order: Order, from: Int) -> Bool 
   }
 }
 
+// Whether each of these answers is one that some order gives.
+pub spec fn are_backed(evidence: Evidence, answers: [Piles; full_set]) -> Bool {
+  opaque
+
+  every clue: Clue {
+    if clue.bowl < evidence.count and answers[clue.lid].holds(clue.bowl, clue.answer) {
+      evidence.leaves_open(clue)
+    }
+  }
+}
+
 // Whether it remembers an unbroken way through the stages, if there's any order to be found.
 pub spec fn Search.can_retrace(self, evidence: Evidence) -> Bool {
   is_linked(evidence, @ways) and every order: Order {
@@ -70,11 +82,12 @@ pub spec fn Search.can_retrace(self, evidence: Evidence) -> Bool {
 }
 
 pub fn Search.new(evidence: Evidence) -> Search {
-  claim result.can_retrace(evidence)
+  claim result.can_retrace(evidence) and are_backed(evidence, result.answers)
   claim every order: Order {
     if is_sought(evidence, order) { covers(result.answers, order, 0) }
   }
 
+  prove is_draft(evidence, Order.in_a_row(evidence.count), Stage {})
   var search = Search {}
   tidy_orders = search.explore(evidence, Stage {})
   search.orders = tidy_orders * evidence.shuffles()
@@ -84,7 +97,8 @@ pub fn Search.new(evidence: Evidence) -> Search {
 // Returns how many tidy orders go on from this stage.
 fn Search.explore(edit self, evidence: Evidence, stage: Stage) -> Int {
   proved require is_sound(evidence, @ways, @answers), is_linked(evidence, @ways)
-  claim is_sound(evidence, @ways, @answers)
+  proved require is_reached(evidence, stage), are_backed(evidence, @answers)
+  claim is_sound(evidence, @ways, @answers) and are_backed(evidence, @answers)
   claim keeps(old @answers, @answers)
   claim is_explored(evidence, stage, result, @answers)
   claim is_linked(evidence, @ways) and only_adds(old @ways, @ways, stage.filled)
@@ -98,6 +112,7 @@ fn Search.explore(edit self, evidence: Evidence, stage: Stage) -> Int {
     // What's remembered of each stage stays right, and no answer that was found is lost.
     invariant is_sound(evidence, @ways, @answers) and keeps(old @answers, @answers)
     invariant is_linked(evidence, @ways) and only_adds(old @ways, @ways, stage.filled + 1)
+    invariant are_backed(evidence, @answers)
     invariant if total > 0 { has_way_on(evidence, @ways, stage) }
 
     if not stage.is_lid_ready(evidence, lid) {
@@ -115,6 +130,7 @@ fn Search.explore(edit self, evidence: Evidence, stage: Stage) -> Int {
 
       spec before = @answers
       spec remembered = @ways
+      proof step_is_reached(evidence, stage, lid, bowl)
       ways = @explore(evidence, stage.after(lid, bowl))
       spec explored = @answers
       if ways > 0 { @note(stage, lid, bowl) }
@@ -122,6 +138,7 @@ fn Search.explore(edit self, evidence: Evidence, stage: Stage) -> Int {
       proof step_taken(evidence, stage, lid, bowl, total, ways, explored, @answers)
       proof way_stays(evidence, remembered, @ways, stage)
       prove if ways > 0 { is_way_on(evidence, @ways, stage, lid, bowl) }
+      proof note_is_backed(evidence, @ways, stage, lid, bowl, explored, @answers)
       total += ways
     }
   }
@@ -137,6 +154,7 @@ fn Search.explore(edit self, evidence: Evidence, stage: Stage) -> Int {
 fn Search.note(edit self, stage: Stage, lid: Piece, bowl: Piece) {
   claim identical(@ways, old @ways) and keeps(old @answers, @answers)
   claim is_noted(@answers[lid], stage, bowl)
+  claim notes_only(old @answers, @answers, stage, lid, bowl)
 
   size = Span { smallest: stage.filled, largest: stage.filled }
   @lid_spans[lid].include(size)

@@ -1,9 +1,11 @@
 // Works out all that a list of clues leaves possible. The page runs this module as Wasm.
 import ./evidence { Evidence, Shelf }
 import ./piece_set { Piles }
-import ./search { Search, covers }
-import ./sizes { Answer, Clue, Count, Order, Piece, Span, are_among, full_set, no_sizes, pieces }
-import ./tidying { holder_of, is_sought, tidy_order }
+import ./search { Search, are_backed, covers }
+import ./sizes {
+  Answer, Clue, Count, Order, Piece, Span, are_among, full_set, is_possible, no_sizes, pieces,
+}
+import ./tidying { holder_of, is_sought, open_to_twins, tidy_order }
 
 pub data Survey {
   // How many size orders explain the clues, and one of them.
@@ -29,6 +31,9 @@ export fn survey(count: Count, clues: List<Clue>) -> Survey {
     if order.explains(count, clues) { result.includes(order) }
   }
 
+  // Nor does it keep one that no order gives.
+  claim result.is_backed(count, clues)
+
   evidence = Evidence(count, clues)
   search = Search(evidence)
   prove every order: Order {
@@ -41,6 +46,14 @@ export fn survey(count: Count, clues: List<Clue>) -> Survey {
 
   prove every order: Order {
     if evidence.allows(order) { is_sought(evidence, tidy_order(evidence, order)) }
+  }
+
+  prove every clue: Clue {
+    if clue.pair().is_among(count) and is_found_for_twins(evidence, search, clue) {
+      is_possible(count, clues, clue)
+    }
+  } by {
+    found_is_open(evidence, search, clue)
   }
 
   all = pieces(count)
@@ -63,13 +76,21 @@ pub spec fn Survey.includes(self, order: Order) -> Bool {
   }
 }
 
+pub spec fn Survey.is_backed(self, count: Count, clues: [Clue]) -> Bool {
+  every clue: Clue {
+    if @allows(clue.lid, clue.bowl, clue.answer) { is_possible(count, clues, clue) }
+  }
+}
+
 // The search kept twins in shelf order, so what it found for one piece holds for its twins too.
 fn shared_answers(evidence: Evidence, search: Search, lid: Piece) -> Piles {
   claim every bowl in 0..evidence.count { is_piled(evidence, search, lid, bowl, result) }
+  claim has_only_found(evidence, search, lid, result)
 
   var piles = Piles {}
   for bowl in 0..evidence.count {
     invariant every done in 0..bowl { is_piled(evidence, search, lid, done, piles) }
+    invariant has_only_found(evidence, search, lid, piles)
 
     pile_up(evidence, search, lid, bowl, edit piles)
   }
@@ -111,6 +132,34 @@ spec fn is_piled(
     if is_found_for_twins(evidence, search, Clue { lid, bowl, answer }) {
       piles.holds(bowl, answer)
     }
+  }
+}
+
+spec fn has_only_found(evidence: Evidence, search: Search, lid: Piece, piles: Piles) -> Bool {
+  every bowl: Piece {
+    every answer: Answer {
+      if piles.holds(bowl, answer) {
+        bowl < evidence.count and is_found_for_twins(evidence, search, Clue { lid, bowl, answer })
+      }
+    }
+  }
+}
+
+proof fn found_is_open(evidence: Evidence, search: Search, clue: Clue) {
+  require are_backed(evidence, search.answers)
+  require clue.pair().is_among(evidence.count), is_found_for_twins(evidence, search, clue)
+  claim evidence.leaves_open(clue)
+
+  prove every lid in 0..evidence.count {
+    every bowl in 0..evidence.count {
+      if evidence.lids.are_twins(lid, clue.lid)
+          and evidence.bowls.are_twins(bowl, clue.bowl)
+          and search.answers[lid].holds(bowl, clue.answer) {
+        evidence.leaves_open(clue)
+      }
+    }
+  } by {
+    open_to_twins(evidence, Clue { lid, bowl, answer: clue.answer }, clue)
   }
 }
 

@@ -1,4 +1,5 @@
-// The proof that the search loses nothing by keeping to tidy orders. None of this is built.
+// The proof that the search neither loses nor gains an answer by keeping to tidy orders, and
+// sharing what it finds among twins. None of this is built.
 import ./evidence { Evidence, Shelf }
 import ./sizes { Answer, Clue, Count, Order, Piece, is_ranking }
 
@@ -159,4 +160,26 @@ proof fn shuffle_gives(evidence: Evidence, order: Order, shuffled: Order, clue: 
   prove evidence.bowls.seen[bowl].holds(lid, clue.answer)
   prove evidence.lids.seen[lid].holds(bowl, clue.answer)
   prove order.gives(Clue { lid, bowl, answer: clue.answer })
+}
+
+// An answer that's open to one pair is open to their twins, who need only trade sizes with them.
+pub proof fn open_to_twins(evidence: Evidence, found: Clue, clue: Clue) {
+  require evidence.leaves_open(found),
+    clue.pair().is_among(evidence.count),
+    clue.answer == found.answer
+  require evidence.lids.are_twins(found.lid, clue.lid),
+    evidence.bowls.are_twins(found.bowl, clue.bowl)
+  claim evidence.leaves_open(clue)
+
+  prove every order: Order {
+    if evidence.allows(order) and order.gives(found) { evidence.leaves_open(clue) }
+  } by {
+    shuffled = Order {
+      lids: traded(order.lids, evidence.count, found.lid, clue.lid),
+      bowls: traded(order.bowls, evidence.count, found.bowl, clue.bowl),
+    }
+
+    shuffle_is_allowed(evidence, order, shuffled)
+    prove shuffled.gives(clue)
+  }
 }
