@@ -1,11 +1,23 @@
 // How the cupboard chooses its answer.
 import ./knowledge { Knowledge }
-import ./sizes { Answer, Pair, all_pairs }
+import ./sizes {
+  Answer, Clue, Order, Pair, all_pairs, gives_away, is_possible, settles, would_settle,
+}
 
 // An answer that the cupboard has verified, and how many other pairs it would settle.
 pub data Reply { answer: Answer, settles: Int, leaves: Knowledge }
 
 pub fn others_settled(before: Knowledge, after: Knowledge, tried: Pair) -> Int {
+  claim every clue: Clue {
+    if clue.pair() == tried
+        and after.count == before.count
+        and after.clues == before.clues + [clue] {
+      result == gives_away(before.count, before.clues, clue)
+    }
+  } by {
+    count_is_true(before, after, tried, clue)
+  }
+
   all_pairs(before.count)
     .count(pair => pair != tried and after.is_settled(pair) and not before.is_settled(pair))
 }
@@ -20,6 +32,16 @@ pub fn verified_replies(known: Knowledge, tried: Pair) -> List<Reply> {
     if known.after(tried.answered(answer)) is not none {
       result.any(reply => reply.answer == answer)
     }
+  }
+
+  // Those are all of the possible answers, and its counts are the true ones.
+  claim every answer: Answer {
+    result.any(reply => reply.answer == answer)
+      == is_possible(known.count, known.clues, tried.answered(answer))
+  }
+
+  claim every reply in result {
+    reply.settles == gives_away(known.count, known.clues, tried.answered(reply.answer))
   }
 
   // The cupboard is never left without an answer.
@@ -66,4 +88,28 @@ fn is_more_awkward(a: Reply, b: Reply, tried: Pair) -> Bool {
 
   // A dead heat goes by a checkerboard, so that the answers vary though no chance is involved.
   (a.answer == :falls_in) == ((Int(tried.lid) + tried.bowl) % 2 == 0)
+}
+
+proof fn count_is_true(before: Knowledge, after: Knowledge, tried: Pair, clue: Clue) {
+  require clue.pair() == tried, after.count == before.count, after.clues == before.clues + [clue]
+  claim all_pairs(before.count)
+      .count(pair => pair != tried and after.is_settled(pair) and not before.is_settled(pair))
+    == gives_away(before.count, before.clues, clue)
+
+  (count, clues) = (before.count, before.clues)
+  prove every order: Order {
+    order.explains(count, after.clues) == (order.explains(count, clues) and order.gives(clue))
+  }
+
+  prove every pair: Pair {
+    settles(count, after.clues, pair) == would_settle(count, clues, clue, pair)
+  }
+
+  count_same(
+    all_pairs(count),
+    pair => pair != tried and after.is_settled(pair) and not before.is_settled(pair),
+    pair => pair != clue.pair()
+      and would_settle(count, clues, clue, pair)
+      and not settles(count, clues, pair),
+  )
 }

@@ -1,7 +1,7 @@
 // A game, as the list of its turns.
 import ./cupboard { most_awkward, others_settled, verified_replies }
 import ./knowledge { Knowledge }
-import ./sizes { Answer, Clue, Count, Pair, implies }
+import ./sizes { Answer, Clue, Count, Pair, gives_away, implies, is_possible }
 
 // A fit that was already certain taught nothing either, but the lid still had to go on its bowl. So
 // the first time, that's `closing`, and isn't held against the player.
@@ -10,7 +10,51 @@ pub type Verdict = informative | closing | wasted
 // An answer that the cupboard could have given, and how many other pairs it would have settled.
 pub data Choice { answer: Answer, settles: Int }
 
-pub data Turn { clue: Clue, verdict: Verdict, choices: List<Choice>, before: Knowledge }
+// These claims speak only of size orders, so they don't take the search's word for anything.
+pub type Turn {
+  pub readonly clue: Clue,
+  pub readonly verdict: Verdict,
+  pub readonly choices: List<Choice>,
+  pub readonly before: Knowledge,
+}
+  // No possible answer would have settled fewer other pairs.
+  claim is_awkward(@before.count, @before.clues, @clue)
+  // A lid fits only if every possible miss would have settled more.
+  claim if @clue.answer == :fits { beats_every_miss(@before.count, @before.clues, @clue) }
+  // The choices are all of the possible answers, each with what it would have settled.
+  claim are_the_choices(@before.count, @before.clues, @clue.pair(), @choices)
+  // A try is called useful exactly if its answer wasn't implied. Any other is wasted, unless it put
+  // a lid on for the first time.
+  claim (@verdict != :informative) == implies(@before.count, @before.clues, @clue)
+  claim if @verdict != :informative {
+    (@verdict == :closing) == (@clue.answer == :fits and not @before.clues.has(@clue))
+  }
+
+spec fn is_awkward(count: Count, clues: [Clue], given: Clue) -> Bool {
+  every other: Clue {
+    if other.pair() == given.pair() and is_possible(count, clues, other) {
+      gives_away(count, clues, given) <= gives_away(count, clues, other)
+    }
+  }
+}
+
+spec fn beats_every_miss(count: Count, clues: [Clue], given: Clue) -> Bool {
+  every miss: Clue {
+    if miss.pair() == given.pair() and miss.answer != :fits and is_possible(count, clues, miss) {
+      gives_away(count, clues, given) < gives_away(count, clues, miss)
+    }
+  }
+}
+
+spec fn are_the_choices(count: Count, clues: [Clue], tried: Pair, choices: [Choice]) -> Bool {
+  (every answer: Answer {
+    choices.any(choice => choice.answer == answer)
+      == is_possible(count, clues, tried.answered(answer))
+  })
+    and (every choice in choices {
+      choice.settles == gives_away(count, clues, tried.answered(choice.answer))
+    })
+}
 
 pub type Game { pub readonly turns: List<Turn>, pub readonly known: Knowledge }
   // The size order that `known` vouches for explains the answer of every turn.

@@ -1,5 +1,7 @@
 // All that the cupboard's answers have given away so far.
-import ./sizes { Answer, Clue, Count, Order, Pair, Piece, all_pairs, implies, is_possible, pieces }
+import ./sizes {
+  Answer, Clue, Count, Order, Pair, Piece, all_pairs, implies, is_possible, pieces, settles,
+}
 import ./survey { Survey, survey }
 
 // `witness` is the cupboard's proof of good faith. It isn't the secret order, since there is none:
@@ -78,7 +80,11 @@ table only_answer(falls_in: Bool, fits: Bool, overhangs: Bool) -> Answer? {
   _     | _     | _     => none
 }
 
-pub fn Knowledge.is_settled(self, pair: Pair) -> Bool { @implied(pair) is not none }
+pub fn Knowledge.is_settled(self, pair: Pair) -> Bool {
+  claim result == settles(@count, @clues, pair)
+
+  @implied(pair) is not none
+}
 
 pub fn Knowledge.open_pairs(self) -> List<Pair> {
   all_pairs(@count).filter(pair => not @is_settled(pair))

@@ -42,7 +42,24 @@ pub fn pieces(count: Count) -> List<Piece> {
 }
 
 pub fn all_pairs(count: Count) -> List<Pair> {
-  pieces(count).flat_map(lid => pieces(count).map(bowl => Pair { lid, bowl }))
+  claim every pair: Pair { result.has(pair) == pair.is_among(count) }
+  claim every at, pair in result { not result[..at].has(pair) }
+
+  var all = List<Pair>()
+  for lid in 0..count {
+    invariant every pair: Pair { all.has(pair) == (pair.lid < lid and pair.bowl < count) }
+
+    for bowl in 0..count {
+      invariant every pair: Pair {
+        all.has(pair)
+          == ((pair.lid < lid and pair.bowl < count) or (pair.lid == lid and pair.bowl < bowl))
+      }
+
+      all.push(Pair { lid, bowl })
+    }
+  }
+
+  all
 }
 
 pub fn Pair.is_among(self, count: Count) -> Bool { @lid < count and @bowl < count }
@@ -99,6 +116,31 @@ pub spec fn implies(count: Count, clues: [Clue], clue: Clue) -> Bool {
 // Whether some complete size order explains the clues, and gives this one too.
 pub spec fn is_possible(count: Count, clues: [Clue], clue: Clue) -> Bool {
   any order: Order { order.explains(count, clues) and order.gives(clue) }
+}
+
+// Whether the clues leave the pair just one answer.
+pub spec fn settles(count: Count, clues: [Clue], pair: Pair) -> Bool {
+  any answer: Answer { implies(count, clues, pair.answered(answer)) }
+}
+
+// Whether they would with one more clue.
+pub spec fn would_settle(count: Count, clues: [Clue], clue: Clue, pair: Pair) -> Bool {
+  any answer: Answer {
+    every order: Order {
+      if order.explains(count, clues) and order.gives(clue) { order.gives(pair.answered(answer)) }
+    }
+  }
+}
+
+// How many other pairs one more clue would settle.
+pub spec fn gives_away(count: Count, clues: [Clue], clue: Clue) -> Int {
+  opaque
+
+  all_pairs(count).count(
+    pair => pair != clue.pair()
+      and would_settle(count, clues, clue, pair)
+      and not settles(count, clues, pair)
+  )
 }
 
 // A complete order leaves no lid without a bowl, and gives no lid two.
