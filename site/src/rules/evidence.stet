@@ -1,4 +1,5 @@
 // The clues, filed under each lid and each bowl, which is how the search needs them.
+import ./counting { next_shuffles, shuffles_are_rankings, shuffles_left, twelve_factorial }
 import ./piece_set { PieceSet, Piles, has, plus }
 import ./sizes { Answer, Clue, Count, Order, Piece, are_among, full_set, is_ranking }
 
@@ -10,7 +11,7 @@ pub type Shelf {
 }
   claim every piece: Piece {
     every twin: Piece {
-      if has(@earlier_twins[piece], twin) { twin < piece and @seen[twin] == @seen[piece] }
+      has(@earlier_twins[piece], twin) == (twin < piece and @seen[twin] == @seen[piece])
     }
   }
 
@@ -75,6 +76,10 @@ fn Shelf.new(seen: [Piles; full_set]) -> Shelf {
 }
 
 fn twins_before(seen: [Piles; full_set], piece: Piece) -> PieceSet {
+  claim every twin: Piece {
+    has(result, twin) == (twin < piece and seen[twin] == seen[piece])
+  }
+
   var twins: PieceSet = 0
   for other in 0..piece {
     if seen[other] == seen[piece] { twins = plus(twins, other) }
@@ -84,11 +89,24 @@ fn twins_before(seen: [Piles; full_set], piece: Piece) -> PieceSet {
 }
 
 // How many ways the twins can trade sizes among themselves.
-pub fn Evidence.shuffles(self) -> Int { @lids.shuffles(@count) * @bowls.shuffles(@count) }
+pub fn Evidence.shuffles(self) -> Int {
+  claim result == shuffles_left(@lids, 0, @count) * shuffles_left(@bowls, 0, @count)
+
+  @lids.shuffles(@count) * @bowls.shuffles(@count)
+}
 
 fn Shelf.shuffles(self, count: Count) -> Int {
+  claim result == shuffles_left(self, 0, count) and 1 <= result <= twelve_factorial
+
   var ways = 1
-  for piece in 0..count { ways *= @earlier_twins[piece].count_ones() + 1 }
+  for piece in 0..count {
+    invariant ways == shuffles_left(self, 0, piece) and ways <= twelve_factorial
+
+    proof next_shuffles(self, piece)
+    proof shuffles_are_rankings(self, 0, piece + 1)
+    ways *= @earlier_twins[piece].count_ones() + 1
+  }
+
   ways
 }
 

@@ -3,6 +3,9 @@ import ./cupboard { most_awkward, others_settled, verified_replies }
 import ./knowledge { Knowledge }
 import ./sizes { Answer, Clue, Count, Pair, gives_away, implies, is_possible }
 
+// This covers all that a try calls, down to the search's totals and the depth of its recursion.
+must not panic
+
 // A fit that was already certain taught nothing either, but the lid still had to go on its bowl. So
 // the first time, that's `closing`, and isn't held against the player.
 pub type Verdict = informative | closing | wasted
@@ -78,6 +81,7 @@ pub fn Game.new(count: Count) -> Game {
 
 pub fn Game.try_on(edit self, tried: Pair) {
   require tried.is_among(@known.count)
+  claim terminates
   claim @turns.size == old @turns.size + 1 and @turns[..old @turns.size] == old @turns
   claim @turns[old @turns.size].clue.pair() == tried and @known.count == old @known.count
 

@@ -4,12 +4,17 @@
 // each to one lid and one bowl. What may come next depends only on which pieces have a size so far,
 // so each such stage is explored once. It also keeps to tidy orders, in which twins take their
 // sizes in shelf order, since every other order is a tidy one with its twins shuffled.
+import ./counting {
+  Limit, bound_scales, is_next, rankings_add_up, rankings_before, rankings_from, rankings_left,
+  shuffles_are_rankings, shuffles_left, twelve_factorial,
+}
 import ./evidence { Evidence }
 import ./piece_set { PieceSet, Piles, has, is_within, others, plus, union }
 import ./sizes { Answer, Clue, Order, Piece, Span, full_set, is_ranking, no_sizes }
 import ./tidying { holder_of, is_sought, traded }
 
 part proofs/backing
+part proofs/bounding
 part proofs/retracing
 part proofs/search
 
@@ -17,6 +22,8 @@ part proofs/search
 data Stage { filled: u8 = 0, lids: PieceSet = 0, bowls: PieceSet = 0 }
 
 fn Stage.after(self, lid: Piece, bowl: Piece) -> Stage {
+  require @filled < full_set
+
   Stage { filled: @filled + 1, lids: plus(@lids, lid), bowls: plus(@bowls, bowl) }
 }
 
@@ -94,25 +101,35 @@ pub fn Search.new(evidence: Evidence) -> Search {
   search
 }
 
+// What the search keeps true as it goes: it has missed no order, made up no answer, left no gap in
+// the way to an example, and counted no more than can be. Each has its file in proofs/.
+spec fn is_right(evidence: Evidence, ways: Map<Int, Int>, answers: [Piles; full_set]) -> Bool {
+  is_sound(evidence, ways, answers)
+    and are_backed(evidence, answers)
+    and is_linked(evidence, ways)
+    and are_bounded(evidence, ways)
+}
+
 // Returns how many tidy orders go on from this stage.
 fn Search.explore(edit self, evidence: Evidence, stage: Stage) -> Int {
-  proved require is_sound(evidence, @ways, @answers), is_linked(evidence, @ways)
-  proved require is_reached(evidence, stage), are_backed(evidence, @answers)
-  claim is_sound(evidence, @ways, @answers) and are_backed(evidence, @answers)
-  claim keeps(old @answers, @answers)
-  claim is_explored(evidence, stage, result, @answers)
-  claim is_linked(evidence, @ways) and only_adds(old @ways, @ways, stage.filled)
+  require stage.filled <= evidence.count
+  proved require is_right(evidence, @ways, @answers), is_reached(evidence, stage)
+  decreases full_set - Int(stage.filled)
+  claim is_right(evidence, @ways, @answers)
+  claim keeps(old @answers, @answers) and only_adds(old @ways, @ways, stage.filled)
+  claim is_explored(evidence, stage, result, @answers) and is_bounded(evidence, stage, result)
   claim (result > 0) == leads_on(evidence, @ways, stage)
 
+  proof room_is_shared(evidence, stage)
   if stage.filled >= evidence.count { return 1 }
   if @ways.get(stage.key()) is some(ways) { return ways }
 
   var total = 0
   for lid in 0..evidence.count {
     // What's remembered of each stage stays right, and no answer that was found is lost.
-    invariant is_sound(evidence, @ways, @answers) and keeps(old @answers, @answers)
-    invariant is_linked(evidence, @ways) and only_adds(old @ways, @ways, stage.filled + 1)
-    invariant are_backed(evidence, @answers)
+    invariant is_right(evidence, @ways, @answers) and keeps(old @answers, @answers)
+    invariant only_adds(old @ways, @ways, stage.filled + 1)
+    invariant is_bounded_up_to(evidence, stage, lid, 0, total)
     invariant if total > 0 { has_way_on(evidence, @ways, stage) }
 
     if not stage.is_lid_ready(evidence, lid) {
@@ -121,6 +138,7 @@ fn Search.explore(edit self, evidence: Evidence, stage: Stage) -> Int {
     }
 
     for bowl in 0..evidence.count {
+      invariant is_bounded_up_to(evidence, stage, lid, bowl, total)
       invariant is_explored_up_to(evidence, stage, lid, bowl, total, @answers)
 
       if not stage.is_bowl_ready(evidence, bowl) or not can_pair(evidence, lid, bowl) {
@@ -139,6 +157,7 @@ fn Search.explore(edit self, evidence: Evidence, stage: Stage) -> Int {
       proof way_stays(evidence, remembered, @ways, stage)
       prove if ways > 0 { is_way_on(evidence, @ways, stage, lid, bowl) }
       proof note_is_backed(evidence, @ways, stage, lid, bowl, explored, @answers)
+      proof step_has_room(evidence, stage, lid, bowl, total, ways)
       total += ways
     }
   }
@@ -146,12 +165,14 @@ fn Search.explore(edit self, evidence: Evidence, stage: Stage) -> Int {
   proof all_steps_explored(evidence, stage, total, @answers)
   spec later_stages = @ways
   @ways[stage.key()] = total
+  proof stay_bounded(evidence, later_stages, @ways, stage)
   proof stays_linked(evidence, later_stages, @ways, stage)
   total
 }
 
 // Records that some order gives the next size to this lid and this bowl.
 fn Search.note(edit self, stage: Stage, lid: Piece, bowl: Piece) {
+  require stage.filled < full_set
   claim identical(@ways, old @ways) and keeps(old @answers, @answers)
   claim is_noted(@answers[lid], stage, bowl)
   claim notes_only(old @answers, @answers, stage, lid, bowl)

@@ -1,8 +1,6 @@
 import ./model { SmallCount, clues_of, orders_giving, within }
 import ./sizes { Clue }
 
-const twelve_factorial = 479_001_600
-
 fn orders_after(clues: Str) -> Int { Search(Evidence(12, clues_of(clues))).orders }
 
 test "the counts for a full set are the ones that arithmetic gives" {

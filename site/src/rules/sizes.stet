@@ -21,8 +21,11 @@ pub data Clue { lid: Piece, bowl: Piece, answer: Answer }
 // The size of each lid and of each bowl, where 0 is the smallest.
 pub data Order { lids: List<Int>, bowls: List<Int> }
 
+// A size, or in an empty span, just beyond the sizes.
+pub type SpanEnd = Int where -1 <= it <= full_set
+
 // The smallest and the largest size that a piece might have.
-pub data Span { smallest: Int, largest: Int }
+pub data Span { smallest: SpanEnd, largest: SpanEnd }
 
 pub const no_sizes = Span { smallest: full_set, largest: -1 }
 
