@@ -38,3 +38,16 @@ test "a touch that's interrupted is no try, and tapping still works" {
   tab.tap("Bowl 5")
   expect caption(tab) == "Lid B overhangs bowl 5"
 }
+
+test "a lid that's being carried as a new game starts is no try, even on a bowl that has gone" {
+  tab = open_tab("/")
+  tab.point_at("Lid B", 20.0, 60.0)
+  tab.pointer_down()
+  tab.point_at(each("Bowl 12", "Bowl 4"), 20.0, 60.0)
+  tab.press_in("New game", "enter")
+  tab.press_in("4 bowls", "enter")
+  expect tab.count(css(".piece.bowl")) == 4
+  tab.pointer_up()
+  expect caption(tab) == "Pick up a lid"
+  expect tab.count(css(".close-up .tried, .carried, .aimed-at")) == 0
+}

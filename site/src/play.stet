@@ -61,7 +61,7 @@ pub fn try_pair(pair: Pair) {
 }
 
 fn make_try(pair: Pair) {
-  @game.try_on(pair)
+  if not @game.attempt(pair) { return }
   if @turn is some(turn) { clinks.play(turn.clue.answer) }
   @needs_a_lid = false
   saving.save(@dishes, @game, @is_helped)

@@ -25,8 +25,7 @@ pub fn save(dishes: Dishes, game: Game, is_helped: Bool) {
 pub fn SavedGame.replayed(self) -> Game {
   var game = Game(@dishes.count)
   for pair in @tries {
-    if game.known.is_finished() or not pair.is_among(@dishes.count) { break }
-    game.try_on(pair)
+    if not game.attempt(pair) { break }
   }
 
   game

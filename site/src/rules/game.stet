@@ -79,8 +79,20 @@ pub fn Game.new(count: Count) -> Game {
   Game { turns: [], known: Knowledge(count) }
 }
 
+// Makes the try, unless the game is over or its set has no such pieces.
+pub fn Game.attempt(edit self, tried: Pair) -> Bool {
+  claim terminates
+  claim result == (tried.is_among(old @known.count) and not old @known.is_finished())
+  claim if result { @turns.size == old @turns.size + 1 } else { identical(self, old self) }
+
+  if @known.is_finished() or not tried.is_among(@known.count) { return false }
+  @try_on(tried)
+  true
+}
+
 pub fn Game.try_on(edit self, tried: Pair) {
   require tried.is_among(@known.count)
+  proved require tried.is_among(@known.count)  // So no caller on the page can fail that test.
   claim terminates
   claim @turns.size == old @turns.size + 1 and @turns[..old @turns.size] == old @turns
   claim @turns[old @turns.size].clue.pair() == tried and @known.count == old @known.count

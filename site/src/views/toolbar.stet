@@ -4,12 +4,14 @@ import widgets/dialog
 import widgets/menus
 import ./help { Help }
 import ../clinks
+import ../dragging
 import ../play
 import ../rules/rivals { Dishes, Rival, score }
 
 action start_over(dishes: Dishes) {
   skip if running
 
+  dragging.cancel()
   play.put_down()
   if not play.is_finished and not play.game.turns.is_empty() {
     detail = "The tries that have been made so far will be lost."
