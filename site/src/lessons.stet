@@ -1,7 +1,8 @@
 // What each try taught, for looking back over a finished game.
 import fields
-import ./rules/chains { chain_for, ends, step_up }
+import ./rules/chains { ends, step_up }
 import ./rules/game { Game, Turn, Verdict }
+import ./rules/reasons { cited_tries, giveaways }
 import ./rules/sizes { Clue }
 import ./words
 
@@ -31,9 +32,6 @@ pub table verdict_name(verdict: Verdict) -> Str {
   :wasted      => "Wasted"
 }
 
-// The earlier answers that made a wasted try's answer certain, if they form a plain chain.
-pub fn giveaways(turn: Turn) -> List<Clue> { chain_for(turn.clue, turn.before.clues) else [] }
-
 fn explain(turn: Turn) -> Text {
   match turn.verdict {
     :informative => explain_choice(turn)
@@ -52,12 +50,11 @@ fn explain_choice(turn: Turn) -> Text {
 }
 
 fn explain_waste(turn: Turn) -> Text {
-  chain = giveaways(turn)
-  numbers = chain.filter_map(clue => turn.before.clues.find(clue)).sorted().map(at => "{at + 1}")
+  numbers = cited_tries(turn).map(number => "{number}")
   match numbers {
     [] => "By elimination: any other answer would have left some lid without a bowl."
     [only] => "It repeats try {only}."
-    else => "Tries {numbers.join(", ")} had shown that {spell_out(turn.clue, chain)}."
+    else => "Tries {numbers.join(", ")} had shown that {spell_out(turn.clue, giveaways(turn))}."
   }
 }
 

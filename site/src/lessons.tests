@@ -1,4 +1,6 @@
 import test_tabs { BrowserTab, css }
+import ./rules/model { answer_in, clues_of, orders_giving }
+import ./rules/sizes { Pair, all_pairs }
 import ./steps { caption, careless_game, figures, four_bowls, make_tries, quick_game }
 
 with test_tabs
@@ -59,4 +61,61 @@ test "the past can't be played in, and a new game leaves it" {
   for button in ["New game", "12 bowls", "Lid L on bowl 12"] { tab.click(button) }
   expect figures(tab)[..2] == ["1", "0 of 12"]
   expect tab.count(css("#timeline")) == 0
+}
+
+// Reads a chain such as "4 < A = 3" back into the answers that it states.
+fn stated_answers(marks: [Str]) -> List<Clue> {
+  var stated = List<Clue>()
+  for at in 1..marks.size by 2 {
+    (left, sign, right) = (marks[at - 1], marks[at], marks[at + 1])
+    expect sign == "<" or sign == "="
+    stated += clues_of(
+      if left[0].is_digit() {
+        "{right}{sign.replace("<", ">")}{left}"
+      } else {
+        "{left}{sign}{right}"
+      }
+    )
+  }
+
+  stated
+}
+
+// Checks the words that the player reads against the model.
+fn expect_true_reason(why: Str, earlier: [Clue], clue: Clue) {
+  if earlier.find(clue) is some(at) {
+    expect why == "It repeats try {at + 1}."
+    return
+  }
+
+  var grounds: List<Clue> = earlier
+  if why.cut_text(" had shown that ") is (tries, some(chain)) {
+    numbers = tries.replace(",", "").words().list().filter_map(word => word.to_int())
+    expect numbers == numbers.sorted()
+    grounds = numbers.map(number => earlier[number - 1])
+    marks = chain[..chain.size - 1].split(' ').list()
+    stated = stated_answers(marks)
+    expect stated.size == grounds.size and Set.of(stated) == Set.of(grounds)
+    expect stated_answers([marks[0], "<", marks[marks.size - 1]]) == [clue]
+  } else {
+    expect why.starts_with("By elimination")
+  }
+
+  expect orders_giving(4, grounds)
+    .all(order => answer_in(order, clue.lid, clue.bowl) == clue.answer)
+}
+
+// Going on to try every pair makes sure of tries that are wasted in each way.
+test "in any game, the tries that a reason cites say what it states, and imply the answer" (
+  drawn: [Pair; 8],
+) {
+  var game = Game(4)
+  for pair in drawn { game.try_on(Pair { lid: pair.lid % 4, bowl: pair.bowl % 4 }) }
+  for pair in all_pairs(4) { game.try_on(pair) }
+  for at, lesson in lessons_of(game) {
+    expect lesson.number == at + 1 and lesson.verdict == game.turns[at].verdict
+    if lesson.verdict == :wasted {
+      expect_true_reason(lesson.why, game.known.clues[..at], game.known.clues[at])
+    }
+  }
 }

@@ -91,6 +91,12 @@ pub proof fn chain_implies(count: Count, goal: Clue, clues: [Clue], chain: List<
   prove goal.pair().is_among(count) and (goal.answer == :fits) == are_fits(chain)
 }
 
+// No chain is empty, and a chain of one clue is about the same pair as its goal.
+pub proof fn short_chain(goal: Clue, clues: [Clue], chain: [Clue]) {
+  require is_chain_for(goal, clues, chain)
+  claim chain.size > 1 or (chain.size == 1 and chain[0].pair() == goal.pair())
+}
+
 // The clues without those that a chain of the others has overtaken.
 pub fn essential(clues: [Clue]) -> List<Clue> {
   var kept: List<Clue> = clues

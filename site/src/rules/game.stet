@@ -20,6 +20,8 @@ pub type Turn {
   pub readonly choices: List<Choice>,
   pub readonly before: Knowledge,
 }
+  // Some size order gives this answer, and all of the earlier ones.
+  claim is_possible(@before.count, @before.clues, @clue)
   // No possible answer would have settled fewer other pairs.
   claim is_awkward(@before.count, @before.clues, @clue)
   // A lid fits only if every possible miss would have settled more.

@@ -1,9 +1,9 @@
 // The player's knowledge as threads between pieces, which tighten into one line.
 import viewport
-import ../lessons { giveaways }
 import ../play
 import ../rules/chains { Item, ends }
 import ../rules/layout { Layout, span_of }
+import ../rules/reasons { giveaways }
 import ../rules/sizes { Clue, pieces }
 import ../words
 import ./frame { Frame, Point }
