@@ -97,11 +97,33 @@ pub proof fn short_chain(goal: Clue, clues: [Clue], chain: [Clue]) {
   claim chain.size > 1 or (chain.size == 1 and chain[0].pair() == goal.pair())
 }
 
+// Whether `kept` leaves no order that `clues` rule out, so long as the clues leave any.
+pub spec fn says_as_much(kept: [Clue], clues: [Clue]) -> Bool {
+  opaque
+
+  every count: Count {
+    every witness: Order {
+      every order: Order {
+        if witness.explains(count, clues) and order.explains(count, kept) {
+          order.explains(count, clues)
+        }
+      }
+    }
+  }
+}
+
 // The clues without those that a chain of the others has overtaken.
 pub fn essential(clues: [Clue]) -> List<Clue> {
+  claim every clue in result { clues.has(clue) }
+  claim says_as_much(result, clues)
+
   var kept: List<Clue> = clues
   for at in reverse 0..clues.size {
+    invariant says_as_much(kept, clues) and every clue in kept { clues.has(clue) }
+
+    spec before = kept
     clue = kept.remove(at)
+    proof shortcut_can_go(clues, before, kept, clue)
     if chain_for(clue, kept) is none { kept.insert(at, clue) }
   }
 

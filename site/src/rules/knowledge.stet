@@ -98,6 +98,10 @@ pub fn Knowledge.is_tried(self, pair: Pair) -> Bool { @seen(pair) is not none }
 
 // The bowl that this lid has been seen to fit.
 pub fn Knowledge.bowl_under(self, lid: Piece) -> Piece? {
+  claim every bowl: Piece {
+    (result == bowl) == @clues.has(Clue { lid, bowl, answer: :fits })
+  }
+
   @clues.first_where(clue => clue.lid == lid and clue.answer == :fits)?.bowl
 }
 
@@ -107,4 +111,8 @@ pub fn Knowledge.lid_on(self, bowl: Piece) -> Piece? {
 
 pub fn Knowledge.lids_on(self) -> Int { pieces(@count).count(lid => @bowl_under(lid) is not none) }
 
-pub fn Knowledge.is_finished(self) -> Bool { @lids_on() == @count }
+pub fn Knowledge.is_finished(self) -> Bool {
+  claim result == every lid in 0..@count { @bowl_under(lid) is not none }
+
+  @lids_on() == @count
+}

@@ -3,7 +3,7 @@
 // threads clear.
 import ./chains { Item, ends, essential }
 import ./knowledge { Knowledge }
-import ./sizes { Clue, Span }
+import ./sizes { Clue, Order, Span }
 
 const sweeps = 3
 
@@ -23,6 +23,19 @@ pub type Layout {
   pub readonly lanes: Int,
   pub readonly threads: List<Clue>,
   knots: List<Knot>,
+}
+  // Each thread is a miss that the player has seen.
+  claim every thread in @threads { @known.clues.has(thread) and thread.answer != :fits }
+  // With the lids that sit on their bowls, the threads say all that the answers did.
+  claim every order: Order {
+    (order.explains(@known.count, @threads) and keeps_lids_on(order, @known))
+      == order.explains(@known.count, @known.clues)
+  }
+
+spec fn keeps_lids_on(order: Order, known: Knowledge) -> Bool {
+  every lid in 0..known.count {
+    if known.bowl_under(lid) is some(bowl) { order.gives(Clue { lid, bowl, answer: :fits }) }
+  }
 }
 
 // Pieces stay near their lanes in `previous`, so that the eye can follow them.

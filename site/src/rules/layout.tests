@@ -1,6 +1,7 @@
 import ./game { Game }
-import ./model { knowing }
-import ./sizes { Pair }
+import ./model { knowing, orders_giving }
+import ./sizes { Pair, all_pairs }
+import ./survey { survey }
 
 fn expect_readable(layout: Layout) {
   for knot in layout.knots {
@@ -21,6 +22,41 @@ test "no pieces overlap, and every thread runs from small to large" (drawn: [Pai
     game.try_on(Pair { lid: pair.lid % 6, bowl: pair.bowl % 6 })
     layout = Layout(game.known, previous: layout)
     expect_readable(layout)
+  }
+}
+
+// What a reader would take from the picture: a lid on a bowl fits it, and the left end of a thread
+// is the smaller.
+fn read_off(layout: Layout) -> List<Clue> {
+  var clues = List<Clue>()
+  for pair in all_pairs(layout.known.count) {
+    lid = layout.spot_of(:lid(pair.lid)) else continue
+    bowl = layout.spot_of(:bowl(pair.bowl)) else continue
+    if lid == bowl { clues.push(pair.answered(:fits)) }
+    if layout.threads.any(thread => thread.pair() == pair) {
+      clues.push(pair.answered(if lid.column < bowl.column { :falls_in } else { :overhangs }))
+    }
+  }
+
+  clues
+}
+
+test "the picture leaves the same orders as the answers, and has no thread that others overtook" (
+  drawn: [Pair; 10],
+) {
+  var game = Game(4)
+  for pair in drawn {
+    game.try_on(Pair { lid: pair.lid % 4, bowl: pair.bowl % 4 })
+    layout = Layout(game.known)
+    shown = read_off(layout)
+    orders = orders_giving(4, game.known.clues)
+    expect orders_giving(4, shown) == orders
+    expect Set.of(layout.threads).size == layout.threads.size
+
+    // A thread that follows only by elimination stays. With four spare pairs, none does.
+    for thread in layout.threads {
+      expect survey(8, shown.filter(clue => clue != thread)).orders > survey(8, shown).orders
+    }
   }
 }
 

@@ -55,3 +55,26 @@ proof fn chain_climbs(order: Order, chain: [Clue], from: Item, to: Item) {
     chain_climbs(order, chain[..chain.size - 1], from, before)
   }
 }
+
+proof fn shortcut_can_go(clues: [Clue], before: [Clue], after: [Clue], shortcut: Clue) {
+  require says_as_much(before, clues), clues.has(shortcut)
+  require every clue in before { clue == shortcut or after.has(clue) }
+  require every clue in after { clues.has(clue) }
+  claim every chain: List<Clue> {
+    if is_chain_for(shortcut, after, chain) { says_as_much(after, clues) }
+  } by {
+    prove every count: Count {
+      every witness: Order {
+        every order: Order {
+          if witness.explains(count, clues) and order.explains(count, after) {
+            order.explains(count, before)
+          }
+        }
+      }
+    } by {
+      prove witness.explains(count, chain) and witness.gives(shortcut)
+      prove order.explains(count, chain)
+      chain_implies(count, shortcut, after, chain)
+    }
+  }
+}
