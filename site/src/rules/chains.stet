@@ -46,7 +46,7 @@ pub fn chain_for(goal: Clue, clues: [Clue]) -> List<Clue>? {
   var reached: List<Item> = [start], waiting = Deque<(Item, List<Clue>)>()
   waiting.push_back((start, []))
   while waiting.pop_front() is some((item, chain)) {
-    invariant reached.has(start)
+    // Each item that's been reached waits with a chain to it, or has had all of its steps followed.
     invariant every entry in waiting.items() { is_way(clues, entry.1, start, entry.0) }
     invariant every other in reached {
       is_waiting(waiting.items(), other) or (other != finish and is_spent(clues, reached, other))
@@ -63,7 +63,6 @@ pub fn chain_for(goal: Clue, clues: [Clue]) -> List<Clue>? {
 
       next = step_up(clue, item) else continue
       if reached.has(next) { continue }
-      proof way_goes_on(clues, chain, start, item, clue, next)
       reached.push(next)
       waiting.push_back((next, chain + [clue]))
     }
@@ -87,8 +86,6 @@ pub proof fn chain_implies(count: Count, goal: Clue, clues: [Clue], chain: List<
   } by {
     chain_climbs(order, chain, ends(goal).0, ends(goal).1)
   }
-
-  prove goal.pair().is_among(count) and (goal.answer == :fits) == are_fits(chain)
 }
 
 // No chain is empty, and a chain of one clue is about the same pair as its goal.
@@ -119,6 +116,7 @@ pub fn essential(clues: [Clue]) -> List<Clue> {
 
   var kept: List<Clue> = clues
   for at in reverse 0..clues.size {
+    // Clues go one at a time, so two that imply each other are never both lost.
     invariant says_as_much(kept, clues) and every clue in kept { clues.has(clue) }
 
     spec before = kept

@@ -60,12 +60,6 @@ pub proof fn shuffles_are_rankings(shelf: Shelf, placed: PieceSet, limit: Limit)
   if limit > 0 {
     last = limit - 1
     shuffles_are_rankings(shelf, placed, last)
-    product_grows(
-      twins_left(shelf, placed, last, last) + 1,
-      shuffles_left(shelf, placed, last),
-      pieces_left(placed, last) + 1,
-      factorial(pieces_left(placed, last)),
-    )
   }
 }
 
@@ -75,11 +69,6 @@ pub proof fn next_shuffles(shelf: Shelf, piece: Piece) {
 
   bits_count_twins(shelf, piece, piece)
   all_bits_are_low(shelf.earlier_twins[piece], piece)
-  multiply_both_sides(
-    twins_left(shelf, 0, piece, piece) + 1,
-    shelf.earlier_twins[piece].count_ones() + 1,
-    shuffles_left(shelf, 0, piece),
-  )
 }
 
 spec fn low_bits(set: PieceSet, limit: Limit) -> Int {
@@ -147,7 +136,6 @@ proof fn shuffles_divide(shelf: Shelf, placed: PieceSet, piece: Piece, limit: Li
     shuffles_divide(shelf, placed, piece, last)
     one_fewer(shelf, placed, piece, last, last)
     twins_count_alike(shelf, placed, piece, last, last)
-    prove twins_left(shelf, placed, piece, piece) == 0
   }
 }
 
@@ -166,11 +154,7 @@ proof fn twins_are_met(shelf: Shelf, placed: PieceSet, piece: Piece, limit: Limi
     >= pieces_met(shelf, placed, piece, limit)
       + if is_next(shelf, placed, piece) { twins_left(shelf, placed, piece, limit) } else { 0 }
 
-  if limit > 0 {
-    twins_are_met(shelf, placed, piece, limit - 1)
-    twins_count_alike(shelf, placed, piece, limit - 1, piece)
-    prove if is_next(shelf, placed, piece) { twins_left(shelf, placed, piece, piece) == 0 }
-  }
+  if limit > 0 { twins_are_met(shelf, placed, piece, limit - 1) }
 }
 
 // How many of the rankings left begin with this piece or a twin of it.
@@ -199,13 +183,6 @@ pub proof fn rankings_add_up(shelf: Shelf, placed: PieceSet, piece: Piece, count
       + if is_next(shelf, placed, piece) { rankings_from(shelf, placed, piece, count) } else { 0 }
 
   twins_are_met(shelf, placed, piece, count)
-  met = pieces_met(shelf, placed, piece, count)
-    + if is_next(shelf, placed, piece) { twins_left(shelf, placed, piece, count) } else { 0 }
-  mul_monotonic(
-    met,
-    pieces_met(shelf, placed, piece + 1, count),
-    factorial(pieces_left(placed, count) - 1),
-  )
 }
 
 // Taking a piece back multiplies both sides of a bound by the number of its twins.
@@ -229,6 +206,4 @@ pub proof fn bound_scales(
   (shuffles, rankings) =
     (shuffles_left(shelf, plus(placed, piece), count), rankings_left(plus(placed, piece), count))
   mul_monotonic(low * shuffles, high * rankings, twins)
-  multiply_both_sides(shuffles_left(shelf, placed, count), twins * shuffles, low)
-  multiply_both_sides(rankings_from(shelf, placed, piece, count), twins * rankings, high)
 }

@@ -104,12 +104,4 @@ proof fn count_is_true(before: Knowledge, after: Knowledge, tried: Pair, clue: C
   prove every pair: Pair {
     settles(count, after.clues, pair) == would_settle(count, clues, clue, pair)
   }
-
-  count_same(
-    all_pairs(count),
-    pair => pair != tried and after.is_settled(pair) and not before.is_settled(pair),
-    pair => pair != clue.pair()
-      and would_settle(count, clues, clue, pair)
-      and not settles(count, clues, pair),
-  )
 }

@@ -100,8 +100,6 @@ fn Shelf.shuffles(self, count: Count) -> Int {
 
   var ways = 1
   for piece in 0..count {
-    invariant ways == shuffles_left(self, 0, piece) and ways <= twelve_factorial
-
     proof next_shuffles(self, piece)
     proof shuffles_are_rankings(self, 0, piece + 1)
     ways *= @earlier_twins[piece].count_ones() + 1

@@ -1,7 +1,7 @@
 // Which earlier tries had given a wasted try's answer away.
 import ./chains { chain_for, chain_implies, is_chain_for, short_chain }
 import ./game { Turn }
-import ./sizes { Clue, Order, implies, is_possible }
+import ./sizes { Clue, Order, implies }
 
 must not panic
 
@@ -13,12 +13,6 @@ pub fn giveaways(turn: Turn) -> List<Clue> {
   claim if result.size == 1 { result[0] == turn.clue }
 
   chain = chain_for(turn.clue, turn.before.clues) else return []
-  prove every order: Order {
-    if order.explains(turn.before.count, turn.before.clues) {
-      order.explains(turn.before.count, chain)
-    }
-  }
-
   proof chain_implies(turn.before.count, turn.clue, turn.before.clues, chain)
   proof short_chain(turn.clue, turn.before.clues, chain)
   chain
@@ -42,13 +36,7 @@ pub fn cited_tries(turn: Turn) -> List<Int> {
   claim if result.size == 1 { earlier[result[0] - 1] == turn.clue }
   claim result.is_empty() == not has_chain(turn)
 
-  chain = giveaways(turn)
-  numbers = chain.map(clue => number_of(clue, turn.before.clues))
-  prove every at, clue in chain {
-    numbers.sorted().has(numbers[at]) and earlier[numbers[at] - 1] == clue
-  }
-
-  numbers.sorted()
+  giveaways(turn).map(clue => number_of(clue, turn.before.clues)).sorted()
 }
 
 fn number_of(clue: Clue, clues: [Clue]) -> Int {

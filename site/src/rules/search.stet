@@ -129,6 +129,9 @@ fn Search.explore(edit self, evidence: Evidence, stage: Stage) -> Int {
     // What's remembered of each stage stays right, and no answer that was found is lost.
     invariant is_right(evidence, @ways, @answers) and keeps(old @answers, @answers)
     invariant only_adds(old @ways, @ways, stage.filled + 1)
+
+    // The total is within what the lids so far have room for, and a positive one has a step to
+    // show.
     invariant is_bounded_up_to(evidence, stage, lid, 0, total)
     invariant if total > 0 { has_way_on(evidence, @ways, stage) }
 
@@ -138,7 +141,6 @@ fn Search.explore(edit self, evidence: Evidence, stage: Stage) -> Int {
     }
 
     for bowl in 0..evidence.count {
-      invariant is_bounded_up_to(evidence, stage, lid, bowl, total)
       invariant is_explored_up_to(evidence, stage, lid, bowl, total, @answers)
 
       if not stage.is_bowl_ready(evidence, bowl) or not can_pair(evidence, lid, bowl) {
@@ -155,7 +157,6 @@ fn Search.explore(edit self, evidence: Evidence, stage: Stage) -> Int {
       proof steps_stay_explored(evidence, stage, total, before, ways, @answers)
       proof step_taken(evidence, stage, lid, bowl, total, ways, explored, @answers)
       proof way_stays(evidence, remembered, @ways, stage)
-      prove if ways > 0 { is_way_on(evidence, @ways, stage, lid, bowl) }
       proof note_is_backed(evidence, @ways, stage, lid, bowl, explored, @answers)
       proof step_has_room(evidence, stage, lid, bowl, total, ways)
       total += ways

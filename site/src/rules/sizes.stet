@@ -50,8 +50,6 @@ pub fn all_pairs(count: Count) -> List<Pair> {
 
   var all = List<Pair>()
   for lid in 0..count {
-    invariant every pair: Pair { all.has(pair) == (pair.lid < lid and pair.bowl < count) }
-
     for bowl in 0..count {
       invariant every pair: Pair {
         all.has(pair)

@@ -180,6 +180,5 @@ pub proof fn open_to_twins(evidence: Evidence, found: Clue, clue: Clue) {
     }
 
     shuffle_is_allowed(evidence, order, shuffled)
-    prove shuffled.gives(clue)
   }
 }

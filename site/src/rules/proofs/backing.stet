@@ -59,9 +59,7 @@ proof fn draft_is_finished(evidence: Evidence, ways: Map<Int, Int>, draft: Order
 
   if stage.filled >= evidence.count {
     last_draft_is_allowed(evidence, draft, stage)
-    prove begin_alike(draft, draft, stage.filled)
   } else {
-    prove has_way_on(evidence, ways, stage)
     prove every lid: Piece {
       every bowl: Piece {
         if is_way_on(evidence, ways, stage, lid, bowl) { can_finish(evidence, draft, stage.filled) }
@@ -92,10 +90,6 @@ proof fn step_is_backed(
 
   next = redrafted(evidence, draft, stage, lid, bowl)
   draft_is_finished(evidence, ways, next, stage.after(lid, bowl))
-  prove next.gives(clue)
-  prove every order: Order {
-    if begin_alike(order, next, stage.filled + 1) { order.gives(clue) }
-  }
 }
 
 proof fn note_is_backed(

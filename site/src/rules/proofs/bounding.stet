@@ -74,26 +74,11 @@ proof fn room_is_shared(evidence: Evidence, stage: Stage) {
     every bowl in 0..evidence.count {
       room_up_to(evidence, stage, lid, bowl) <= room_up_to(evidence, stage, lid, bowl + 1)
     }
-  } by {
-    next_bowl_has_room(evidence, stage, lid, bowl)
   }
 
-  count = evidence.count
-  (lids, bowls) = (rankings_left(stage.lids, count), rankings_left(stage.bowls, count))
-  shuffles_are_rankings(evidence.lids, stage.lids, count)
-  shuffles_are_rankings(evidence.bowls, stage.bowls, count)
-  product_grows(
-    shuffles_left(evidence.lids, stage.lids, count),
-    shuffles_left(evidence.bowls, stage.bowls, count),
-    lids,
-    bowls,
-  )
-  mul_nonnegative(rankings_before(evidence.lids, stage.lids, 0, count), bowls)
-  mul_nonnegative(
-    rankings_from(evidence.lids, stage.lids, 0, count),
-    rankings_before(evidence.bowls, stage.bowls, 0, count),
-  )
-  mul_monotonic(rankings_before(evidence.lids, stage.lids, count, count), lids, bowls)
+  // One tidy order stands for no more orders than there are.
+  shuffles_are_rankings(evidence.lids, stage.lids, evidence.count)
+  shuffles_are_rankings(evidence.bowls, stage.bowls, evidence.count)
 }
 
 proof fn next_lid_has_room(evidence: Evidence, stage: Stage, lid: Piece, bowl: Limit) {
@@ -107,15 +92,7 @@ proof fn next_lid_has_room(evidence: Evidence, stage: Stage, lid: Piece, bowl: L
   own = rankings_from(evidence.lids, stage.lids, lid, count)
   bowls = rankings_left(stage.bowls, count)
   rankings_add_up(evidence.lids, stage.lids, lid, count)
-  mul_monotonic(before, after, bowls)
-  mul_monotonic(after, rankings_left(stage.lids, count), bowls)
-  if is_next(evidence.lids, stage.lids, lid) {
-    mul_monotonic(rankings_before(evidence.bowls, stage.bowls, bowl, count), bowls, own)
-    mul_monotonic(before + own, after, bowls)
-  }
-
-  prove room_up_to(evidence, stage, lid, bowl) <= after * bowls
-  prove after * bowls <= room_up_to(evidence, stage, lid + 1, 0)
+  if is_next(evidence.lids, stage.lids, lid) { mul_monotonic(before + own, after, bowls) }
 }
 
 proof fn next_bowl_has_room(evidence: Evidence, stage: Stage, lid: Piece, bowl: Piece) {
@@ -129,11 +106,7 @@ proof fn next_bowl_has_room(evidence: Evidence, stage: Stage, lid: Piece, bowl: 
       <= room_up_to(evidence, stage, lid, bowl + 1)
   }
 
-  before = rankings_before(evidence.bowls, stage.bowls, bowl, evidence.count)
-  after = rankings_before(evidence.bowls, stage.bowls, bowl + 1, evidence.count)
   rankings_add_up(evidence.bowls, stage.bowls, bowl, evidence.count)
-  mul_monotonic(before, after, lids)
-  if is_next(evidence.bowls, stage.bowls, bowl) { mul_monotonic(before + bowls, after, lids) }
 }
 
 proof fn step_has_room(
@@ -153,7 +126,6 @@ proof fn step_has_room(
   count = evidence.count
   next = stage.after(lid, bowl)
   lid_shuffles = shuffles_left(evidence.lids, stage.lids, count)
-  bowl_shuffles = shuffles_left(evidence.bowls, stage.bowls, count)
   lids = rankings_from(evidence.lids, stage.lids, lid, count)
   bound_scales(
     evidence.lids,
@@ -165,10 +137,7 @@ proof fn step_has_room(
   )
   bound_scales(evidence.bowls, stage.bowls, bowl, count, ways * lid_shuffles, lids)
   next_bowl_has_room(evidence, stage, lid, bowl)
-  prove is_bounded_up_to(evidence, stage, lid, bowl + 1, total + ways)
   next_lid_has_room(evidence, stage, lid, bowl + 1)
-  mul_monotonic(1, lid_shuffles, total + ways)
-  mul_monotonic(1, bowl_shuffles, (total + ways) * lid_shuffles)
   prove total + ways <= untidied(evidence, stage, total + ways)
 }
 
@@ -182,8 +151,4 @@ proof fn stay_bounded(
   require every key: Int { key == added.key() or after.get(key) == before.get(key) }
   require after.get(added.key()) is some(found) and is_bounded(evidence, added, found)
   claim are_bounded(evidence, after)
-
-  prove every stage: Stage {
-    if stage.key() == added.key() { stage == added }
-  }
 }

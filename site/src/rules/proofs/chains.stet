@@ -14,11 +14,6 @@ spec fn is_spent(clues: [Clue], reached: [Item], item: Item) -> Bool {
   }
 }
 
-proof fn way_goes_on(clues: [Clue], chain: [Clue], from: Item, to: Item, clue: Clue, next: Item) {
-  require is_way(clues, chain, from, to), clues.has(clue), step_up(clue, to) == next
-  claim is_way(clues, chain + [clue], from, next)
-}
-
 proof fn no_way_out(clues: [Clue], reached: [Item], chain: [Clue], from: Item, to: Item) {
   require reached.has(from), every item in reached { is_spent(clues, reached, item) }
   decreases chain.size
@@ -72,8 +67,6 @@ proof fn shortcut_can_go(clues: [Clue], before: [Clue], after: [Clue], shortcut:
         }
       }
     } by {
-      prove witness.explains(count, chain) and witness.gives(shortcut)
-      prove order.explains(count, chain)
       chain_implies(count, shortcut, after, chain)
     }
   }

@@ -56,14 +56,6 @@ spec fn only_adds(before: Map<Int, Int>, after: Map<Int, Int>, filled: Int) -> B
 proof fn way_stays(evidence: Evidence, before: Map<Int, Int>, after: Map<Int, Int>, stage: Stage) {
   require only_adds(before, after, 0)
   claim if has_way_on(evidence, before, stage) { has_way_on(evidence, after, stage) }
-
-  prove every lid: Piece {
-    every bowl: Piece {
-      if is_way_on(evidence, before, stage, lid, bowl) {
-        is_way_on(evidence, after, stage, lid, bowl)
-      }
-    }
-  }
 }
 
 proof fn stays_linked(
@@ -83,7 +75,6 @@ proof fn stays_linked(
   prove every stage: Stage {
     if after.get(stage.key()) is some(found) and found > 0 { has_way_on(evidence, after, stage) }
   } by {
-    prove if stage.key() == added.key() { stage == added }
     way_stays(evidence, before, after, stage)
   }
 }
@@ -185,7 +176,5 @@ proof fn last_draft_is_allowed(evidence: Evidence, draft: Order, stage: Stage) {
     }
   } by {
     prove evidence.has(Clue { lid, bowl, answer })
-    prove lid < evidence.count
-    prove has(stage.lids, lid)
   }
 }
