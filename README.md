@@ -17,40 +17,66 @@ It's written in Stet, whose pages are experimental. It has been tried only in Ch
     stet prove --thorough && stet test --thorough --scripts
     stet release        # writes the site to site/dist
 
-## The rules, which are proved
+## What's proved
 
-A *size order* gives each size to exactly one lid and one bowl. These hold for every game of up to
-twelve pairs, and their claims are in `site/src/rules/game.stet` and `knowledge.stet`.
+A *size order* gives each size to exactly one lid and one bowl. An answer is *possible* if some size
+order that agrees with the earlier answers gives it, and *implied* if all of them do. A pair whose
+answer is implied is *settled*. `site/src/rules/sizes.stet` defines these words for the claims.
 
-1. **Every answer leaves a size order** that agrees with all the answers so far. The cupboard holds
-   one, and checks any other that its search proposes. It always has an answer that it can verify.
-2. **No answer that the cupboard can verify would settle fewer other pairs** than the one it gives.
-   That's by its own count, in which a pair is settled when its search leaves it one answer.
-3. **A try is called wasted only if earlier answers implied it,** which means that every size order
-   that agrees with them gives the same answer. The proof goes down through the search, which never
-   rules out an answer that some order would give.
+These hold for every game of up to twelve pairs. The claims for 1 to 5 are in `game.stet`, for 6 in
+`reasons.stet`, and for 7 in `layout.stet`.
 
-The proofs are about calls that return. That a try never panics or hangs is only tested.
+1. **Every answer leaves a size order** that agrees with all the answers so far.
+2. **No possible answer would settle fewer other pairs** than the one that the cupboard gives. It
+   can verify every possible answer and no other, and its counts of settled pairs are the true ones.
+   A lid fits only if every possible miss would have settled more.
+3. **A try is called wasted only if earlier answers implied it.** None is missed, either: every
+   implied try is called wasted, unless it puts a lid on its bowl for the first time.
+4. **Each turn remembers what was known at that try:** all of the earlier answers and no others,
+   and just the answers that those left possible. Winding back reads that.
+5. **A try never panics, and always ends,** short of running out of memory. It's refused only if the
+   game is over or its set has no such pieces. That covers working out the answer and recording the
+   turn. It doesn't cover drawing, saving or sound, or say how long a try takes.
+6. **The tries that are cited for a wasted one** came before it, and imply its answer by themselves.
+   If just one is cited, it had the same pair and answer. None is cited, and the reason is
+   "elimination", only if no chain of earlier answers leads from the smaller piece to the larger.
+7. **The diagram's threads say all that the answers did.** Each is a miss that was seen. With the
+   lids that sit on their bowls, they allow exactly the size orders that the answers do.
+
+The proofs stop at these values, and no claim says what a view draws or how a sentence is worded.
+They also take `sizes.stet`'s definitions as they stand, and the cupboard's code shares some of
+those. `stet prove` may list `Knowledge.after` as assumed to return, which 5 proves of a try's calls.
+
+The cupboard also checks at run time each size order that its search proposes. That check is proved
+never to refuse one.
 
 ## What's only tested
 
-These are compared with a model that lists every order, on generated games of up to four pairs:
+Two plain models share no logic with the search. One lists every order, for up to four pairs and one
+case of five. The other counts orders without listing them. It follows generated games of six pairs,
+and four full games of twelve from their 20th try on.
 
-- The cupboard can verify every possible answer, and its count of settled pairs is right.
-- Every implied answer is noticed, so no wasted try is missed.
-- The number of orders left, and the sizes that each piece might have.
-
-For twelve pairs, the number of orders is checked by arithmetic and through whole games. The
-tie-breaks, the rivals' scores, the explanations, the diagram's layout, saving, and all that the
-page shows have tests too. No test listens to the sounds.
+- The number of orders left, and the sizes that each piece might have, are compared with both
+  models, and after winding back with a fresh search. Earlier in a game of twelve, the number is
+  checked by arithmetic, and by each try's answers sharing it out.
+- Of two misses that settle equally few pairs, the cupboard takes the one that leaves more orders.
+  That's proved only by its own number of orders. The first model checks the whole choice, dead
+  heats included, and so checks the definitions too.
+- The words of each wasted try's reason are read back and checked against the first model, in
+  generated games. That the shortest chain is cited has one example.
+- The diagram's layout is read back in the same way, and has no overlaps and no overtaken threads.
+- The rivals' scores, how seldom they're lucky, saving, and all that the page shows have tests too.
+  No test listens to the sounds.
 
 ## Where the brief was silent
 
 - A game ends when every lid has been put on its bowl, even if several size orders are left.
 - Putting a lid on a bowl that it was sure to fit counts as a try, but isn't called wasted unless
   it had been on before. The same try made twice running counts once.
+- Choosing a new game drops a lid that's being carried, without trying it.
 - Between answers that settle equally few pairs, the cupboard takes a miss, and then the one that
-  leaves more orders. It uses no chance, so the same tries always get the same answers.
+  leaves more orders. A dead heat goes by a checkerboard over the grid. It uses no chance, so the
+  same tries always get the same answers.
 - So a lid fits before it has to only when every miss would settle more. That's common once a lid
   has few bowls left, where a miss would usually give away a match anyway. A fit that could have
   been refused without giving one away is rare, at no more than two in any rival's game.
