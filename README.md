@@ -17,6 +17,9 @@ It's written in Stet, whose pages are experimental. It has been tried only in Ch
     stet prove --thorough && stet test --thorough --scripts
     stet release        # writes the site to site/dist
 
+The checks on the second line fail if the site can't be published. Their scripts, in `test/`, build
+it and release it in a copy of the project, and play both sites in Chromium.
+
 ## What's proved
 
 A *size order* gives each size to exactly one lid and one bowl. An answer is *possible* if some size

@@ -37,6 +37,17 @@ test "the bits follow the orders from 576 to 216, 96, 48, 18, 8 and 4" {
   expect tab.is_visible("No try was wasted.")
 }
 
+test "an early fit is useful, a sure fit isn't wasted, and a repeat is" {
+  tab = finished("A1 B1 A1 A2 A3 B2 C1 D4")
+  expect figures(tab) == ["8", "4 of 4", "10 of 16", "4"]
+  expect column(tab, 1) == ["3"] and column(tab, 5) == ["It repeats try 1."]
+  tab.click("Only wasted")
+  expect column(tab, 2)[..4].all(answer => answer.contains("falls into"))
+  expect column(tab, 2)[4..].all(answer => answer.contains("fits"))
+  expect column(tab, 5)[5].ends_with(": 5 by a fall, 1 by a fit, 5 by an overhang.")
+  expect column(tab, 3)[5..] == ["Useful", "Useful", "Sure fit"]
+}
+
 test "winding back shows the page as it was, and lights the chain behind a wasted try" {
   tab = finished(careless_game)
   tab.type("Wind back to try", "4")

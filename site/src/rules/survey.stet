@@ -7,6 +7,9 @@ import ./sizes {
 }
 import ./tidying { holder_of, is_sought, open_to_twins, tidy_order }
 
+// The Wasm is built by itself, and that build has to check that the search fits on its stack.
+must not panic
+
 pub data Survey {
   // How many size orders explain the clues, and one of them.
   orders: Int,
