@@ -1,5 +1,9 @@
-import test_tabs { BrowserTab, css, open_tab }
-import ../steps { four_bowls, make_tries }
+import json
+import test_tabs { BoundingBox, BrowserTab, becomes_true, css, open_blank_tab, open_tab }
+import ../rules/rivals { Dishes }
+import ../rules/sizes { Pair, pieces }
+import ../saving { SavedGame }
+import ../steps { figures, four_bowls, make_tries }
 
 with test_tabs
 
@@ -35,4 +39,78 @@ test "a thread goes once others have overtaken it" {
   make_tries(tab, "B3 B1 B2")
   expect tab.count(css(".thread")) == 3
   expect tab.count(css("#thread-0-3, #thread-0-0, #thread-1-1")) == 3
+}
+
+const quicksort_opening =
+  "A1 A2 A3 A4 A5 A6 A7 A8 A9 A10 A11 B11 C11 D11 E11 F11 G11 H11 I11 J11 K11 L11"
+
+// How tall a label was in the tray, in a window 1280 wide, when the owner made that the least.
+const least_label_height = 12.0
+
+fn is_inside(inner: BoundingBox, outer: BoundingBox) -> Bool {
+  outer.x <= inner.x <= outer.x + outer.width - inner.width
+    and outer.y <= inner.y <= outer.y + outer.height - inner.height
+}
+
+// The lids are drawn first and then the bowls, each in shelf order.
+fn expect_readable(tab: BrowserTab, count: Int, fitted: [Pair]) {
+  shapes = tab.bounding_boxes(css(".token path"))
+  labels = tab.bounding_boxes(css(".token text"))
+  expect shapes.size == 2 * count and labels.size == 2 * count
+  for label in labels { expect label.height.round() >= least_label_height }
+
+  diagram = tab.bounding_box(css(".diagram"))
+  for at, shape in shapes {
+    expect is_inside(shape, diagram)
+    for earlier in 0..at {
+      if fitted.any(pair => pair.lid == earlier and count + pair.bowl == at) { continue }
+      expect not shape.overlaps(shapes[earlier])
+    }
+  }
+
+  expect not tab.overflows_horizontally(css("html"))
+}
+
+// Opens a saved game, which is quicker than clicking through it.
+fn open_game(dishes: Dishes, tries: List<Pair>, width: Int) -> BrowserTab {
+  tab = open_blank_tab()
+  tab.set_reduced_motion(true)
+  tab.resize(width, 800)
+  tab.store(:local, "game", json.encode(SavedGame { dishes, tries }))
+  tab.visit("/")
+  tab
+}
+
+fn expect_readable_opening(tab: BrowserTab) {
+  expect figures(tab) == ["22", "1 of 12", "23 of 144", "1,593,350,922,240,000"]
+  expect tab.count(css(".thread")) == 21
+  expect_readable(tab, 12, [Pair { lid: 0, bowl: 10 }])
+  labels = tab.bounding_boxes(css(".token text"))
+  for label in labels { expect label.height.round() >= labels[23].height.round() }
+}
+
+test "21 pieces at one size can be read, on a desktop and on a phone" {
+  set_time_limit(120s)
+  tab = open_game(:twelve, [], 1280)
+  make_tries(tab, quicksort_opening)
+  expect_readable_opening(tab)
+  ticks = tab.bounding_boxes(css(".tick")).map(box => box.x + box.width / 2.0)
+  for at, shape in tab.bounding_boxes(css(".token path"))[..23] {
+    expect is_near(shape.x + shape.width / 2.0, ticks[if at == 0 or at == 22 { 0 } else { 6 }])
+  }
+
+  tab.resize(390, 800)
+  expect_readable_opening(tab)
+}
+
+test "they can be read after winding back to them" {
+  set_time_limit(120s)
+  tries = pieces(11).map(bowl => Pair { lid: 0, bowl })
+    + pieces(12)[1..].map(lid => Pair { lid, bowl: 10 })
+  tab = open_game(:twelve, tries, 1280)
+  tab.set_frame_rate(4)
+  for button in ["Watch", "Let Potter take over"] { tab.click(button) }
+  expect becomes_true(2m, () => tab.is_visible("Wind back to try"))
+  tab.type("Wind back to try", "22")
+  expect_readable_opening(tab)
 }
