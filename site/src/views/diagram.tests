@@ -1,5 +1,7 @@
 import json
+import random
 import test_tabs { BoundingBox, BrowserTab, becomes_true, css, open_blank_tab, open_tab }
+import ../rules/drawn { drawn_game }
 import ../rules/rivals { Dishes }
 import ../rules/sizes { Pair, pieces }
 import ../saving { SavedGame }
@@ -113,4 +115,21 @@ test "they can be read after winding back to them" {
   expect becomes_true(2m, () => tab.is_visible("Wind back to try"))
   tab.type("Wind back to try", "22")
   expect_readable_opening(tab)
+}
+
+// Phones, desktops, and both sides of each width at which the page is rearranged.
+const widths = [320, 360, 390, 620, 621, 768, 900, 901, 1024, 1280, 1920]
+
+test "every piece can be read at every point of a drawn game, in a window of any width" {
+  set_time_limit(120s)
+  (dishes, seed) = each((Dishes.four, u8(1)), (:eight, 2), (:twelve, 3), (:twelve, 4))
+  clues = drawn_game(dishes.count, seed).known.clues
+  tab = open_game(dishes, clues.map(clue => clue.pair()), 1280)
+  var rng = random.new(seed)
+  for tries in 1..=clues.size {
+    tab.resize(widths[rng.below(widths.size)], 800)
+    tab.type("Wind back to try", "{tries}")
+    fitted = clues[..tries].filter(clue => clue.answer == :fits).map(clue => clue.pair())
+    expect_readable(tab, dishes.count, fitted)
+  }
 }
