@@ -68,8 +68,18 @@ and four full games of twelve from their 20th try on.
 - The words of each wasted try's reason are read back and checked against the first model, in
   generated games. That the shortest chain is cited has one example.
 - The diagram's layout is read back in the same way, and has no overlaps and no overtaken threads.
+- That the diagram can be read is measured in Chromium, at every point of four drawn games, in
+  windows from 320 to 1920 wide.
 - The rivals' scores, how seldom they're lucky, saving, and all that the page shows have tests too.
   No test listens to the sounds.
+
+## A crowded diagram
+
+- No label is under 11.5 pixels, and no two pieces overlap once they've glided into place, except a
+  lid on its own bowl. The diagram grows taller to make room, and never scrolls sideways.
+- Pieces that would touch side by side are staggered over several rows. On a phone, where sizes run
+  downward, a shaded box joins the rows that hang at one size. A thread may pass behind a piece.
+- A thread's smaller end is always to the left, or on a phone, above.
 
 ## Where the brief was silent
 
@@ -93,4 +103,4 @@ reload, which replays the game, took 1.4. `play.stet` has the state, and `views/
 The page uses Stet's look, icons, menus, dialogs, tooltips, shortcuts, list keys and data table. It
 leaves the data table's grid, since the grid of pairs is a picture whose rows and columns both glide
 into order, and has no records to edit. It leaves extra/sortable, since dropping a lid reorders
-nothing, and extra/zoomable, since the diagram turns upright to fit a phone.
+nothing, and extra/zoomable, since the diagram turns upright and grows taller to fit a phone.

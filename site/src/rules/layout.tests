@@ -66,6 +66,11 @@ test "a crowded column gets more lanes" {
   expect_readable(layout)
 }
 
+test "with less room there are fewer lanes, unless a column needs them" {
+  expect Layout(knowing(12, "A<1 A<2"), room: 3).lanes == 3
+  expect Layout(knowing(12, "A<1 A<2 A<3 A<4"), room: 3).lanes == 4
+}
+
 test "a fitted lid sits on its bowl, and an untried piece has no spot" {
   layout = Layout(knowing(3, "A=2 A<1"))
   expect layout.spot_of(:lid(0))?.column == 1

@@ -1,9 +1,10 @@
 .diagram { width: 100%; margin-block: auto; overflow: visible; user-select: none }
 
 text { text-anchor: middle }
-.tick { fill: var(--muted-foreground); font-size: 11px; dominant-baseline: central }
+.tick { fill: var(--muted-foreground); font-size: 11px; dominant-baseline: central; transition: translate 0.6s }
 .rule { stroke: var(--rule); stroke-dasharray: 2 4 }
 .tray { fill: var(--rule); opacity: 0.4 }
+.crowd { fill: var(--rule); fill-opacity: 0.4; stroke: var(--rule); transition: y 0.6s, height 0.6s }
 .invitation { fill: var(--muted-foreground); font: italic 21px var(--font-heading) }
 
 .thread, .band { transition: d 0.6s; animation: appear 0.3s 0.4s backwards }
@@ -20,5 +21,9 @@ text { text-anchor: middle }
 .token text { fill: var(--stamp); font-size: 11.5px; font-weight: 700 }
 .lid { fill: var(--lid) }
 .bowl { fill: var(--bowl) }
+
+@media (max-width: 437px) {
+  .invitation { font-size: 4.2vw }
+}
 
 @keyframes appear { from { opacity: 0 } }

@@ -1,4 +1,5 @@
 // The player's knowledge as threads between pieces, which tighten into one line.
+import browser
 import viewport
 import ../play
 import ../rules/chains { Item, ends }
@@ -6,11 +7,14 @@ import ../rules/layout { Layout, span_of }
 import ../rules/reasons { giveaways }
 import ../rules/sizes { Clue, pieces }
 import ../words
-import ./frame { Frame, Point }
+import ./frame { Frame, Point, Sheet }
 
 var laid_out = Layout(play.known)
+var panel_width = F64(viewport.width)
 
-live bounds = Frame { count: @laid_out.known.count, is_upright: viewport.width <= 620 }
+live sheet = Sheet(@panel_width, viewport.width <= 620)
+live room_for_lanes = @sheet.room_for_lanes()
+live bounds = Frame(@sheet, @laid_out)
 
 // In a finished game, a wasted try lights the answers that had implied it, in place of its own.
 live lit: List<Clue> = match play.turn {
@@ -23,14 +27,19 @@ live threads =
   @laid_out.threads + @lit.filter(clue => clue.answer != :fits and not @laid_out.threads.has(clue))
 
 task follow_the_game {
-  restart on play.known
+  restart on play.known, @room_for_lanes
 
-  @laid_out = Layout(play.known, previous: @laid_out)
+  @laid_out = Layout(play.known, previous: @laid_out, room: @room_for_lanes)
+}
+
+// The header is as wide as the drawing, and isn't itself resized by what's drawn.
+fn measure(header: HTMLElement) {
+  ResizeObserver(_ => @panel_width = header.get_bounding_client_rect().width).observe(header)
 }
 
 pub view Diagram() {
   <section class="panel" aria-labelledby="diagram-title">
-    <header>
+    <header on.mount={measure(element)}>
       <h2 id="diagram-title">"From smallest to largest"</h2>
       <small class="muted">
         "Each piece hangs midway along the band of sizes that it might have."
@@ -38,7 +47,7 @@ pub view Diagram() {
     </header>
     <svg
       class="diagram"
-      viewBox="0 0 {@bounds.width()} {@bounds.height()}"
+      viewBox="0 0 {@sheet.width} {@bounds.height()}"
       role="group"
       aria-label="The sizes that each piece might have"
     >
@@ -56,21 +65,34 @@ pub view Diagram() {
 
 view Backdrop() {
   <g aria-hidden="true">
+    // Upright, a staggered column is boxed in, so that its rows aren't taken for different sizes.
+    for at, tier in @bounds.tiers key at {
+      if @sheet.is_upright and tier.rows > 1 {
+        <rect
+          class="crowd"
+          x="-8"
+          y={tier.top}
+          width={@sheet.width + 16.0}
+          height={tier.height()}
+          rx="6"
+        />
+      }
+    }
     for size in pieces(@bounds.count) {
       (from, to) = @bounds.rule(size)
       tick = @bounds.tick(size)
       <Stroke class="rule" from={from} to={to}/>
-      <text class="tick" x={tick.x} y={tick.y}>{words.ordinal(size)}</text>
+      <text class="tick" style.translate="{tick.x}px {tick.y}px">{words.ordinal(size)}</text>
     }
     if pieces(@bounds.count).any(
       piece => @laid_out.spot_of(:lid(piece)) is none or @laid_out.spot_of(:bowl(piece)) is none
     ) {
-      top = @bounds.tray_top()
-      <rect class="tray" y={top} width={@bounds.width()} height={@bounds.height() - top} rx="6"/>
+      top = @bounds.tray_top
+      <rect class="tray" y={top} width={@sheet.width} height={@bounds.height() - top} rx="6"/>
     }
   </g>
   if @laid_out.known.clues.is_empty() {
-    middle = @bounds.width() / 2.0
+    middle = @sheet.width / 2.0
     <text class="invitation" x={middle} y="170">"Each try ties a lid to a bowl."</text>
     <text class="invitation" x={middle} y="200">"The more you learn, the tighter they pull."</text>
   }
@@ -92,14 +114,14 @@ view Thread(clue: Clue) {
 }
 
 view Band(item: Item) {
-  spot = @laid_out.spot_of(item) else return
+  at = @bounds.place(@laid_out, item)
   span = span_of(@laid_out.known, item)
 
   <Stroke
     class="band"
     class.of-lid={item is :lid(_)}
-    from={@bounds.in_lane(2 * span.smallest, spot.lane, @laid_out.lanes)}
-    to={@bounds.in_lane(2 * span.largest, spot.lane, @laid_out.lanes)}
+    from={@bounds.at_size(span.smallest, at)}
+    to={@bounds.at_size(span.largest, at)}
   />
 }
 

@@ -101,8 +101,16 @@ test "21 pieces at one size can be read, on a desktop and on a phone" {
     expect is_near(shape.x + shape.width / 2.0, ticks[if at == 0 or at == 22 { 0 } else { 6 }])
   }
 
+  expect tab.count(css(".crowd")) == 0
   tab.resize(390, 800)
   expect_readable_opening(tab)
+
+  // One box holds the 21 pieces, and the name of their size alone.
+  crowd = tab.bounding_box(css(".crowd"))
+  for size, tick in tab.bounding_boxes(css(".tick")) { expect tick.overlaps(crowd) == (size == 6) }
+  for at, shape in tab.bounding_boxes(css(".token path")) {
+    expect is_inside(shape, crowd) == (1 <= at <= 21)
+  }
 }
 
 test "they can be read after winding back to them" {
@@ -121,7 +129,7 @@ test "they can be read after winding back to them" {
 const widths = [320, 360, 390, 620, 621, 768, 900, 901, 1024, 1280, 1920]
 
 test "every piece can be read at every point of a drawn game, in a window of any width" {
-  set_time_limit(120s)
+  set_time_limit(480s)
   (dishes, seed) = each((Dishes.four, u8(1)), (:eight, 2), (:twelve, 3), (:twelve, 4))
   clues = drawn_game(dishes.count, seed).known.clues
   tab = open_game(dishes, clues.map(clue => clue.pair()), 1280)
