@@ -69,7 +69,8 @@ and four full games of twelve from their 20th try on.
   generated games. That the shortest chain is cited has one example.
 - The diagram's layout is read back in the same way, and has no overlaps and no overtaken threads.
 - That the diagram can be read is measured in Chromium, at every point of four drawn games, in
-  windows from 320 to 1920 wide.
+  windows from 320 to 1920 wide. Many more games are checked by the pieces' coordinates, which also
+  shows that each hangs at its size.
 - The rivals' scores, how seldom they're lucky, saving, and all that the page shows have tests too.
   No test listens to the sounds.
 

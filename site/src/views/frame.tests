@@ -1,0 +1,105 @@
+// Without a browser, this can follow many more games than diagram.tests does.
+import ../rules/chains { ends }
+import ../rules/drawn { drawn_game }
+import ../rules/model { knowing }
+
+type PanelWidth = Int where 120 <= it <= 1300
+
+fn all_items(count: Count) -> List<Item> {
+  pieces(count).map(lid => Item.lid(lid)) + pieces(count).map(bowl => Item.bowl(bowl))
+}
+
+data Outline { left: F64, right: F64, top: F64, bottom: F64 }
+
+// These measures come from the paths that Token draws.
+fn outline(frame: Frame, layout: Layout, item: Item) -> Outline {
+  (above, below) = match (item, layout.is_matched(item)) {
+    (:lid(_), true) => (17.0, 0.0)
+    (:bowl(_), true) => (0.0, 15.0)
+    (:lid(_), false) => (10.0, 7.0)
+    (:bowl(_), false) => (7.0, 8.0)
+  }
+
+  (at, scale) = (frame.place(layout, item), frame.scale(layout, item))
+  Outline {
+    left: at.x - 14.5 * scale,
+    right: at.x + 14.5 * scale,
+    top: at.y - above * scale,
+    bottom: at.y + below * scale,
+  }
+}
+
+fn expect_readable(frame: Frame, layout: Layout, panel_width: F64) {
+  items = all_items(frame.count)
+  expect items.all(item => frame.scale(layout, item) * panel_width >= frame.sheet.width)
+  outlines = items.map(item => outline(frame, layout, item))
+  for at, a in outlines {
+    expect a.left >= 0.0 and a.right <= frame.sheet.width
+    expect a.top >= 0.0 and a.bottom <= frame.height()
+    for b in outlines[..at] {
+      expect a.right <= b.left or b.right <= a.left or a.bottom <= b.top or b.bottom <= a.top
+    }
+  }
+}
+
+fn toward_large(frame: Frame, point: Point) -> F64 {
+  if frame.sheet.is_upright { point.y } else { point.x }
+}
+
+fn expect_in_order(frame: Frame, layout: Layout) {
+  for item in all_items(frame.count) {
+    column = layout.spot_of(item)?.column else continue
+    is_boxed = frame.sheet.is_upright and frame.tiers[column].rows > 1
+    at = toward_large(frame, frame.place(layout, item))
+    for size in 0..frame.count {
+      tick = toward_large(frame, frame.tick(size))
+      if column == 2 * size {
+        expect at == tick or is_boxed
+      } else {
+        expect if column < 2 * size { at < tick } else { at > tick }
+      }
+    }
+  }
+
+  for thread in layout.threads {
+    (smaller, larger) = ends(thread)
+    expect toward_large(frame, frame.place(layout, smaller))
+      < toward_large(frame, frame.place(layout, larger))
+  }
+}
+
+test "all through a game, pieces are full size, apart, and at their sizes" (
+  count: Count,
+  seed: u8,
+  width: PanelWidth,
+  is_upright: Bool,
+) {
+  set_time_limit(120s)
+  game = drawn_game(count, seed)
+  sheet = Sheet(F64(width), is_upright)
+  var layout = Layout(game.known_after(0))
+  for tries in 0..=game.turns.size {
+    layout = Layout(game.known_after(tries), previous: layout, room: sheet.room_for_lanes())
+    frame = Frame(sheet, layout)
+    expect_readable(frame, layout, F64(width))
+    expect_in_order(frame, layout)
+  }
+}
+
+test "the worst crowds can be read at every width" {
+  known = knowing(
+    12,
+    each(
+      "A=1 A<2 A<3 A<4 A<5 A<6 A<7 A<8 A<9 A<10 A<11 A<12 B>1 C>1 D>1 E>1 F>1 G>1 H>1 I>1 J>1 K>1 L>1",
+      "A=1 B=2 C=3 D=4 E=5 F=6 G=7 H=8 I=9 J=10 K=11 L=12",
+    ),
+  )
+
+  layout = Layout(known)
+  is_upright = each(false, true)
+  for width in 120..=800 {
+    frame = Frame(Sheet(F64(width), is_upright), layout)
+    expect_readable(frame, layout, F64(width))
+    expect_in_order(frame, layout)
+  }
+}
