@@ -93,8 +93,11 @@ view Backdrop() {
   </g>
   if @laid_out.known.clues.is_empty() {
     middle = @sheet.width / 2.0
-    <text class="invitation" x={middle} y="170">"Each try ties a lid to a bowl."</text>
-    <text class="invitation" x={middle} y="200">"The more you learn, the tighter they pull."</text>
+    top = min(170.0, @bounds.tray_top / 2.0)
+    <text class="invitation" x={middle} y={top}>"Each try ties a lid to a bowl."</text>
+    <text class="invitation" x={middle} y={top + 30.0}>
+      "The more you learn, the tighter they pull."
+    </text>
   }
 }
 

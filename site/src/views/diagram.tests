@@ -141,3 +141,11 @@ test "every piece can be read at every point of a drawn game, in a window of any
     expect_readable(tab, dishes.count, fitted)
   }
 }
+
+test "on a phone, an empty diagram's invitation keeps clear of the tray" {
+  tab = open_game(each(Dishes.four, :twelve), [], 320)
+  for line in tab.bounding_boxes(css(".invitation")) {
+    expect is_inside(line, tab.bounding_box(css(".diagram")))
+    expect not line.overlaps(tab.bounding_box(css(".tray")))
+  }
+}
