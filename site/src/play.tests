@@ -45,6 +45,18 @@ test "two tabs each keep their own game" {
   expect caption(second) == "Lid B overhangs bowl 1"
 }
 
+test "a tab that was left open doesn't wipe out a game that was played in another" {
+  set_time_limit(120s)
+  forgotten = four_bowls()
+  other = open_tab("/")
+  make_tries(other, "A1 A2 A3")
+  other.close()
+  for button in ["New game", "8 bowls", "Cancel"] { forgotten.click(button) }
+  make_tries(forgotten, "B1")
+  forgotten.reload()
+  expect figures(forgotten)[..2] == ["4", "1 of 4"]
+}
+
 test "a rival plays on until the player steps in" {
   tab = four_bowls()
   for button in ["Watch", "Let Quicksort take over"] { tab.click(button) }
