@@ -1,0 +1,64 @@
+import json
+import random
+import test_tabs { BrowserTab, open_tab }
+import ./rules/sizes { Piece }
+import ./steps { figures, four_bowls, make_tries }
+import ./words { letter, number }
+
+with test_tabs
+
+fn saved_in(tab: BrowserTab) -> SavedGame? { json.try_decode(try tab.stored(:local, "game")) }
+
+fn try_in(tab: BrowserTab, pair: Pair) { make_tries(tab, "{letter(pair.lid)}{number(pair.bowl)}") }
+
+// Lid D is never tried, so the game never ends. No try comes twice running, so each counts.
+fn next_try(tries: [Pair], drawn: Piece) -> Pair { Pair { lid: tries.size % 3, bowl: drawn } }
+
+test "whatever is done in whichever tab, every try is kept until the player agrees to start over" {
+  set_time_limit(240s)
+  var rng = random.new(each(1, 2)), tries = List<Pair>()
+  tabs = [four_bowls(), open_tab("/"), open_tab("/")]
+  for _ in 0..24 {
+    tab = tabs[rng.below(3)]
+    match rng.below(8) {
+      0 => tab.reload()
+      1 | 2 => {
+        for button in ["New game", "4 bowls"] { tab.click(button) }
+        if not tries.is_empty() {
+          agrees = rng.below(2) == 0
+          tab.click(if agrees { "Start over" } else { "Cancel" })
+          if agrees { tries.clear() }
+        }
+      }
+      else => {
+        pair = next_try(tries, rng.below(4))
+        try_in(tab, pair)
+        tries.push(pair)
+      }
+    }
+
+    expect saved_in(tab) == SavedGame { dishes: :four, tries }
+    for shown in tabs { expect figures(shown)[0] == "{tries.size}" }
+  }
+}
+
+// A browser freezes a tab that it has put in the background, and that tab hears of no saves.
+test "a tab that missed a save takes it up, and doesn't write over it" {
+  tab = four_bowls()
+  missed = SavedGame { dishes: :eight, tries: [Pair { lid: 7, bowl: 7 }], is_helped: true }
+  tab.store(:local, "game", json.encode(missed), is_heard: false)
+  buttons = each("Lid A on bowl 1", "Watch,Let Potter take over", "New game,4 bowls,Cancel")
+  for button in buttons.split(',') { tab.click(button) }
+  expect saved_in(tab) == missed and figures(tab)[..2] == ["1", "0 of 8"]
+}
+
+test "a game goes on while it can't be saved, or when its save is erased" {
+  tab = four_bowls()
+  make_tries(tab, "A1")
+  if each(true, false) { tab.set_storage_full(true) } else { tab.store(:local, "game", none) }
+  make_tries(tab, "A2 A3")
+  expect figures(tab)[..2] == ["3", "1 of 4"]
+  tab.set_storage_full(false)
+  make_tries(tab, "B1")
+  expect saved_in(tab)?.tries.size == 4
+}
