@@ -10,6 +10,7 @@ awkwardly as it can. Get every lid on in the fewest tries.
 - Afterward, wind back through the game to see what each try taught, and why a wasted one was.
 - Watch lets Quicksort or another rival take over. New game also has sets of four and eight.
 - The browser keeps the latest game and your best scores. A game that a rival helped with sets none.
+  All of its tabs show that one game, and a try in any of them carries it on.
 
 It's written in Stet, whose pages are experimental. It has been tried only in Chromium.
 

@@ -34,6 +34,9 @@ pub fn drop(event: PointerEvent) {
   carried = copy @carry else return
   if carried.pointer != event.id { return }
   cancel()
+
+  // The lid has left the hand if another tab changed the game on the way.
+  if play.held != carried.lid { return }
   if carried.over is some(bowl) { play.try_pair(Pair { lid: carried.lid, bowl }) }
 }
 

@@ -51,3 +51,10 @@ test "a lid that's being carried as a new game starts is no try, even on a bowl 
   expect caption(tab) == "Pick up a lid"
   expect tab.count(css(".close-up .tried, .carried, .aimed-at")) == 0
 }
+
+test "nor is one that's being carried as another tab starts a game" {
+  tab = carry_b_to_4()
+  tab.store(:local, "game", `{"dishes":"four","tries":[]}`)
+  tab.pointer_up()
+  expect tab.count(css(".piece.bowl")) == 4 and caption(tab) == "Pick up a lid"
+}

@@ -1,4 +1,4 @@
-// The game in progress.
+// The game in progress, which all of the browser's tabs share.
 import ./clinks
 import ./rules/game { Game }
 import ./rules/rivals { Dishes, Rival }
@@ -25,6 +25,23 @@ var reviewed: Size? = none
 pub live known = @game.known_after(@reviewed else @game.turns.size)
 pub live turn = @game.turns[..@known.clues.size].last()
 pub live is_finished = @game.known.is_finished()
+
+// Takes up the game as another tab has left it, and says whether one had changed it.
+pub fn catch_up() -> Bool {
+  saved = saving.take_news() else return false
+  put_down()
+  @dishes = saved.dishes
+  @game = saved.replayed(so_far: @game)
+  @is_helped = saved.is_helped
+  @reviewed = none
+  true
+}
+
+task follow_other_tabs {
+  run while saving.has_news
+
+  _ = catch_up()
+}
 
 pub fn start(chosen: Dishes) {
   put_down()
@@ -61,7 +78,8 @@ pub fn try_pair(pair: Pair) {
 }
 
 fn make_try(pair: Pair) {
-  if not @game.attempt(pair) { return }
+  // A try that was meant for a game that has since moved on isn't made.
+  if catch_up() or not @game.attempt(pair) { return }
   if @turn is some(turn) { clinks.play(turn.clue.answer) }
   @needs_a_lid = false
   saving.save(@dishes, @game, @is_helped)

@@ -35,14 +35,26 @@ test "a damaged save keeps what makes sense" {
   expect figures(tab)[..2] == ["0", "0 of 12"]
 }
 
-test "two tabs each keep their own game" {
+test "two tabs play one game" {
   first = four_bowls()
   second = open_tab("/")
   make_tries(first, "A1")
   make_tries(second, "B1")
   make_tries(first, "A2")
-  expect (figures(first)[0], figures(second)[0]) == ("2", "1")
-  expect caption(second) == "Lid B overhangs bowl 1"
+  expect (figures(first)[0], figures(second)[0]) == ("3", "3")
+  expect caption(second) == "Lid A falls into bowl 2"
+}
+
+test "a rival in one tab stops when the player steps in from another, and still counts as help" {
+  set_time_limit(120s)
+  first = four_bowls()
+  second = open_tab("/")
+  for button in ["Watch", "Let Plodder take over"] { first.click(button) }
+  second.click("Lid A on bowl 2")
+  wait(10s)
+  expect (figures(first)[0], figures(second)[0]) == ("2", "2")
+  make_tries(second, "A3 B1 B2 C1 D4")
+  for tab in [first, second] { expect tab.texts(css(".this-game")) == ["With help 7"] }
 }
 
 test "a tab that was left open doesn't wipe out a game that was played in another" {

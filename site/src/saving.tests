@@ -52,6 +52,15 @@ test "a tab that missed a save takes it up, and doesn't write over it" {
   expect saved_in(tab) == missed and figures(tab)[..2] == ["1", "0 of 8"]
 }
 
+test "a tab that takes up a different game keeps none of its own tries" {
+  tab = four_bowls()
+  make_tries(tab, "A1")
+  tries: List<Pair> = [Pair { lid: 1, bowl: 1 }, Pair { lid: 2, bowl: 2 }]
+  tab.store(:local, "game", json.encode(SavedGame { dishes: :four, tries }))
+  make_tries(tab, "D4")
+  expect saved_in(tab)?.tries == tries + [Pair { lid: 3, bowl: 3 }]
+}
+
 test "a game goes on while it can't be saved, or when its save is erased" {
   tab = four_bowls()
   make_tries(tab, "A1")

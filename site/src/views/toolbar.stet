@@ -13,6 +13,7 @@ action start_over(dishes: Dishes) {
 
   dragging.cancel()
   play.put_down()
+  _ = play.catch_up()
   if not play.is_finished and not play.game.turns.is_empty() {
     detail = "The tries that have been made so far will be lost."
     if not await dialog.confirm("Leave this game?", detail: detail, accept: "Start over") { return }
