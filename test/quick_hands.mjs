@@ -6,6 +6,7 @@ import { close, evaluate, expectSoon, find, tell, visit } from "./lib/chromium.m
 
 const lid = letter => `[aria-label="Lid ${letter}"]`;
 const bowl = number => `[aria-label="Bowl ${number}"]`;
+const square = (letter, number) => `[aria-label="Lid ${letter} on bowl ${number}"]`;
 
 async function newGame() {
   await evaluate("localStorage.clear(), document.body.replaceChildren()");
@@ -32,9 +33,29 @@ async function click(point, clickCount) {
 }
 
 async function expectTries(expected) {
-  const { tries } = JSON.parse(await evaluate("localStorage.game"));
+  const tries = await evaluate(`JSON.parse(localStorage.game ?? "{}").tries ?? []`);
   const made = tries.map(pair => `${"ABCDEFGHIJKL"[pair.lid]}${pair.bowl + 1}`);
   assert.deepEqual(made, expected);
+}
+
+// Takes drawn steps, in which no click is a first click, and returns the tries that they ask for.
+// So few tries never get a fit, and so a lid stays in hand.
+async function playQuickly(seed) {
+  const below = limit => (seed = (seed * 48271) % 2147483647) % limit;
+  const tries = [];
+  let held = "A";
+  for (let step = 0; step < 16; step++) {
+    const [letter, number] = ["ABCD"[below(4)], 1 + below(4)];
+    const kind = ["key", "lid", "bowl", "square"][below(4)];
+    const target = { lid: lid(letter), bowl: bowl(number), square: square(letter, number) }[kind];
+    await (target ? click(await middleOf(target), 2 + below(2)) : press(letter.toLowerCase()));
+
+    if (kind !== "bowl") held = letter;
+    const isTry = kind === "bowl" || kind === "square";
+    if (isTry && tries.at(-1) !== held + number) tries.push(held + number);
+  }
+
+  return tries;
 }
 
 try {
@@ -53,6 +74,24 @@ try {
   }
 
   await expectTries(["A5", "B5", "C5", "D5"]);
+
+  // Unsorted, the squares keep still to be aimed at.
+  for (let seed = 1; seed <= 8; seed++) {
+    await newGame();
+    await evaluate(`${find("#grid-title ~ label:last-child input")}.click()`);
+    await expectTries(await playQuickly(seed));
+  }
+
+  // Sorted, another square slides under the pointer, and a double click mustn't try that one too.
+  await newGame();
+  const point = await middleOf(square("C", 1));
+  await click(point, 1);
+  const under = `document.elementFromPoint(${point.x}, ${point.y}).ariaLabel`;
+  await expectSoon(under, "Lid B on bowl 2");
+  await click(point, 2);
+  await expectTries(["C1"]);
+  await click(point, 1);
+  await expectTries(["C1", "B2"]);
 } finally {
   await close();
 }
