@@ -1,4 +1,5 @@
 // A square for each lid and bowl, which shows the answers that they might still give.
+import page
 import widgets/list_keys
 import ../play
 import ../rules/sizes { Answer, Count, Pair, Piece, Span, all_pairs, pieces }
@@ -13,6 +14,9 @@ var is_sorted = true
 // The one square that the Tab key stops at.
 var visited = Pair { lid: 0, bowl: 0 }
 live cursor = if @visited.is_among(play.known.count) { @visited } else { Pair { lid: 0, bowl: 0 } }
+
+// Where the latest square to be clicked was at the time.
+var clicked: page.Rect? = none
 
 live axes = Axes {
   lids: arranged(play.known.count, play.known.possible.lid_spans),
@@ -44,6 +48,17 @@ fn move_cursor(event: KeyEvent) {
 
   event.prevent_default()
   Window.focus("square-{next.lid}-{next.bowl}")
+}
+
+// By the second click of a double click, another square may have slid under the pointer. But a
+// quick tap on a neighbor is numbered as a second click too, so this goes by where the click fell.
+fn click_square(pair: Pair, event: PointerEvent) {
+  tip = page.Rect { x: event.client_x, y: event.client_y, width: 1.0, height: 1.0 }
+  if event.click_count > 1 and @clicked is some(box) and box.overlaps(tip) { return }
+
+  (x, y) = (tip.x - event.x, tip.y - event.y)
+  @clicked = page.Rect { x, y, width: event.width, height: event.height }
+  play.try_pair(pair)
 }
 
 pub view Grid() {
@@ -97,10 +112,7 @@ view Square(pair: Pair) {
     style.--row={place_of(pair.lid, @axes.lids) + 1}
     style.--column={place_of(pair.bowl, @axes.bowls) + 1}
     on.focus={@visited = pair}
-    on.click={
-      // By the second click of a double click, another square may have slid under the pointer.
-      if event.click_count < 2 { play.try_pair(pair) }
-    }
+    on.click={click_square(pair, event)}
   >
     {@mark.sign}
   </button>

@@ -55,7 +55,10 @@ view BowlButton(bowl: Piece) {
     id="bowl-{bowl}"
     aria-label="Bowl {number(bowl)}"
     aria-description={@cover.map(lid => "Has lid {letter(lid)}")}
-    on.click={if event.click_count < 2 { play.try_held_on(bowl) }}
+    on.click={
+      // After a fit the hand is empty, and the second click of a double click isn't a mistake.
+      if play.held is not none or event.click_count < 2 { play.try_held_on(bowl) }
+    }
   >
     <svg viewBox="-32 -32 64 68" aria-hidden="true">
       <Bowl mark={number(bowl)}/>
