@@ -12,3 +12,9 @@ test "letters pick up lids, the top row tries them, and Escape puts them down" w
   tab.press("1")
   expect caption(tab) == "Pick up a lid first"
 }
+
+test "a lid's letter can be typed as the capital that's painted on it" with test_tabs {
+  tab = open_tab("/")
+  for key in ["c", "shift+d", "1"] { tab.press(key) }
+  expect caption(tab) == "Lid D overhangs bowl 1"
+}
