@@ -1,4 +1,4 @@
-import test_tabs { open_tab }
+import test_tabs { css, open_tab }
 import ./steps { caption }
 
 test "letters pick up lids, the top row tries them, and Escape puts them down" with test_tabs {
@@ -17,4 +17,22 @@ test "a lid's letter can be typed as the capital that's painted on it" with test
   tab = open_tab("/")
   for key in ["c", "shift+d", "1"] { tab.press(key) }
   expect caption(tab) == "Lid D overhangs bowl 1"
+}
+
+test "each lid's letter picks it up in either case, and each bowl's key tries that bowl"
+    with test_tabs {
+  set_time_limit(120s)
+  tab = open_tab("/")
+  for at, key in "1 2 3 4 5 6 7 8 9 0 - =".words().list() {
+    name = "ABCDEFGHIJKL"[at..at + 1]
+    for shift in ["", "shift+"] {
+      tab.press("escape")
+      tab.press("{shift}{name.lower_ascii()}")
+      expect tab.texts(css("[aria-pressed=true] text")) == [name]
+    }
+
+    // Always with lid A, since tries that share no piece are slow to answer.
+    for pressed in ["a", key] { tab.press(pressed) }
+    expect caption(tab).starts_with("Lid A ") and caption(tab).ends_with(" bowl {at + 1}")
+  }
 }
