@@ -12,10 +12,13 @@ const bowl_keys: List<Text> = ["1", "2", "3", "4", "5", "6", "7", "8", "9", "0",
 var listener = shortcuts.Listener()
 
 fn commands(count: Count) -> List<Command<Move>> {
-  lids = pieces(count).map(lid => Command {
-    id: Move.pick_up(lid),
-    label: "Lid {letter(lid)}",
-    keys: letter(lid).lower_ascii(),
+  lids = pieces(count).flat_map(lid => {
+    small = letter(lid).lower_ascii()
+    [small, "shift+{small}"].map(keys => Command {
+      id: Move.pick_up(lid),
+      label: "Lid {letter(lid)}",
+      keys,
+    })
   })
 
   bowls = pieces(count).map(bowl => Command {
