@@ -1,6 +1,6 @@
 import json
 import random
-import test_tabs { BoundingBox, BrowserTab, becomes_true, css, open_blank_tab, open_tab }
+import test_tabs { BoundingBox, BrowserTab, becomes_true, css, open_blank_tab, open_tab, role }
 import ../rules/drawn { drawn_game }
 import ../rules/rivals { Dishes }
 import ../rules/sizes { Pair, pieces }
@@ -41,6 +41,14 @@ test "a thread goes once others have overtaken it" {
   make_tries(tab, "B3 B1 B2")
   expect tab.count(css(".thread")) == 3
   expect tab.count(css("#thread-0-3, #thread-0-0, #thread-1-1")) == 3
+}
+
+test "the keyboard can find out the sizes that a piece might have" {
+  tab = four_bowls()
+  make_tries(tab, "B1 B2 C4")
+  tab.focus("Bowl 4")
+  for key in ["tab", "right"] { tab.press(key) }
+  expect becomes_true(2s, () => tab.texts(role(:tooltip)) == ["Lid B: 3rd to 4th smallest"])
 }
 
 const quicksort_opening =
