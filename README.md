@@ -7,6 +7,7 @@ awkwardly as it can. Get every lid on in the fewest tries.
 - Click a lid and then a bowl, drag a lid to a bowl, or click a square of the grid. Or type a lid's
   letter and a bowl's number, with `0`, `-` and `=` for 10 to 12.
 - A diagram and a grid show what you know so far. For a harder game, turn off Deduce.
+  Point at a piece in the diagram, or reach it by Tab and the arrows, to read its range of sizes.
 - Afterward, wind back through the game to see what each try taught, and why a wasted one was.
 - Watch lets Quicksort or another rival take over. New game also has sets of four and eight.
 - The browser keeps the latest game and your best scores. A game that a rival helped with sets none.

@@ -16,6 +16,7 @@ text { text-anchor: middle }
 .token { transition: translate 0.6s, scale 0.6s, transform 0.6s }
 .single { transform: translateY(-7px) }
 .single.of-lid { transform: translateY(7px) }
+.token:focus:not(:focus-visible) { outline: none }
 .token path { stroke: var(--panel) }
 .token.held path { stroke: var(--foreground); stroke-width: 1.5 }
 .token text { fill: var(--stamp); font-size: 11.5px; font-weight: 700 }

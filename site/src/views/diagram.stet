@@ -1,6 +1,7 @@
 // The player's knowledge as threads between pieces, which tighten into one line.
 import browser
 import viewport
+import widgets/list_keys
 import ../play
 import ../rules/chains { Item, ends }
 import ../rules/layout { Layout, span_of }
@@ -26,6 +27,13 @@ live lit: List<Clue> = match play.turn {
 live threads =
   @laid_out.threads + @lit.filter(clue => clue.answer != :fits and not @laid_out.threads.has(clue))
 
+// The pieces in the order that the arrow keys take, and the one that the Tab key stops at.
+live items = pieces(@bounds.count).map(lid => Item.lid(lid))
+  + pieces(@bounds.count).map(bowl => Item.bowl(bowl))
+
+var visited = Item.lid(0)
+live cursor = @items.find(@visited) else 0
+
 task follow_the_game {
   restart on play.known, @room_for_lanes
 
@@ -35,6 +43,13 @@ task follow_the_game {
 // The header is as wide as the drawing, and isn't itself resized by what's drawn.
 fn measure(header: HTMLElement) {
   ResizeObserver(_ => @panel_width = header.get_bounding_client_rect().width).observe(header)
+}
+
+fn move_cursor(event: KeyEvent) {
+  move = list_keys.move_for(event.key, :row) else list_keys.move_for(event.key, :column) else return
+  event.prevent_default()
+  next = list_keys.item_after(move, @cursor, @items.size, :stop, _ => true) else return
+  Window.focus("token-{words.mark(@items[next])}")
 }
 
 pub view Diagram() {
@@ -50,6 +65,7 @@ pub view Diagram() {
       viewBox="0 0 {@sheet.width} {@bounds.height()}"
       role="group"
       aria-label="The sizes that each piece might have"
+      on.keydown={move_cursor(event)}
     >
       <Backdrop/>
       if @laid_out.known.clues.last() is some(clue) {
@@ -137,11 +153,14 @@ view Token(item: Item) {
     class.single={not @laid_out.is_matched(item)}
     class.of-lid={item is :lid(_)}
     class.held={item is :lid(lid) and play.held == lid}
+    id="token-{words.mark(item)}"
     role="img"
     aria-label={label}
     data-tip={label}
+    tabindex={if @items.find(item) == @cursor { 0 } else { -1 }}
     style.scale={@bounds.scale(@laid_out, item)}
     style.translate="{at.x}px {at.y}px"
+    on.focus={@visited = item}
   >
     if item is :lid(_) {
       <path class="lid" d="M-14.5 0C-13-10-8-14-3-14.5V-17H3V-14.5C8-14 13-10 14.5 0Z"/>
