@@ -87,6 +87,10 @@ pub fn Game.attempt(edit self, tried: Pair) -> Bool {
   claim result == (tried.is_among(old @known.count) and not old @known.is_finished())
   claim if result { @turns.size == old @turns.size + 1 } else { identical(self, old self) }
 
+  // It's the try that was asked for, and the earlier ones stay as they were.
+  claim if result { @turns[old @turns.size].clue.pair() == tried }
+  claim @turns[..old @turns.size] == old @turns and @known.count == old @known.count
+
   if @known.is_finished() or not tried.is_among(@known.count) { return false }
   @try_on(tried)
   true

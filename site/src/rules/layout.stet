@@ -41,6 +41,8 @@ spec fn keeps_lids_on(order: Order, known: Knowledge) -> Bool {
 // Pieces stay near their lanes in `previous`, so that the eye can follow them. If there's only
 // `room` for so many lanes, it takes more only where a column needs them.
 pub fn Layout.new(known: Knowledge, previous: Layout? = none, room: Int? = none) -> Layout {
+  claim result.known.count == known.count and result.known.clues == known.clues
+
   wanted_lanes = min(Int(known.count) + 1, 11)
   usual_lanes = min(wanted_lanes, room else wanted_lanes)
   knots = tried_knots(known).map(item => Knot {
