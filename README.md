@@ -22,6 +22,23 @@ It's written in Stet, whose pages are experimental. It has been tried only in Ch
 The checks on the second line fail if the site can't be published. Their scripts, in `test/`, build
 it and release it in a copy of the project, and play both sites in Chromium.
 
+## Open questions for the owner
+
+1. **Should the cupboard try harder to refuse a fit?** It counts a pair as settled only when one
+   answer is left, so it ignores that a fit rules out every other match for its two pieces. The
+   rivals get at most two lucky fits, but a player who hunts for them can get seven of the twelve,
+   and finish in 49 tries to the best rival's 60. Counting those matches would make fits rarer, and
+   change the rivals' scores and the answers in saved games.
+2. **May a thread pass behind a piece?** It then looks tied to that piece. After Quicksort's 30th
+   try, the thread from bowl 1 to lid B runs behind bowl 8, as if B had overhung 8. Some thread does
+   that at about a third of that game's tries, or half on a phone. The grid is always right. Avoiding
+   it would take bent threads or a much taller diagram.
+3. **Should games vary?** The same tries always get the same answers, so copying a rival's game, or
+   repeating one's own, sets a best score. The alternative is to break dead heats by a saved seed.
+4. **Should Deduce stay off?** A reload turns it on again. While it's off, the diagram and Sort
+   still use the deductions.
+5. **Should a tap show a piece's range of sizes?** That's a tooltip, which a finger can't bring up.
+
 ## What's proved
 
 A *size order* gives each size to exactly one lid and one bowl. An answer is *possible* if some size
@@ -40,8 +57,9 @@ These hold for every game of up to twelve pairs. The claims for 1 to 5 are in `g
 4. **Each turn remembers what was known at that try:** all of the earlier answers and no others,
    and just the answers that those left possible. Winding back reads that.
 5. **A try never panics, and always ends,** short of running out of memory. It's refused only if the
-   game is over or its set has no such pieces. That covers working out the answer and recording the
-   turn. It doesn't cover drawing, saving or sound, or say how long a try takes.
+   game is over or its set has no such pieces. Otherwise just that pair is tried, and the earlier
+   turns stay as they were. That covers working out the answer and recording the turn. It doesn't
+   cover turning a click or a key into a try, drawing, saving or sound, or say how long a try takes.
 6. **The tries that are cited for a wasted one** came before it, and imply its answer by themselves.
    If just one is cited, it had the same pair and answer. None is cited, and the reason is
    "elimination", only if no chain of earlier answers leads from the smaller piece to the larger.
@@ -49,8 +67,9 @@ These hold for every game of up to twelve pairs. The claims for 1 to 5 are in `g
    lids that sit on their bowls, they allow exactly the size orders that the answers do.
 
 The proofs stop at these values, and no claim says what a view draws or how a sentence is worded.
-They also take `sizes.stet`'s definitions as they stand, and the cupboard's code shares some of
-those. `stet prove` may list `Knowledge.after` as assumed to return, which 5 proves of a try's calls.
+They also take as they stand the definitions in `sizes.stet`, and for 6, what `chains.stet` counts
+as a step of a chain. The code shares some of those. `stet prove` may list `Knowledge.after` as
+assumed to return, which 5 proves of a try's calls.
 
 The cupboard also checks at run time each size order that its search proposes. That check is proved
 never to refuse one.
@@ -61,9 +80,9 @@ Two plain models share no logic with the search. One lists every order, for up t
 case of five. The other counts orders without listing them. It follows generated games of six pairs,
 and four full games of twelve from their 20th try on.
 
-- The number of orders left, and the sizes that each piece might have, are compared with both
-  models, and after winding back with a fresh search. Earlier in a game of twelve, the number is
-  checked by arithmetic, and by each try's answers sharing it out.
+- The number of orders left, and the smallest and largest size that each piece might have, are
+  compared with both models, and after winding back with a fresh search. Earlier in a game of
+  twelve, the number is checked by arithmetic, and by each try's answers sharing it out.
 - Of two misses that settle equally few pairs, the cupboard takes the one that leaves more orders.
   That's proved only by its own number of orders. The first model checks the whole choice, dead
   heats included, and so checks the definitions too.
@@ -73,6 +92,8 @@ and four full games of twelve from their 20th try on.
 - That the diagram can be read is measured in Chromium, at every point of four drawn games, in
   windows from 320 to 1920 wide. Many more games are checked by the pieces' coordinates, which also
   shows that each hangs at its size.
+- That no try is lost is checked on drawn steps in three tabs, and on quick keys and clicks in the
+  built site. Two tabs that save within a few milliseconds of each other can still lose one try.
 - The rivals' scores, how seldom they're lucky, saving, and all that the page shows have tests too.
   No test listens to the sounds.
 
@@ -83,25 +104,29 @@ and four full games of twelve from their 20th try on.
 - Pieces that would touch side by side are staggered over several rows. On a phone, where sizes run
   downward, a shaded box joins the rows that hang at one size. A thread may pass behind a piece.
 - A thread's smaller end is always to the left, or on a phone, above.
+- A piece's band runs from its smallest possible size to its largest. A size in between may be taken.
 
 ## Where the brief was silent
 
 - A game ends when every lid has been put on its bowl, even if several size orders are left.
 - Putting a lid on a bowl that it was sure to fit counts as a try, but isn't called wasted unless
-  it had been on before. The same try made twice running counts once.
-- Choosing a new game drops a lid that's being carried, without trying it.
+  it had been on before. The same try made twice running counts once, and so does a double click.
+- Choosing a new game drops a lid that's being carried, without trying it. So does a try or a new
+  game in another tab, which also stops a rival. A tab that had missed one catches up at its next
+  try, in place of making it.
 - Between answers that settle equally few pairs, the cupboard takes a miss, and then the one that
   leaves more orders. A dead heat goes by a checkerboard over the grid. It uses no chance, so the
   same tries always get the same answers.
 - So a lid fits before it has to only when every miss would settle more. That's common once a lid
-  has few bowls left, where a miss would usually give away a match anyway. A fit that could have
-  been refused without giving one away is rare, at no more than two in any rival's game.
+  has few bowls left, where a miss would usually give away a match anyway. A fit is *lucky* if it
+  could have been refused without giving one away.
 
 ## The code
 
 `site/src/rules/` has no vars or views. Its search is exact, and runs as Wasm. Most answers take a
-few hundredths of a second. After a dozen tries that share no piece, one took 0.4 seconds, and a
-reload, which replays the game, took 1.4. `play.stet` has the state, and `views/` draws it.
+few hundredths of a second. After a dozen tries that share no piece, one took 0.4 seconds. A
+reload replays the game, which took up to 3.5 seconds after two or three dozen scattered tries.
+`play.stet` has the state, and `views/` draws it.
 
 The page uses Stet's look, icons, menus, dialogs, tooltips, shortcuts, list keys and data table. It
 leaves the data table's grid, since the grid of pairs is a picture whose rows and columns both glide

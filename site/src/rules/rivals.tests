@@ -1,5 +1,6 @@
 import ./cupboard { verified_replies }
 import ./game { Game, Turn }
+import ./model { clues_of }
 
 fn played_by(rival: Rival, count: Count) -> Game {
   var game = Game(count)
@@ -28,6 +29,18 @@ test "each rival makes its listed score, wastes nothing and is seldom lucky" {
   expect game.turns.size == score(rival, dishes)
   expect game.tally(:wasted) == 0
   expect game.turns.count(is_lucky) <= if rival == :potter { 2 } else { 0 }
+}
+
+// README.md puts this to the owner. It was found by trying whichever pair would get a lucky fit.
+const hunters_tries = "D5 C7 B2 B5 D6 D4 A6 D7 B5 A4 B1 D5 C6 B3 C5 A4 B6 C4 E4 F6 G4 H7 I6 J4 K6 L1 A7 C8 F9 E10 I11 G2 J9 K9 H6 I9 K11 L6 J12 C10 B8 G3 B12 H12 D12 E5 F4 H1 J2"
+
+test "a player who hunts for lucky fits can get seven, and beat every rival" {
+  set_time_limit(120s)
+  var game = Game(12)
+  for word in hunters_tries.words() { game.try_on(clues_of("{word[..1]}={word[1..]}")[0].pair()) }
+
+  expect game.known.is_finished() and game.turns.size == 49
+  expect game.turns.count(is_lucky) == 7
 }
 
 test "quicksort splits the lids with a fitted bowl, where the plodder moves on" {
