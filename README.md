@@ -93,7 +93,7 @@ and four full games of twelve from their 20th try on.
   windows from 320 to 1920 wide. Many more games are checked by the pieces' coordinates, which also
   shows that each hangs at its size.
 - That no try is lost is checked on drawn steps in three tabs, and on quick keys and clicks in the
-  built site. Two tabs that save within a few milliseconds of each other can still lose one try.
+  built site. If two tabs each work out a try at the same moment, one of the two can still be lost.
 - The rivals' scores, how seldom they're lucky, saving, and all that the page shows have tests too.
   No test listens to the sounds.
 
