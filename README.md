@@ -31,8 +31,8 @@ it and release it in a copy of the project, and play both sites in Chromium.
    change the rivals' scores and the answers in saved games.
 2. **May a thread pass behind a piece?** It then looks tied to that piece. After Quicksort's 30th
    try, the thread from bowl 1 to lid B runs behind bowl 8, as if B had overhung 8. Some thread does
-   that at about a third of that game's tries, or half on a phone. The grid is always right. Avoiding
-   it would take bent threads or a much taller diagram.
+   that at about a third of that game's tries, or half on a phone. The grid doesn't mislead in
+   this way. Avoiding it would take bent threads or a much taller diagram.
 3. **Should games vary?** The same tries always get the same answers, so copying a rival's game, or
    repeating one's own, sets a best score. The alternative is to break dead heats by a saved seed.
 4. **Should Deduce stay off?** A reload turns it on again. While it's off, the diagram and Sort
@@ -104,7 +104,7 @@ and four full games of twelve from their 20th try on.
 - Pieces that would touch side by side are staggered over several rows. On a phone, where sizes run
   downward, a shaded box joins the rows that hang at one size. A thread may pass behind a piece.
 - A thread's smaller end is always to the left, or on a phone, above.
-- A piece's band runs from its smallest possible size to its largest. A size in between may be taken.
+- A piece's band runs from its smallest possible size to its largest. Some in between may be taken.
 
 ## Where the brief was silent
 
