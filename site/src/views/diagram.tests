@@ -2,10 +2,12 @@ import json
 import random
 import test_tabs { BoundingBox, BrowserTab, becomes_true, css, open_blank_tab, open_tab, role }
 import ../rules/drawn { drawn_game }
+import ../rules/model { clues_of }
 import ../rules/rivals { Dishes }
 import ../rules/sizes { Pair, pieces }
 import ../saving { SavedGame }
 import ../steps { figures, four_bowls, make_tries }
+import ./tracing { Outline, Picture, Traced }
 
 with test_tabs
 
@@ -131,6 +133,87 @@ test "they can be read after winding back to them" {
   expect becomes_true(2m, () => tab.is_visible("Wind back to try"))
   tab.type("Wind back to try", "22")
   expect_readable_opening(tab)
+}
+
+fn numbers_in(tab: BrowserTab, target: Str, attribute: Str) -> List<F64> {
+  text = tab.attribute(css(target), attribute) else panic("{target} has no {attribute}")
+  text
+    .replace("M", " ")
+    .replace("L", " ")
+    .words()
+    .list()
+    .map(word => word.to_float() else panic("{text} isn't made of straight lines"))
+}
+
+// The diagram as it's drawn after these answers, in the window's pixels.
+fn picture_in(tab: BrowserTab, count: Int, clues: [Clue]) -> Picture {
+  diagram = tab.bounding_box(css(".diagram"))
+  zoom = diagram.width / numbers_in(tab, ".diagram", "viewBox")[2]
+  var drawn = List<Traced>()
+  for clue in Set.of(clues) {
+    id = "#thread-{clue.lid}-{clue.bowl}"
+    if tab.count(css(id)) == 0 { continue }
+    points = numbers_in(tab, id, "d")
+      .chunks(2)
+      .map(pair => Point { x: diagram.x + pair[0] * zoom, y: diagram.y + pair[1] * zoom })
+    drawn.push(Traced { clue, points })
+  }
+
+  expect drawn.size == tab.count(css(".thread"))
+  Picture {
+    count,
+    fitted: clues.filter(clue => clue.answer == :fits).map(clue => clue.pair()),
+    outlines: tab.bounding_boxes(css(".token path")).map(box => Outline {
+      left: box.x,
+      right: box.x + box.width,
+      top: box.y,
+      bottom: box.y + box.height,
+    }),
+    threads: drawn,
+  }
+}
+
+fn quicksorts_first_30() -> List<Clue> {
+  clues_of(
+    "A<1 A<2 A<3 A<4 A<5 A<6 A<7 A<8 A<9 A<10 A=11 A>12 B>11 C>11 D>11 E>11 F>11 G>11 H>11 I>11 J>11 K<11 K=12 B>1 B>2 B>3 B>4 B>5 B>6 B>7"
+  )
+}
+
+fn expect_quicksorts_30th(tab: BrowserTab) {
+  expect figures(tab) == ["30", "2 of 12", "51 of 144", "493,807,104,000"]
+  picture = picture_in(tab, 12, quicksorts_first_30())
+  ties = "K12-A11 1-B 2-B 3-B 4-B 5-B 6-B 7-B".words().list().map(tie => "{tie}")
+    + "1 2 3 4 5 6 7 8 9 10 C D E F G H I J".words().list().map(name => "A11-{name}")
+  expect picture.ties() == ties.sorted()
+  expect picture.merges() == []
+  expect_readable(tab, 12, picture.fitted)
+  for label in ["Lid K: 1st", "Bowl 12: 1st", "Lid A: 2nd", "Bowl 11: 2nd"] {
+    expect tab.count(token("{label} smallest")) == 1
+  }
+}
+
+test "after Quicksort's 30th try, lid B is tied to bowls 1 to 7 alone" {
+  set_time_limit(120s)
+  tab = open_game(:twelve, [], each(1280, 390, 320))
+  for clue in quicksorts_first_30() {
+    tab.click("Lid {words.letter(clue.lid)} on bowl {words.number(clue.bowl)}")
+  }
+
+  expect_quicksorts_30th(tab)
+}
+
+test "so it is when Quicksort's whole game is wound back to that try" {
+  set_time_limit(240s)
+  tab = open_game(:twelve, [], 1280)
+  tab.set_frame_rate(4)
+  for button in ["Watch", "Let Quicksort take over"] { tab.click(button) }
+  expect becomes_true(2m, () => tab.is_visible("Wind back to try"))
+  expect figures(tab)[0] == "77"
+  for width in [1280, 390, 320] {
+    tab.resize(width, 800)
+    for tries in ["77", "30"] { tab.type("Wind back to try", tries) }
+    expect_quicksorts_30th(tab)
+  }
 }
 
 // Phones, desktops, and both sides of each width at which the page is rearranged.
