@@ -219,7 +219,7 @@ test "so it is when Quicksort's whole game is wound back to that try" {
 // Phones, desktops, and both sides of each width at which the page is rearranged.
 const widths = [320, 360, 390, 620, 621, 768, 900, 901, 1024, 1280, 1920]
 
-test "every piece can be read at every point of a drawn game, in a window of any width" {
+test "every piece and thread can be read at every point of a drawn game, in a window of any width" {
   set_time_limit(480s)
   (dishes, seed) = each((Dishes.four, u8(1)), (:eight, 2), (:twelve, 3), (:twelve, 4))
   clues = drawn_game(dishes.count, seed).known.clues
@@ -228,8 +228,10 @@ test "every piece can be read at every point of a drawn game, in a window of any
   for tries in 1..=clues.size {
     tab.resize(widths[rng.below(widths.size)], 800)
     tab.type("Wind back to try", "{tries}")
-    fitted = clues[..tries].filter(clue => clue.answer == :fits).map(clue => clue.pair())
-    expect_readable(tab, dishes.count, fitted)
+    picture = picture_in(tab, dishes.count, clues[..tries])
+    expect_readable(tab, dishes.count, picture.fitted)
+    picture.expect_true_ties()
+    expect picture.merges() == []
   }
 }
 

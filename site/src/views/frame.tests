@@ -2,14 +2,13 @@
 import ../rules/chains { ends }
 import ../rules/drawn { drawn_game }
 import ../rules/model { knowing }
+import ./tracing { Outline, Picture, Traced }
 
 type PanelWidth = Int where 120 <= it <= 1300
 
 fn all_items(count: Count) -> List<Item> {
   pieces(count).map(lid => Item.lid(lid)) + pieces(count).map(bowl => Item.bowl(bowl))
 }
-
-data Outline { left: F64, right: F64, top: F64, bottom: F64 }
 
 // These measures come from the paths that Token draws.
 fn outline(frame: Frame, layout: Layout, item: Item) -> Outline {
@@ -65,6 +64,34 @@ fn expect_in_order(frame: Frame, layout: Layout) {
     (smaller, larger) = ends(thread)
     expect toward_large(frame, frame.place(layout, smaller))
       < toward_large(frame, frame.place(layout, larger))
+  }
+}
+
+fn picture_of(frame: Frame, layout: Layout) -> Picture {
+  Picture {
+    count: frame.count,
+    fitted: layout.known.clues.filter(clue => clue.answer == :fits).map(clue => clue.pair()),
+    outlines: all_items(frame.count).map(item => outline(frame, layout, item)),
+    threads: layout.threads.map(clue => Traced {
+      clue,
+      points: [frame.place(layout, ends(clue).0), frame.place(layout, ends(clue).1)],
+    }),
+  }
+}
+
+test "all through a game, each thread touches its own two pieces and no other" (
+  count: Count,
+  seed: u8,
+  width: PanelWidth,
+  is_upright: Bool,
+) {
+  set_time_limit(120s)
+  game = drawn_game(count, seed)
+  sheet = Sheet(F64(width), is_upright)
+  var layout = Layout(game.known_after(0))
+  for tries in 0..=game.turns.size {
+    layout = Layout(game.known_after(tries), previous: layout, room: sheet.room_for_lanes())
+    picture_of(Frame(sheet, layout), layout).expect_true_ties()
   }
 }
 
