@@ -29,15 +29,11 @@ it and release it in a copy of the project, and play both sites in Chromium.
    rivals get at most two lucky fits, but a player who hunts for them can get seven of the twelve,
    and finish in 49 tries to the best rival's 60. Counting those matches would make fits rarer, and
    change the rivals' scores and the answers in saved games.
-2. **May a thread pass behind a piece?** It then looks tied to that piece. After Quicksort's 30th
-   try, the thread from bowl 1 to lid B runs behind bowl 8, as if B had overhung 8. Some thread does
-   that at about a third of that game's tries, or half on a phone. The grid doesn't mislead in
-   this way. Avoiding it would take bent threads or a much taller diagram.
-3. **Should games vary?** The same tries always get the same answers, so copying a rival's game, or
+2. **Should games vary?** The same tries always get the same answers, so copying a rival's game, or
    repeating one's own, sets a best score. The alternative is to break dead heats by a saved seed.
-4. **Should Deduce stay off?** A reload turns it on again. While it's off, the diagram and Sort
+3. **Should Deduce stay off?** A reload turns it on again. While it's off, the diagram and Sort
    still use the deductions.
-5. **Should a tap show a piece's range of sizes?** That's a tooltip, which a finger can't bring up.
+4. **Should a tap show a piece's range of sizes?** That's a tooltip, which a finger can't bring up.
 
 ## What's proved
 
@@ -90,8 +86,9 @@ and four full games of twelve from their 20th try on.
   generated games. That the shortest chain is cited has one example.
 - The diagram's layout is read back in the same way, and has no overlaps and no overtaken threads.
 - That the diagram can be read is measured in Chromium, at every point of four drawn games, in
-  windows from 320 to 1920 wide. Many more games are checked by the pieces' coordinates, which also
-  shows that each hangs at its size.
+  windows from 320 to 1920 wide. Each thread is followed a pixel at a time, to see what it touches
+  and whether it merges. Many more games are checked by their coordinates, which also shows that
+  each piece hangs at its size.
 - That no try is lost is checked on drawn steps in three tabs, and on quick keys and clicks in the
   built site. If two tabs each work out a try at the same moment, one of the two can still be lost.
 - The rivals' scores, how seldom they're lucky, saving, and all that the page shows have tests too.
@@ -101,9 +98,16 @@ and four full games of twelve from their 20th try on.
 
 - No label is under 11.5 pixels, and no two pieces overlap once they've glided into place, except a
   lid on its own bowl. The diagram grows taller to make room, and never scrolls sideways.
-- Pieces that would touch side by side are staggered over several rows. On a phone, where sizes run
-  downward, a shaded box joins the rows that hang at one size. A thread may pass behind a piece.
-- A thread's smaller end is always to the left, or on a phone, above.
+- Pieces that would leave no gap for threads are staggered over several rows. On a phone, where
+  sizes run downward, a shaded box joins the rows that hang at one size.
+- A thread touches its own two pieces and no other, and bends round any that are in its way. A lid
+  and the bowl that it sits on are one piece.
+- Threads that share a piece may run together. Others may cross, but don't merge, which means
+  staying within 2.5 pixels for a piece's width. **The limit is about 70 threads,** in a window at
+  least 320 wide. Past that two may have to merge, though they still touch no third piece. That
+  limit is measured: of 91,000 drawn diagrams, one had a merge, among 76 threads on a phone.
+- A thread's smaller end is always to the left, or on a phone, above. On the way, it may double back
+  a little to get round a piece.
 - A piece's band runs from its smallest possible size to its largest. Some in between may be taken.
 
 ## Where the brief was silent

@@ -14,7 +14,7 @@ import ./views/ledger { Ledger }
 import ./views/shelves { Shelves }
 import ./views/timeline { Timeline }
 
-const config = site.Config { wasm: ["site/src/rules/survey"] }
+const config = site.Config { wasm: ["site/src/rules/survey", "site/src/rules/routing"] }
 
 live hindsight = if play.is_finished { lessons_of(play.game) } else { [] }
 

@@ -7,9 +7,9 @@ import ./sizes { Clue, Order, Span }
 
 const sweeps = 3
 
-// What each flaw costs. A thread that runs behind a piece would seem to be tied to it.
+// What each flaw costs. A piece that's in a thread's way makes it bend.
 const cost_of_overlap = 1_000_000
-const cost_of_hiding = 300
+const cost_of_blocking = 300
 const cost_of_crossing = 8
 
 // Columns are half a size apart.
@@ -63,6 +63,9 @@ pub fn Layout.new(known: Knowledge, previous: Layout? = none, room: Int? = none)
 // None for a piece that hasn't been tried.
 pub fn Layout.spot_of(self, item: Item) -> Spot? { @knots[try @find(item)].spot }
 
+// An item for each knot, in the order that a Tie counts them.
+pub fn Layout.hung_items(self) -> List<Item> { @knots.map(knot => knot.item) }
+
 pub fn Layout.is_matched(self, item: Item) -> Bool {
   knot_of(@known, item) is :bowl(bowl) and @known.lid_on(bowl) is not none
 }
@@ -95,9 +98,9 @@ fn Layout.find(self, item: Item) -> Size? {
 }
 
 // The two knots that a thread joins.
-type Tie = (Size, Size)
+pub type Tie = (Size, Size)
 
-fn Layout.tie_of(self, thread: Clue) -> Tie? {
+pub fn Layout.tie_of(self, thread: Clue) -> Tie? {
   (smaller, larger) = ends(thread)
   (try @find(smaller), try @find(larger))
 }
@@ -165,5 +168,5 @@ fn Line.splits(self, other: Line) -> Bool { @side_of(other.from) * @side_of(othe
 fn Line.grazing(self, spot: Spot) -> Int {
   if not (@from.column < spot.column < @to.column) { return 0 }
   length_squared = (@to.column - @from.column).pow(2) + (@to.lane - @from.lane).pow(2)
-  max(cost_of_hiding - 2 * cost_of_hiding * @side_of(spot).pow(2) / length_squared, 0)
+  max(cost_of_blocking - 2 * cost_of_blocking * @side_of(spot).pow(2) / length_squared, 0)
 }

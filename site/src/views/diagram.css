@@ -8,7 +8,7 @@ text { text-anchor: middle }
 .invitation { fill: var(--muted-foreground); font: italic 21px var(--font-heading) }
 
 .thread, .band { transition: d 0.6s; animation: appear 0.3s 0.4s backwards }
-.thread { stroke: #9a8b76; stroke-width: 1.5 }
+.thread { fill: none; stroke: #9a8b76; stroke-width: 1.5; stroke-linejoin: round }
 .thread.lit { stroke: var(--foreground); stroke-width: 3 }
 .band { stroke: var(--bowl); stroke-width: 12; stroke-linecap: round; opacity: 0.3 }
 .band.of-lid { stroke: var(--lid) }

@@ -3,12 +3,16 @@ import browser
 import viewport
 import widgets/list_keys
 import ../play
-import ../rules/chains { Item, ends }
+import ../rules/chains { Item }
 import ../rules/layout { Layout, span_of }
+import ../rules/legs { Pixel }
 import ../rules/reasons { giveaways }
 import ../rules/sizes { Clue, pieces }
 import ../words
 import ./frame { Frame, Point, Sheet }
+
+// Few threads ever go through more points than this.
+const gliding_points = 10
 
 var laid_out = Layout(play.known)
 var panel_width = F64(viewport.width)
@@ -24,8 +28,12 @@ live lit: List<Clue> = match play.turn {
   none => []
 }
 
-live threads =
-  @laid_out.threads + @lit.filter(clue => clue.answer != :fits and not @laid_out.threads.has(clue))
+// A lit miss is drawn even if others have overtaken it, once the layout has caught up with it.
+live threads = @laid_out.threads + @lit.filter(clue => {
+  clue.answer != :fits and @laid_out.known.clues.has(clue) and not @laid_out.threads.has(clue)
+})
+
+live routes = @bounds.routes(@laid_out, @threads)
 
 // The pieces in the order that the arrow keys take, and the one that the Tab key stops at.
 live items = pieces(@bounds.count).map(lid => Item.lid(lid))
@@ -72,7 +80,9 @@ pub view Diagram() {
         <Band item={:lid(clue.lid)}/>
         <Band item={:bowl(clue.bowl)}/>
       }
-      for thread in @threads key (thread.lid, thread.bowl) { <Thread clue={thread}/> }
+      for at, thread in @threads key (thread.lid, thread.bowl) {
+        <Thread clue={thread} route={@routes[at]}/>
+      }
       for piece in pieces(@bounds.count) { <Token item={:lid(piece)}/> }
       for piece in pieces(@bounds.count) { <Token item={:bowl(piece)}/> }
     </svg>
@@ -120,16 +130,19 @@ view Backdrop() {
 // A path can glide to its new place, where a <line> would jump.
 view Stroke(from: Point, to: Point, ...path) {<path d="M{from.x} {from.y}L{to.x} {to.y}" .../>}
 
-view Thread(clue: Clue) {
-  (smaller, larger) = ends(clue)
-
-  <Stroke
+view Thread(clue: Clue, route: [Pixel]) {
+  <path
     class="thread"
     class.lit={@lit.has(clue)}
     id="thread-{clue.lid}-{clue.bowl}"
-    from={@bounds.place(@laid_out, smaller)}
-    to={@bounds.place(@laid_out, larger)}
+    d={path_along(route)}
   />
+}
+
+// A path glides only to one with as many points, so the last is repeated to make up the number.
+fn path_along(route: [Pixel]) -> Text {
+  points = List.filled_by(max(route.size, gliding_points), at => route[min(at, route.size - 1)])
+  "M" + points.map(point => "{point.x} {point.y}").join("L")
 }
 
 view Band(item: Item) {

@@ -2,11 +2,13 @@
 // narrow screen from top to bottom. The pieces that haven't been tried wait in a tray underneath.
 //
 // Pieces never shrink and the width is given, so a crowd makes the diagram taller. It's a stack of
-// tiers, which are its lanes, or its columns when it's upright. A tier whose pieces would touch
-// staggers them over several rows.
+// tiers, which are its lanes, or its columns when it's upright. A tier whose pieces would leave no
+// gap for threads staggers them over several rows.
 import ../rules/chains { Item }
 import ../rules/layout { Layout, Spot }
-import ../rules/sizes { Count, pieces }
+import ../rules/legs { Area, Pixel }
+import ../rules/routing { Board, Link, Post }
+import ../rules/sizes { Clue, Count, pieces }
 
 pub data Point { x: F64, y: F64 }
 
@@ -19,11 +21,20 @@ const narrowest = 120.0
 const tray_step = 32.0
 const tray_row_height = 26.0
 const tray_gap = 8.0
+const empty_tier_height = 23.0
 
 // The room that a piece needs at a scale of 1, with its outline.
 const piece_width = 31.0
-const single_height = 23.0
+const single_height = 20.0
 const matched_height = 34.0
+
+// A thread keeps this far from a piece that isn't its own.
+const clearance = 4.0
+
+// The least gap between two pieces, which lets a thread through with its clearance on both sides.
+// Upright, all of the threads go down one narrow sheet, so several have to fit side by side.
+const wide_gap = 12.0
+const upright_gap = 22.0
 
 // What there is to draw on.
 pub data Sheet { width: F64, is_upright: Bool }
@@ -35,12 +46,22 @@ pub fn Sheet.new(panel_width: F64, is_upright: Bool) -> Sheet {
   Sheet { width: panel_width.clamp(narrowest, widest), is_upright }
 }
 
+fn Sheet.gap(self) -> F64 {
+  if @is_upright { upright_gap } else { wide_gap }
+}
+
 // How many lanes fit without staggering, or none if the sheet grows to hold them all.
 pub fn Sheet.room_for_lanes(self) -> Int? {
-  if @is_upright { whole(((@width - lanes_from) / piece_width).floor()) } else { none }
+  if @is_upright {
+    whole(((@width - lanes_from + @gap()) / (piece_width + @gap())).floor())
+  } else {
+    none
+  }
 }
 
 fn whole(number: F64) -> Int { number.to_int() else panic("a sheet's measures are finite") }
+
+fn nearest(number: F64) -> Int { whole(number.round()) }
 
 // The spot's tier, and its slot along that tier.
 fn Sheet.tier_and_slot(self, spot: Spot) -> (Int, Int) {
@@ -73,25 +94,27 @@ pub fn Frame.new(sheet: Sheet, layout: Layout) -> Frame {
 }
 
 fn Frame.fit_tier(self, layout: Layout, at: Int, top: F64) -> Tier {
-  var slots = List<Int>(), tallest = single_height
+  var slots = List<Int>(), tallest = 0.0
   for piece in pieces(@count) {
     for item in [Item.lid(piece), :bowl(piece)] {
       (tier, slot) = @sheet.tier_and_slot(layout.spot_of(item) else continue)
       if tier != at { continue }
       slots.push(slot)
-      if layout.is_matched(item) { tallest = matched_height }
+      tallest = max(tallest, height_of(layout, item))
     }
   }
 
   // Pieces that are this many slots apart can share a row.
-  apart = whole((piece_width * @hung_scale() / @slot_width()).ceil())
-  is_crowded = slots.any(a => slots.any(b => a < b < a + apart))
-  least = if @sheet.is_upright { 0.0 } else { usual_lanes_height / F64(@lanes) }
-  Tier {
-    top,
-    rows: if is_crowded { apart } else { 1 },
-    row_height: max(tallest * @hung_scale(), least),
-  }
+  apart = whole(((piece_width * @hung_scale() + @sheet.gap()) / @slot_width()).ceil())
+  var rows = 1
+  while slots.any(a => slots.any(b => a < b < a + apart and a % rows == b % rows)) { rows += 1 }
+
+  least = if @sheet.is_upright { empty_tier_height } else { usual_lanes_height / F64(@lanes) }
+  Tier { top, rows, row_height: max(tallest * @hung_scale() + @sheet.gap(), least) }
+}
+
+fn height_of(layout: Layout, item: Item) -> F64 {
+  if layout.is_matched(item) { matched_height } else { single_height }
 }
 
 // Pieces grow where there are few lanes, and the width to spare.
@@ -137,6 +160,44 @@ pub fn Frame.place(self, layout: Layout, item: Item) -> Point {
   (at, slot) = @sheet.tier_and_slot(layout.spot_of(item) else return @in_tray(item))
   tier = @tiers[at]
   Point { x: @slot_middle(slot), y: tier.top + tier.row_height * (F64(slot % tier.rows) + 0.5) }
+}
+
+// The points that each of these threads goes through, from its smaller piece to its larger.
+pub fn Frame.routes(self, layout: Layout, threads: [Clue]) -> List<List<Pixel>> {
+  posts = layout.hung_items().map(item => @post(layout, item))
+  links = threads.map(thread => {
+    (from, to) = layout.tie_of(thread) else panic("a thread's pieces have been tried")
+    Link { from, to }
+  })
+
+  // Threads keep off the sizes' names and the tray, and may stray a little into the panel's edge.
+  past_names = whole(lanes_from - clearance)
+  bounds = Area {
+    left: if @sheet.is_upright { past_names } else { 0 },
+    top: if @sheet.is_upright { 0 } else { past_names },
+    right: nearest(@sheet.width + 1.5 * clearance),
+    bottom: nearest(@tray_top),
+  }
+
+  routing.routes(Board { posts, bounds, is_upright: @sheet.is_upright }, links)
+}
+
+fn Frame.post(self, layout: Layout, item: Item) -> Post {
+  (at, scale) = (@place(layout, item), @hung_scale())
+  across = piece_width * scale / 2.0 + clearance
+  down = height_of(layout, item) * scale / 2.0 + clearance
+
+  // A lid's knob reaches a little farther up than a bowl's foot does down.
+  level = at.y - scale
+  Post {
+    middle: Pixel { x: nearest(at.x), y: nearest(at.y) },
+    area: Area {
+      left: nearest(at.x - across),
+      top: nearest(level - down),
+      right: nearest(at.x + across),
+      bottom: nearest(level + down),
+    },
+  }
 }
 
 pub fn Frame.height(self) -> F64 { @in_tray(:bowl(@count - 1)).y + 15.0 }

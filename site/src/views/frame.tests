@@ -68,13 +68,14 @@ fn expect_in_order(frame: Frame, layout: Layout) {
 }
 
 fn picture_of(frame: Frame, layout: Layout) -> Picture {
+  routes = frame.routes(layout, layout.threads)
   Picture {
     count: frame.count,
     fitted: layout.known.clues.filter(clue => clue.answer == :fits).map(clue => clue.pair()),
     outlines: all_items(frame.count).map(item => outline(frame, layout, item)),
-    threads: layout.threads.map(clue => Traced {
-      clue,
-      points: [frame.place(layout, ends(clue).0), frame.place(layout, ends(clue).1)],
+    threads: List.filled_by(routes.size, at => Traced {
+      clue: layout.threads[at],
+      points: routes[at].map(pixel => Point { x: F64(pixel.x), y: F64(pixel.y) }),
     }),
   }
 }
@@ -93,6 +94,41 @@ test "all through a game, each thread touches its own two pieces and no other" (
     layout = Layout(game.known_after(tries), previous: layout, room: sheet.room_for_lanes())
     picture_of(Frame(sheet, layout), layout).expect_true_ties()
   }
+}
+
+// The narrowest diagrams in windows of 320 or more, which are at 320 and at 901.
+fn narrowest_in_use(is_upright: Bool) -> F64 {
+  if is_upright { 266.0 } else { 484.0 }
+}
+
+test "all through a game, threads that share no piece don't merge" (
+  count: Count,
+  seed: u8,
+  wider_by: u8,
+  is_upright: Bool,
+) {
+  set_time_limit(120s)
+  game = drawn_game(count, seed)
+  sheet = Sheet(narrowest_in_use(is_upright) + F64(wider_by), is_upright)
+  var layout = Layout(game.known_after(0))
+  for tries in 0..=game.turns.size {
+    layout = Layout(game.known_after(tries), previous: layout, room: sheet.room_for_lanes())
+    expect picture_of(Frame(sheet, layout), layout).merges() == []
+  }
+}
+
+// A game that was played to get as many threads as it could.
+const tangle = "H>3 B<4 L>11 K<9 K<11 K<12 C>8 E<10 B<5 E<11 B<12 L>6 G>2 C<5 J<10 D<12 K<8 D>3 I>3 I>8 D<5 L>7 J>7 D<4 H<4 L>4 G>4 F<11 L>8 B<2 G>1 D<2 E<9 H<9 D<9 F<10 B>3 F>3 H<2 B<1 E<4 I<5 J<2 D<10 A>3 I>6 I<10 F<9 G>9 F<12 K<1 I>7 B<11 C>3 J<9 A>6 C<2 K<6 A<5 I<2 H<10 L>12 E<1 F<4 A>8 G>10 G>11 C>6 L>1 G>12 E>7 J>8 D>7 H>7 H>6 B>7 J>6 D<11 E<12 L>9 F<1 A<10 E>3"
+
+test "a tangle of 79 threads can be followed on the narrowest sheets" {
+  set_time_limit(120s)
+  known = knowing(12, tangle)
+  is_upright = each(false, true)
+  sheet = Sheet(narrowest_in_use(is_upright), is_upright)
+  layout = Layout(known, room: sheet.room_for_lanes())
+  picture = picture_of(Frame(sheet, layout), layout)
+  picture.expect_true_ties()
+  expect picture.threads.size == 79 and picture.merges() == []
 }
 
 test "all through a game, pieces are full size, apart, and at their sizes" (
@@ -114,6 +150,7 @@ test "all through a game, pieces are full size, apart, and at their sizes" (
 }
 
 test "the worst crowds can be read at every width" {
+  set_time_limit(120s)
   known = knowing(
     12,
     each(
@@ -128,5 +165,6 @@ test "the worst crowds can be read at every width" {
     frame = Frame(Sheet(F64(width), is_upright), layout)
     expect_readable(frame, layout, F64(width))
     expect_in_order(frame, layout)
+    picture_of(frame, layout).expect_true_ties()
   }
 }

@@ -15,7 +15,12 @@ pub data Outline { left: F64, right: F64, top: F64, bottom: F64 }
 pub data Traced { clue: Clue, points: List<Point> }
 
 // The lids' outlines come first and then the bowls', each in shelf order.
-pub data Picture { count: Count, fitted: List<Pair>, outlines: List<Outline>, threads: List<Traced> }
+pub data Picture {
+  count: Count,
+  fitted: List<Pair>,
+  outlines: List<Outline>,
+  threads: List<Traced>,
+}
 
 // A lid and the bowl that it sits on are one piece, with a name such as "A11".
 fn Picture.name(self, at: Int) -> Text {

@@ -1,0 +1,70 @@
+// The straight stretches that a thread is made of, and what they come near.
+
+pub data Pixel { x: Int, y: Int }
+
+// A rectangle, including its edges.
+pub data Area { left: Int, top: Int, right: Int, bottom: Int }
+
+pub fn Area.has(self, pixel: Pixel) -> Bool {
+  @left <= pixel.x <= @right and @top <= pixel.y <= @bottom
+}
+
+pub data Leg { from: Pixel, to: Pixel }
+
+pub fn legs_of(route: [Pixel]) -> List<Leg> {
+  List.filled_by(route.size - 1, at => Leg { from: route[at], to: route[at + 1] })
+}
+
+pub fn Leg.length(self) -> F64 { F64(@along(@to)).sqrt() }
+
+// How far the pixel is along the leg, and how far to one side of it, each times the leg's length.
+fn Leg.along(self, pixel: Pixel) -> Int {
+  (@to.x - @from.x) * (pixel.x - @from.x) + (@to.y - @from.y) * (pixel.y - @from.y)
+}
+
+fn Leg.aside(self, pixel: Pixel) -> Int {
+  (@to.x - @from.x) * (pixel.y - @from.y) - (@to.y - @from.y) * (pixel.x - @from.x)
+}
+
+// Either the leg is wholly beyond one edge of the area, or the area is wholly to one side of it.
+pub fn Leg.misses(self, area: Area) -> Bool {
+  if max(@from.x, @to.x) < area.left or min(@from.x, @to.x) > area.right { return true }
+  if max(@from.y, @to.y) < area.top or min(@from.y, @to.y) > area.bottom { return true }
+
+  a = @aside(Pixel { x: area.left, y: area.top })
+  b = @aside(Pixel { x: area.right, y: area.top })
+  c = @aside(Pixel { x: area.left, y: area.bottom })
+  d = @aside(Pixel { x: area.right, y: area.bottom })
+  max(max(a, b), max(c, d)) < 0 or min(min(a, b), min(c, d)) > 0
+}
+
+// Part of a leg, which starts at 0 and ends at 1.
+pub data Stretch { from: F64, to: F64 }
+
+// The part of this leg that's within `distance` of the other.
+pub fn Leg.stretch_near(self, other: Leg, distance: Int) -> Stretch? {
+  surroundings = Area {
+    left: min(other.from.x, other.to.x) - distance,
+    top: min(other.from.y, other.to.y) - distance,
+    right: max(other.from.x, other.to.x) + distance,
+    bottom: max(other.from.y, other.to.y) + distance,
+  }
+
+  if @misses(surroundings) { return none }
+  reach = F64(distance) * other.length()
+  far_end = F64(other.along(other.to)) + reach
+  beside = stretch_between(-reach, reach, F64(other.aside(@from)), F64(other.aside(@to)))
+  level = stretch_between(-reach, far_end, F64(other.along(@from)), F64(other.along(@to)))
+  both = Stretch { from: max(beside.from, level.from), to: min(beside.to, level.to) }
+  if both.from < both.to { both } else { none }
+}
+
+// Where a measure is from `low` to `high`, if it changes steadily from `start` to `end`.
+fn stretch_between(low: F64, high: F64, start: F64, end: F64) -> Stretch {
+  if start == end {
+    return Stretch { from: 0.0, to: if low <= start <= high { 1.0 } else { 0.0 } }
+  }
+
+  (at_low, at_high) = ((low - start) / (end - start), (high - start) / (end - start))
+  Stretch { from: max(min(at_low, at_high), 0.0), to: min(max(at_low, at_high), 1.0) }
+}
