@@ -42,7 +42,7 @@ order that agrees with the earlier answers gives it, and *implied* if all of the
 answer is implied is *settled*. `site/src/rules/sizes.stet` defines these words for the claims.
 
 These hold for every game of up to twelve pairs. The claims for 1 to 5 are in `game.stet`, for 6 in
-`reasons.stet`, and for 7 in `layout.stet`.
+`reasons.stet`, for 7 in `layout.stet`, and for 8 in `routing.stet`.
 
 1. **Every answer leaves a size order** that agrees with all the answers so far.
 2. **No possible answer would settle fewer other pairs** than the one that the cupboard gives. It
@@ -61,6 +61,9 @@ These hold for every game of up to twelve pairs. The claims for 1 to 5 are in `g
    "elimination", only if no chain of earlier answers leads from the smaller piece to the larger.
 7. **The diagram's threads say all that the answers did.** Each is a miss that was seen. With the
    lids that sit on their bowls, they allow exactly the size orders that the answers do.
+8. **A thread's route joins its own two pieces, and no point of it is in the box round another.**
+   That's for the boxes and the pairs that the search is given. It's only tested that those match
+   what's drawn, that the search always finds a route, and that routes don't merge.
 
 The proofs stop at these values, and no claim says what a view draws or how a sentence is worded.
 They also take as they stand the definitions in `sizes.stet`, and for 6, what `chains.stet` counts

@@ -1,5 +1,7 @@
 // The straight stretches that a thread is made of, and what they come near.
 
+part proofs/legs
+
 pub data Pixel { x: Int, y: Int }
 
 // A rectangle, including its edges.
@@ -26,8 +28,29 @@ fn Leg.aside(self, pixel: Pixel) -> Int {
   (@to.x - @from.x) * (pixel.y - @from.y) - (@to.y - @from.y) * (pixel.x - @from.x)
 }
 
+// Whether the point that's `part` of the `whole` way along the leg is in the area.
+spec fn Leg.is_inside_at(self, area: Area, part: Int, whole: Int) -> Bool {
+  x = @from.x * (whole - part) + @to.x * part
+  y = @from.y * (whole - part) + @to.y * part
+  area.left * whole <= x <= area.right * whole and area.top * whole <= y <= area.bottom * whole
+}
+
+// No point of the leg is in the area, not even one between whole pixels.
+pub spec fn Leg.stays_out_of(self, area: Area) -> Bool {
+  opaque
+
+  every whole: Int {
+    every part: Int {
+      if whole > 0 and 0 <= part <= whole { not @is_inside_at(area, part, whole) }
+    }
+  }
+}
+
 // Either the leg is wholly beyond one edge of the area, or the area is wholly to one side of it.
 pub fn Leg.misses(self, area: Area) -> Bool {
+  claim if result { @stays_out_of(area) }
+
+  proof enters_or_stays_out(self, area)
   if max(@from.x, @to.x) < area.left or min(@from.x, @to.x) > area.right { return true }
   if max(@from.y, @to.y) < area.top or min(@from.y, @to.y) > area.bottom { return true }
 

@@ -2,6 +2,8 @@
 // and is otherwise pulled taut round pegs that stand off the pieces' corners.
 import ./legs { Area, Leg, Pixel, legs_of }
 
+part proofs/routing
+
 // Each corner has a row of pegs, so that several threads can round it side by side.
 const pegs_at_a_corner = 3
 const peg_spacing = 5
@@ -27,12 +29,32 @@ pub data Link { from: Size, to: Size }
 
 fn Link.has(self, post: Size) -> Bool { @from == post or @to == post }
 
+spec fn Board.touches_no_other(self, link: Link, leg: Leg) -> Bool {
+  every at, post in @posts { link.has(at) or leg.stays_out_of(post.area) }
+}
+
+// The route starts at the link's smaller piece, and keeps out of every third piece's area.
+spec fn Board.sets_out(self, link: Link, route: [Pixel]) -> Bool {
+  not route.is_empty() and route[0] == @posts.get(link.from)?.middle and every at in 1..route.size {
+    @touches_no_other(link, Leg { from: route[at - 1], to: route[at] })
+  }
+}
+
+spec fn Board.ties(self, link: Link, route: [Pixel]) -> Bool {
+  @sets_out(link, route) and route[route.size - 1] == @posts.get(link.to)?.middle
+}
+
 // The points that each link's thread goes through. Each keeps apart from those before it, unless
 // they share a piece. The posts' areas must leave a way between them.
 export fn routes(board: Board, links: List<Link>) -> List<List<Pixel>> {
+  claim result.size == links.size
+  claim every at, route in result { board.ties(links[at], route) }
+
   pegs = board.pegs()
   var found = List<List<Pixel>>()
   for link in links {
+    invariant every at, route in found { board.ties(links[at], route) }
+
     var strangers = List<List<Leg>>()
     for at, route in found {
       if not link.has(links[at].from) and not link.has(links[at].to) {
@@ -68,12 +90,17 @@ fn is_cheaper(a: Step, b: Step) -> Bool { a.cost + a.rest < b.cost + b.rest }
 
 // An A* search. Most steps are never needed, so each is inspected only once it seems the cheapest.
 fn Board.cheapest_route(self, link: Link, pegs: [Pixel], strangers: [List<Leg>]) -> List<Pixel>? {
+  claim if result is some(route) { @ties(link, route) }
+
   goal = @posts[link.to].middle
   stops = [@posts[link.from].middle, goal] + pegs
   rests = stops.map(from => if from == goal { 0.0 } else { @least_cost(Leg { from, to: goal }) })
   var ways = List.filled(stops.size, List<Pixel>()), steps = Heap<Step>()
   steps.push(Step { from: 0, to: 0, cost: 0.0, rest: rests[0], is_inspected: true }, is_cheaper)
   while steps.pop(is_cheaper) is some(step) {
+    invariant @leads_to(link, stops, ways)
+    invariant every waiting in steps.items() { @follows(link, stops, ways, waiting) }
+
     if not ways[step.to].is_empty() { continue }
     leg = Leg { from: stops[step.from], to: stops[step.to] }
     if not step.is_inspected {
@@ -86,6 +113,8 @@ fn Board.cheapest_route(self, link: Link, pegs: [Pixel], strangers: [List<Leg>])
     ways[step.to] = ways[step.from] + [leg.to]
     if leg.to == goal { return ways[step.to] }
     for next, stop in stops {
+      invariant every waiting in steps.items() { @follows(link, stops, ways, waiting) }
+
       if not ways[next].is_empty() { continue }
       cost = step.cost + @least_cost(Leg { from: leg.to, to: stop })
       steps.push(Step { from: step.to, to: next, cost, rest: rests[next] }, is_cheaper)
@@ -96,6 +125,8 @@ fn Board.cheapest_route(self, link: Link, pegs: [Pixel], strangers: [List<Leg>])
 }
 
 fn Board.is_clear(self, link: Link, leg: Leg) -> Bool {
+  claim if result { @touches_no_other(link, leg) }
+
   for at, post in @posts {
     if not link.has(at) and not leg.misses(post.area) { return false }
   }
