@@ -2,6 +2,7 @@ import json
 import random
 import test_tabs { BoundingBox, BrowserTab, becomes_true, css, open_blank_tab, open_tab, role }
 import ../rules/drawn { drawn_game }
+import ../rules/knowledge { Knowledge }
 import ../rules/model { clues_of }
 import ../rules/rivals { Dishes }
 import ../rules/sizes { Pair, pieces }
@@ -145,18 +146,27 @@ fn numbers_in(tab: BrowserTab, target: Str, attribute: Str) -> List<F64> {
     .map(word => word.to_float() else panic("{text} isn't made of straight lines"))
 }
 
+// The points that a path goes through, in the window's pixels.
+fn points_of(tab: BrowserTab, path: Str, diagram: BoundingBox, zoom: F64) -> List<Point> {
+  numbers_in(tab, path, "d")
+    .chunks(2)
+    .map(pair => Point { x: diagram.x + pair[0] * zoom, y: diagram.y + pair[1] * zoom })
+}
+
+fn box_and_zoom(tab: BrowserTab) -> (BoundingBox, F64) {
+  diagram = tab.bounding_box(css(".diagram"))
+  (diagram, diagram.width / numbers_in(tab, ".diagram", "viewBox")[2])
+}
+
 // The diagram as it's drawn after these answers, in the window's pixels.
 fn picture_in(tab: BrowserTab, count: Int, clues: [Clue]) -> Picture {
-  diagram = tab.bounding_box(css(".diagram"))
-  zoom = diagram.width / numbers_in(tab, ".diagram", "viewBox")[2]
+  (diagram, zoom) = box_and_zoom(tab)
   var drawn = List<Traced>()
   for clue in Set.of(clues) {
     id = "#thread-{clue.lid}-{clue.bowl}"
-    if tab.count(css(id)) == 0 { continue }
-    points = numbers_in(tab, id, "d")
-      .chunks(2)
-      .map(pair => Point { x: diagram.x + pair[0] * zoom, y: diagram.y + pair[1] * zoom })
-    drawn.push(Traced { clue, points })
+    if tab.count(css(id)) > 0 {
+      drawn.push(Traced { clue, points: points_of(tab, id, diagram, zoom) })
+    }
   }
 
   expect drawn.size == tab.count(css(".thread"))
@@ -171,6 +181,58 @@ fn picture_in(tab: BrowserTab, count: Int, clues: [Clue]) -> Picture {
     }),
     threads: drawn,
   }
+}
+
+// Each band, by the sizes that its ends are level with, as in "lid: 1st to 3rd".
+fn bands_in(tab: BrowserTab) -> List<Text> {
+  (diagram, zoom) = box_and_zoom(tab)
+  ticks = tab.bounding_boxes(css(".tick"))
+    .map(box => Point { x: box.x + box.width / 2.0, y: box.y + box.height / 2.0 })
+  names = tab.texts(css(".tick"))
+  sizes_run_down = is_near(ticks[0].x, ticks[1].x)
+  var found = List<Text>()
+  for (kind, path) in [("lid", ".band.of-lid"), ("bowl", ".band:not(.of-lid)")] {
+    if tab.count(css(path)) == 0 { continue }
+    sizes = points_of(tab, path, diagram, zoom).map(end => {
+      at = ticks.find_where(tick => if sizes_run_down {
+        is_near(tick.y, end.y)
+      } else {
+        is_near(tick.x, end.x)
+      })
+
+      names[at else panic("a band ends between two sizes")]
+    })
+
+    found.push("{kind}: {sizes.join(" to ")}")
+  }
+
+  expect found.size == tab.count(css(".band"))
+  found
+}
+
+test "each thread joins the two pieces of its miss, even where they hang at different heights" {
+  tab = open_game(:four, [], 1280)
+  make_tries(tab, "B1 B2 C4")
+  picture = picture_in(tab, 4, clues_of("B>1 B>2 C<4"))
+  expect picture.ties() == ["1-B", "2-B", "C-4"]
+  picture.expect_true_ties()
+  second = middle_of(tab, css(".tick", text: "2nd"))
+  for bowl in ["#token-1", "#token-2"] { expect is_near(middle_of(tab, css(bowl)), second) }
+}
+
+test "a band runs from a piece's smallest possible size to its largest" {
+  tab = open_game(:four, [], each(1280, 390))
+  make_tries(tab, "B1 B2 C4")
+  expect bands_in(tab) == ["lid: 1st to 3rd", "bowl: 2nd to 4th"]
+}
+
+fn band_for(known: Knowledge, item: Item) -> Text {
+  (kind, span) = match item {
+    :lid(lid) => ("lid", known.possible.lid_spans[lid])
+    :bowl(bowl) => ("bowl", known.possible.bowl_spans[bowl])
+  }
+
+  "{kind}: {words.ordinal(span.smallest)} to {words.ordinal(span.largest)}"
 }
 
 fn quicksorts_first_30() -> List<Clue> {
@@ -222,7 +284,8 @@ const widths = [320, 360, 390, 620, 621, 768, 900, 901, 1024, 1280, 1920]
 test "every piece and thread can be read at every point of a drawn game, in a window of any width" {
   set_time_limit(480s)
   (dishes, seed) = each((Dishes.four, u8(1)), (:eight, 2), (:twelve, 3), (:twelve, 4))
-  clues = drawn_game(dishes.count, seed).known.clues
+  game = drawn_game(dishes.count, seed)
+  clues = game.known.clues
   tab = open_game(dishes, clues.map(clue => clue.pair()), 1280)
   var rng = random.new(seed)
   for tries in 1..=clues.size {
@@ -232,6 +295,8 @@ test "every piece and thread can be read at every point of a drawn game, in a wi
     expect_readable(tab, dishes.count, picture.fitted)
     picture.expect_true_ties()
     expect picture.merges() == []
+    latest = [Item.lid(clues[tries - 1].lid), :bowl(clues[tries - 1].bowl)]
+    expect bands_in(tab) == latest.map(item => band_for(game.known_after(tries), item))
   }
 }
 
