@@ -85,8 +85,9 @@ fn expect_readable(tab: BrowserTab, count: Int, fitted: [Pair]) {
 }
 
 // Opens a saved game, which is quicker than clicking through it.
-fn open_game(dishes: Dishes, tries: List<Pair>, width: Int) -> BrowserTab {
+fn open_game(dishes: Dishes, tries: List<Pair>, width: Int, by_touch: Bool = false) -> BrowserTab {
   tab = open_blank_tab()
+  if by_touch { tab.add_touch_screen() }
   tab.set_reduced_motion(true)
   tab.resize(width, 800)
   tab.store(:local, "game", json.encode(SavedGame { dishes, tries }))
@@ -306,4 +307,37 @@ test "on a phone, an empty diagram's invitation keeps clear of the tray" {
     expect is_inside(line, tab.bounding_box(css(".diagram")))
     expect not line.overlaps(tab.bounding_box(css(".tray")))
   }
+}
+
+// What the diagram picks out: its words, its bands and its lit threads.
+data Emphasis { reading: List<Text>, bands: List<Text>, lit: List<Clue> }
+
+fn emphasis_in(tab: BrowserTab, clues: [Clue]) -> Emphasis {
+  lit_clues = clues.filter(clue => tab.count(css("#thread-{clue.lid}-{clue.bowl}.lit")) == 1)
+  Emphasis { reading: tab.texts(css(".reading")), bands: bands_in(tab), lit: lit_clues }
+}
+
+fn emphasis(reading: Str, bands: List<Text>, lit_clues: Str) -> Emphasis {
+  Emphasis { reading: if reading == "" { [] } else { [reading] }, bands, lit: clues_of(lit_clues) }
+}
+
+test "a tap singles out a piece, and a tap elsewhere brings back the latest try" {
+  set_time_limit(120s)
+  clues = quicksorts_first_30()
+  tab = open_game(:twelve, clues[..29].map(clue => clue.pair()), 390, by_touch: true)
+  tab.tap("Lid B on bowl 7")
+  tab.tap(css("#token-8"))
+  expect emphasis_in(tab, clues)
+    == emphasis("Bowl 8: 3rd to 12th smallest", ["bowl: 3rd to 12th"], "A<8")
+  tab.tap(css("#token-B"))
+  expect emphasis_in(tab, clues) == emphasis(
+    "Lid B: 10th to 12th smallest",
+    ["lid: 10th to 12th"],
+    "B>1 B>2 B>3 B>4 B>5 B>6 B>7",
+  )
+  tab.tap(css("#token-L"))
+  expect emphasis_in(tab, clues) == emphasis("Lid L: 3rd to 12th smallest", [], "")
+  tab.tap(css("h1"))
+  expect emphasis_in(tab, clues) == emphasis("", ["lid: 10th to 12th", "bowl: 3rd to 11th"], "B>7")
+  expect figures(tab)[0] == "30" and tab.attribute("Lid B", "aria-pressed") == "true"
 }
