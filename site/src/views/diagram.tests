@@ -2,12 +2,13 @@ import json
 import random
 import test_tabs { BoundingBox, BrowserTab, becomes_true, css, open_blank_tab, open_tab, role }
 import ../rules/drawn { drawn_game }
+import ../rules/game { Game }
 import ../rules/knowledge { Knowledge }
 import ../rules/model { clues_of }
 import ../rules/rivals { Dishes }
 import ../rules/sizes { Pair, pieces }
 import ../saving { SavedGame }
-import ../steps { figures, four_bowls, make_tries }
+import ../steps { figures, four_bowls, make_tries, quick_game }
 import ./tracing { Outline, Picture, Traced }
 
 with test_tabs
@@ -340,4 +341,118 @@ test "a tap singles out a piece, and a tap elsewhere brings back the latest try"
   tab.tap(css("h1"))
   expect emphasis_in(tab, clues) == emphasis("", ["lid: 10th to 12th", "bowl: 3rd to 11th"], "B>7")
   expect figures(tab)[0] == "30" and tab.attribute("Lid B", "aria-pressed") == "true"
+}
+
+type Means = finger | mouse | keyboard
+
+// The keyboard goes by way of the last piece, since the first may have the focus already.
+fn look_at(tab: BrowserTab, item: Item, count: Int, means: Means) {
+  target = css("#token-{words.mark(item)}")
+  match means {
+    :finger => tab.tap(target)
+    :mouse => tab.hover(target)
+    :keyboard => {
+      tab.focus("Sort")
+      for _ in 0..2 { tab.press("shift+tab") }
+      tab.press("home")
+      steps = match item {
+        :lid(lid) => lid
+        :bowl(bowl) => count + bowl
+      }
+
+      for _ in 0..steps { tab.press("right") }
+    }
+  }
+}
+
+fn look_away(tab: BrowserTab, means: Means) {
+  match means {
+    :finger => tab.tap(css(".tick", text: "1st"))
+    :mouse => tab.hover(css(".tick", text: "1st"))
+    :keyboard => tab.press("tab")
+  }
+}
+
+// These leave lids on bowls, pieces in the tray, overtaken threads, and a wasted try last.
+const mixed_tries = "A1 A2 A3 A4 A5 A6 A7 B7 C7 D7 B1 B2 C1 C2 B7"
+
+test "every piece can be singled out by every means, and looking never changes the game" {
+  set_time_limit(240s)
+  means = each(Means.all)
+  var game = Game(8)
+  for word in mixed_tries.words() { game.try_on(clues_of("{word[..1]}={word[1..]}")[0].pair()) }
+
+  known = game.known
+  tab = open_game(
+    :eight,
+    known.clues.map(clue => clue.pair()),
+    each(1280, 390),
+    by_touch: means == :finger,
+  )
+  tab.click("Lid E")
+  clues = Set.of(known.clues).map(clue => clue)
+  (picture, usual) = (picture_in(tab, 8, clues), emphasis_in(tab, clues))
+  saved = tab.stored(:local, "game")
+  for at, item in pieces(8).map(lid => Item.lid(lid)) + pieces(8).map(bowl => Item.bowl(bowl)) {
+    is_tried = clues.any(clue => item == :lid(clue.lid) or item == :bowl(clue.bowl))
+    look_at(tab, item, 8, means)
+    expect emphasis_in(tab, clues) == Emphasis {
+      reading: [words.size_of(item, span_of(known, item))],
+      bands: if is_tried { [band_for(known, item)] } else { [] },
+      lit: picture.threads_at(at),
+    }
+
+    look_away(tab, means)
+    expect emphasis_in(tab, clues) == usual
+  }
+
+  expect tab.stored(:local, "game") == saved and tab.attribute("Lid E", "aria-pressed") == "true"
+}
+
+test "a piece stops being singled out when the game shown changes" {
+  set_time_limit(120s)
+  means = each(Means.all)
+  tab = open_game(:eight, [], 1280, by_touch: means == :finger)
+  make_tries(tab, "A1 H8")
+  look_at(tab, :lid(7), 8, means)
+  expect tab.count(css(".reading")) == 1 and tab.count(css(".band")) == 1
+  if each(true, false) {
+    tab.press("2")
+    expect figures(tab)[0] == "3"
+  } else {
+    // Another tab starts a game that has no lid H.
+    tab.store(:local, "game", json.encode(SavedGame {
+      dishes: :four,
+      tries: [Pair { lid: 0, bowl: 0 }],
+    }))
+
+    expect figures(tab)[..2] == ["1", "0 of 4"]
+  }
+
+  expect tab.count(css(".reading")) == 0 and tab.count(css(".band")) == 2
+}
+
+test "so it does when a finished game is wound back" {
+  tab = open_game(:four, [], 1280)
+  make_tries(tab, quick_game)
+  tab.focus("Wind back to try")
+  tab.hover(css("#token-A"))
+  expect tab.texts(css(".reading")) == ["Lid A: 2nd smallest"]
+  tab.press("left")
+  expect figures(tab)[0] == "6" and tab.count(css(".reading")) == 0
+}
+
+test "on a phone, the words stay in sight while a finger scrolls a tall diagram" {
+  tab = open_game(:twelve, quicksorts_first_30().map(clue => clue.pair()), 390, by_touch: true)
+  tab.resize(390, 600)
+  tab.tap(css("#token-L"))
+  tab.finger_down(css(".tray"), 20.0, 20.0)
+  tab.cancel_touch()
+  expect tab.bounding_box(css(".diagram")).y < 0.0
+  expect is_inside(tab.bounding_box(css(".reading")), BoundingBox {
+    x: 0.0,
+    y: 0.0,
+    width: 390.0,
+    height: 600.0,
+  })
 }

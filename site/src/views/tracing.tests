@@ -78,6 +78,11 @@ pub fn Picture.ties(self) -> List<Text> {
   @threads.map(thread => @touched_by(thread).join("-")).sorted()
 }
 
+// The misses whose threads touch the piece that has this outline.
+pub fn Picture.threads_at(self, at: Int) -> List<Clue> {
+  @threads.filter(thread => @touched_by(thread).has(@name(at))).map(thread => thread.clue)
+}
+
 fn Picture.is_on(self, point: Point, name: Str) -> Bool {
   for at, outline in @outlines {
     if outline.is_touched_at(point) and @name(at) == name { return true }
