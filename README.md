@@ -7,7 +7,8 @@ awkwardly as it can. Get every lid on in the fewest tries.
 - Click a lid and then a bowl, drag a lid to a bowl, or click a square of the grid. Or type a lid's
   letter and a bowl's number, with `0`, `-` and `=` for 10 to 12.
 - A diagram and a grid show what you know so far. For a harder game, turn off Deduce.
-  Point at a piece in the diagram, or reach it by Tab and the arrows, to read its range of sizes.
+- Tap a piece in the diagram, point at it, or reach it by Tab and the arrows, to single it out. The
+  diagram gives its range of sizes in words, draws its band, and lights its threads.
 - Afterward, wind back through the game to see what each try taught, and why a wasted one was.
 - Watch lets Quicksort or another rival take over. New game also has sets of four and eight.
 - The browser keeps the latest game and your best scores. A game that a rival helped with sets none.
@@ -33,7 +34,6 @@ it and release it in a copy of the project, and play both sites in Chromium.
    repeating one's own, sets a best score. The alternative is to break dead heats by a saved seed.
 3. **Should Deduce stay off?** A reload turns it on again. While it's off, the diagram and Sort
    still use the deductions.
-4. **Should a tap show a piece's range of sizes?** That's a tooltip, which a finger can't bring up.
 
 ## What's proved
 
@@ -121,6 +121,8 @@ and four full games of twelve from their 20th try on.
 - Choosing a new game drops a lid that's being carried, without trying it. So does a try or a new
   game in another tab, which also stops a rival. A tab that had missed one catches up at its next
   try, in place of making it.
+- A lid and the bowl that it sits on light the same threads. One piece is singled out at a time, by
+  whichever of a finger, the pointer and the focus came last. Scrolling with a finger doesn't end it.
 - Between answers that settle equally few pairs, the cupboard takes a miss, and then the one that
   leaves more orders. A dead heat goes by a checkerboard over the grid. It uses no chance, so the
   same tries always get the same answers.
@@ -138,4 +140,5 @@ reload replays the game, which took up to 3.5 seconds after two or three dozen s
 The page uses Stet's look, icons, menus, dialogs, tooltips, shortcuts, list keys and data table. It
 leaves the data table's grid, since the grid of pairs is a picture whose rows and columns both glide
 into order, and has no records to edit. It leaves extra/sortable, since dropping a lid reorders
-nothing, and extra/zoomable, since the diagram turns upright and grows taller to fit a phone.
+nothing, and extra/zoomable, since the diagram turns upright and grows taller to fit a phone. A
+piece's sizes aren't a tooltip, which a finger can't bring up, and which would cover its threads.

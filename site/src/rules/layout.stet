@@ -105,6 +105,11 @@ pub fn Layout.tie_of(self, thread: Clue) -> Tie? {
   (try @find(smaller), try @find(larger))
 }
 
+// A lid that sits on its bowl shares that bowl's threads.
+pub fn Layout.is_tied_to(self, item: Item, thread: Clue) -> Bool {
+  @find(item) is some(knot) and @tie_of(thread) is some(tie) and (tie.0 == knot or tie.1 == knot)
+}
+
 // Moves each knot in turn to the lane where it's least in the way.
 fn Layout.untangle(edit self) {
   ties = @threads.filter_map(thread => @tie_of(thread))

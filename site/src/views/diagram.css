@@ -1,5 +1,20 @@
 .diagram { width: 100%; margin-block: auto; overflow: visible; user-select: none }
 
+/* These take turns at one height. The reading stays in sight, since a phone shows only part of a tall diagram. */
+.hint, .reading { align-self: center; margin: 0; font-size: 0.8rem; line-height: 24px; white-space: nowrap }
+.reading {
+  position: sticky;
+  top: 6px;
+  z-index: 1;
+  padding-inline: 12px;
+  border-radius: 12px;
+  color: var(--panel);
+  background: var(--foreground);
+  font-size: 0.9rem;
+  font-weight: 600;
+  pointer-events: none;
+}
+
 text { text-anchor: middle }
 .tick { fill: var(--muted-foreground); font-size: 11px; dominant-baseline: central; transition: translate 0.6s }
 .rule { stroke: var(--rule); stroke-dasharray: 2 4 }
@@ -12,6 +27,7 @@ text { text-anchor: middle }
 .thread.lit { stroke: var(--foreground); stroke-width: 3 }
 .band { stroke: var(--bowl); stroke-width: 12; stroke-linecap: round; opacity: 0.3 }
 .band.of-lid { stroke: var(--lid) }
+.band.singled-out { opacity: 0.5; animation: none }
 
 .token { transition: translate 0.6s, scale 0.6s, transform 0.6s }
 .single { transform: translateY(-7px) }

@@ -22,18 +22,26 @@ live room_for_lanes = @sheet.room_for_lanes()
 live bounds = Frame(@sheet, @laid_out)
 
 // In a finished game, a wasted try lights the answers that had implied it, in place of its own.
-live lit: List<Clue> = match play.turn {
+live cited: List<Clue> = match play.turn {
   some(turn) if play.is_finished and turn.verdict == :wasted => giveaways(turn)
   some(turn) => [turn.clue]
   none => []
 }
 
-// A lit miss is drawn even if others have overtaken it, once the layout has caught up with it.
-live threads = @laid_out.threads + @lit.filter(clue => {
+// Those are drawn even if others have overtaken them, once the layout has caught up with the game.
+live threads = @laid_out.threads + @cited.filter(clue => {
   clue.answer != :fits and @laid_out.known.clues.has(clue) and not @laid_out.threads.has(clue)
 })
 
 live routes = @bounds.routes(@laid_out, @threads)
+
+// The piece that was tapped, or that the pointer or the focus has come to.
+var singled_out: Item? = none
+
+live lit = match @singled_out {
+  some(item) => @threads.filter(thread => @laid_out.is_tied_to(item, thread))
+  none => @cited
+}
 
 // The pieces in the order that the arrow keys take, and the one that the Tab key stops at.
 live items = pieces(@bounds.count).map(lid => Item.lid(lid))
@@ -41,6 +49,27 @@ live items = pieces(@bounds.count).map(lid => Item.lid(lid))
 
 var visited = Item.lid(0)
 live cursor = @items.find(@visited) else 0
+
+task look_away_as_the_game_changes {
+  restart on play.known
+
+  @singled_out = none
+}
+
+// A piece keeps its own taps from the window, and a finger that scrolls isn't reported as lifted.
+task look_away_at_a_tap_elsewhere {
+  run while @singled_out is not none
+
+  await Window.wait_for(["pointerup"])
+  @singled_out = none
+}
+
+fn look_away_from(item: Item) {
+  if @singled_out == item { @singled_out = none }
+}
+
+// A finger or a pen leaves a piece as soon as it has tapped it.
+fn can_hover(event: PointerEvent) -> Bool { not event.touch and not event.pen }
 
 task follow_the_game {
   restart on play.known, @room_for_lanes
@@ -60,6 +89,8 @@ fn move_cursor(event: KeyEvent) {
   Window.focus("token-{words.mark(@items[next])}")
 }
 
+fn sizes_of(item: Item) -> Text { words.size_of(item, span_of(@laid_out.known, item)) }
+
 pub view Diagram() {
   <section class="panel" aria-labelledby="diagram-title">
     <header on.mount={measure(element)}>
@@ -68,6 +99,11 @@ pub view Diagram() {
         "Each piece hangs midway along the band of sizes that it might have."
       </small>
     </header>
+    if @singled_out is some(item) {
+      <p class="reading">{sizes_of(item)}</p>
+    } else {
+      <p class="hint muted">"Tap or point at a piece to single it out."</p>
+    }
     <svg
       class="diagram"
       viewBox="0 0 {@sheet.width} {@bounds.height()}"
@@ -76,7 +112,9 @@ pub view Diagram() {
       on.keydown={move_cursor(event)}
     >
       <Backdrop/>
-      if @laid_out.known.clues.last() is some(clue) {
+      if @singled_out is some(item) {
+        if @laid_out.spot_of(item) is not none { <Band item={item} key={words.mark(item)}/> }
+      } else if @laid_out.known.clues.last() is some(clue) {
         <Band item={:lid(clue.lid)}/>
         <Band item={:bowl(clue.bowl)}/>
       }
@@ -152,6 +190,7 @@ view Band(item: Item) {
   <Stroke
     class="band"
     class.of-lid={item is :lid(_)}
+    class.singled-out={@singled_out == item}
     from={@bounds.at_size(span.smallest, at)}
     to={@bounds.at_size(span.largest, at)}
   />
@@ -159,7 +198,6 @@ view Band(item: Item) {
 
 view Token(item: Item) {
   at = @bounds.place(@laid_out, item)
-  label = words.size_of(item, span_of(@laid_out.known, item))
 
   <g
     class="token"
@@ -168,12 +206,24 @@ view Token(item: Item) {
     class.held={item is :lid(lid) and play.held == lid}
     id="token-{words.mark(item)}"
     role="img"
-    aria-label={label}
-    data-tip={label}
+    aria-label={sizes_of(item)}
     tabindex={if @items.find(item) == @cursor { 0 } else { -1 }}
     style.scale={@bounds.scale(@laid_out, item)}
     style.translate="{at.x}px {at.y}px"
-    on.focus={@visited = item}
+    on.focus={
+      @visited = item
+      @singled_out = item
+    }
+    on.blur={look_away_from(item)}
+    on.pointerup={
+      event.stop_propagation()
+      @singled_out = item
+    }
+    on.pointermove={
+      // It takes a move, so that a piece isn't singled out by gliding under a resting pointer.
+      if can_hover(event) { @singled_out = item }
+    }
+    on.pointerleave={if can_hover(event) { look_away_from(item) }}
   >
     if item is :lid(_) {
       <path class="lid" d="M-14.5 0C-13-10-8-14-3-14.5V-17H3V-14.5C8-14 13-10 14.5 0Z"/>

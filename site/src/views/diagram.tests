@@ -1,6 +1,6 @@
 import json
 import random
-import test_tabs { BoundingBox, BrowserTab, becomes_true, css, open_blank_tab, open_tab, role }
+import test_tabs { BoundingBox, BrowserTab, becomes_true, css, open_blank_tab, open_tab }
 import ../rules/drawn { drawn_game }
 import ../rules/game { Game }
 import ../rules/knowledge { Knowledge }
@@ -52,7 +52,8 @@ test "the keyboard can find out the sizes that a piece might have" {
   make_tries(tab, "B1 B2 C4")
   tab.focus("Bowl 4")
   for key in ["tab", "right"] { tab.press(key) }
-  expect becomes_true(2s, () => tab.texts(role(:tooltip)) == ["Lid B: 3rd to 4th smallest"])
+  expect emphasis_in(tab, clues_of("B>1 B>2 C<4"))
+    == emphasis("Lid B: 3rd to 4th smallest", ["lid: 3rd to 4th"], "B>1 B>2")
 }
 
 const quicksort_opening =
@@ -437,7 +438,7 @@ test "so it does when a finished game is wound back" {
   make_tries(tab, quick_game)
   tab.focus("Wind back to try")
   tab.hover(css("#token-A"))
-  expect tab.texts(css(".reading")) == ["Lid A: 2nd smallest"]
+  expect tab.texts(css(".reading")) == ["Lid A: 1st to 2nd smallest"]
   tab.press("left")
   expect figures(tab)[0] == "6" and tab.count(css(".reading")) == 0
 }
