@@ -60,3 +60,34 @@ test "after 4 < A = 3 < B = 1 < 2, lids C and D belong at the two ends" {
   expect [0, 1, 2, 3].map(lid => row(tab, lid)) == ["<<=>", "=<>>", "≠≤≠≥", "≠≤≠≥"]
   expect figures(tab) == ["7", "2 of 4", "8 of 16", "2"]
 }
+
+fn switches(tab: BrowserTab) -> (Bool, Bool) { (tab.is_checked("Deduce"), tab.is_checked("Sort")) }
+
+// The names of the rows from top to bottom, and then of the columns from left to right.
+fn axes_in(tab: BrowserTab) -> Text {
+  names = tab.texts(css(".grid b"))
+  boxes = tab.bounding_boxes(css(".grid b"))
+  List
+    .filled_by(names.size, at => at)
+    .sorted_by(at => ((boxes[at].x.to_int() else 0), (boxes[at].y.to_int() else 0)))
+    .map(at => names[at])
+    .join("")
+}
+
+test "Deduce and Sort stay off through a reload and a new game" {
+  tab = four_bowls()
+  make_tries(tab, "A1 A2 A3 A4 B3 B1 B2")
+  for label in ["Deduce", "Sort"] { tab.click(label) }
+  tab.reload()
+  expect switches(tab) == (false, false) and axes_in(tab) == "ABCD1234"
+  expect [0, 1, 2, 3].map(lid => row(tab, lid)) == ["<<=>", "=<>.", "....", "...."]
+  expect tab.texts(css(".legend span")) == ["<falls in", "=fits", ">overhangs"]
+
+  tab.click("Deduce")
+  expect [row(tab, 1), row(tab, 2)] == ["=<>>", "≠≤≠≥"]
+  expect tab.texts(css("#square-1-3:not(.tried)")) == [">"]
+  expect tab.texts(css(".legend span"))[3..]
+    == ["<deduced", "≤can’t overhang", "≥can’t fall in", "≠can’t fit"]
+  for button in ["New game", "8 bowls", "Start over"] { tab.click(button) }
+  expect figures(tab)[1] == "0 of 8" and switches(tab) == (true, false)
+}
