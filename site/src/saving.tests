@@ -1,8 +1,8 @@
 import json
 import random
-import test_tabs { BrowserTab, open_tab }
+import test_tabs { BrowserTab, css, open_blank_tab, open_tab }
 import ./rules/sizes { Piece }
-import ./steps { figures, four_bowls, make_tries }
+import ./steps { caption, figures, four_bowls, make_tries }
 import ./words { letter, number }
 
 with test_tabs
@@ -70,4 +70,16 @@ test "a game goes on while it can't be saved, or when its save is erased" {
   tab.set_storage_full(false)
   make_tries(tab, "B1")
   expect saved_in(tab)?.tries.size == 4
+}
+
+test "a game and best scores from before the switches were saved open as they were" {
+  tab = open_blank_tab()
+  tries = `[{"lid":0,"bowl":0},{"lid":0,"bowl":1},{"lid":0,"bowl":2}]`
+  tab.store(:local, "game", `{"dishes":"four","tries":` + tries + `,"is_helped":false}`)
+  tab.store(:local, "records", `{"fewest_tries":{"four":6,"twelve":70}}`)
+  tab.visit("/")
+  expect figures(tab)[..2] == ["3", "1 of 4"] and caption(tab) == "Lid A fits bowl 3"
+  expect tab.is_checked("Deduce") and tab.is_checked("Sort")
+  make_tries(tab, "B1 B2 C1 D4")
+  expect tab.texts(css(".scores li"))[..2] == ["Your best 6", "You 7"]
 }

@@ -1,3 +1,4 @@
+import random
 import test_tabs { BrowserTab, css, open_tab }
 import ../steps { caption, figures, four_bowls, make_tries }
 
@@ -81,13 +82,61 @@ test "Deduce and Sort stay off through a reload and a new game" {
   tab.reload()
   expect switches(tab) == (false, false) and axes_in(tab) == "ABCD1234"
   expect [0, 1, 2, 3].map(lid => row(tab, lid)) == ["<<=>", "=<>.", "....", "...."]
-  expect tab.texts(css(".legend span")) == ["<falls in", "=fits", ">overhangs"]
+  expect tab.texts(css(".legend span")) == ["< falls in", "= fits", "> overhangs"]
 
   tab.click("Deduce")
   expect [row(tab, 1), row(tab, 2)] == ["=<>>", "≠≤≠≥"]
   expect tab.texts(css("#square-1-3:not(.tried)")) == [">"]
   expect tab.texts(css(".legend span"))[3..]
-    == ["<deduced", "≤can’t overhang", "≥can’t fall in", "≠can’t fit"]
+    == ["< deduced", "≤ can’t overhang", "≥ can’t fall in", "≠ can’t fit"]
   for button in ["New game", "8 bowls", "Start over"] { tab.click(button) }
   expect figures(tab)[1] == "0 of 8" and switches(tab) == (true, false)
+}
+
+test "whatever is done in either tab, a reload finds each switch as it was last left" {
+  set_time_limit(240s)
+  var rng = random.new(each(1, 2)), chosen = [true, true]
+  tabs = [four_bowls(), open_tab("/")]
+  for step in 0..24 {
+    tab = tabs[rng.below(2)]
+    match rng.below(5) {
+      0 | 1 => {
+        (saved, hand) = (tab.stored(:local, "game"), tab.texts(css("[aria-pressed=true] text")))
+        at = rng.below(2)
+        label = ["Deduce", "Sort"][at]
+        chosen[at] = not tab.is_checked(label)
+        tab.click(label)
+        expect tab.stored(:local, "game") == saved
+        expect tab.texts(css("[aria-pressed=true] text")) == hand
+      }
+      2 => {
+        for button in ["New game", "4 bowls"] { tab.click(button) }
+        if figures(tab)[0] != "0" { tab.click("Start over") }
+      }
+      // Lid D is never tried, so the game never ends.
+      else => make_tries(tab, "{"ABC"[step % 3..step % 3 + 1]}{1 + rng.below(4)}")
+    }
+
+    if rng.below(2) == 0 { continue }
+    tab.reload()
+    expect switches(tab) == (chosen[0], chosen[1])
+    if not chosen[0] {
+      expect tab.texts(css(".square:not(.tried)")).all(sign => sign == "")
+    }
+  }
+}
+
+test "while Deduce is on, the legend explains every sign that a square can show" {
+  legend = open_tab("/").texts(css(".legend span"))
+  for mark in Mark.all {
+    expect mark == :unknown or legend.has("{mark.sign} {mark.meaning}")
+  }
+}
+
+test "a switch still moves while it can't be saved" {
+  tab = four_bowls()
+  tab.set_storage_full(true)
+  for label in ["Deduce", "Sort"] { tab.click(label) }
+  make_tries(tab, "A1 A2 A3")
+  expect switches(tab) == (false, false) and row(tab, 1) == "...."
 }
