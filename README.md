@@ -6,13 +6,15 @@ awkwardly as it can. Get every lid on in the fewest tries.
 
 - Click a lid and then a bowl, drag a lid to a bowl, or click a square of the grid. Or type a lid's
   letter and a bowl's number, with `0`, `-` and `=` for 10 to 12.
-- A diagram and a grid show what you know so far. For a harder game, turn off Deduce.
+- A diagram and a grid show what you know so far. For a harder game, turn off Deduce. That
+  hides only the grid's deduced marks: the diagram and Sort use deductions regardless.
 - Tap a piece in the diagram, point at it, or reach it by Tab and the arrows, to single it out. The
   diagram gives its range of sizes in words, draws its band, and lights its threads.
 - Afterward, wind back through the game to see what each try taught, and why a wasted one was.
 - Watch lets Quicksort or another rival take over. New game also has sets of four and eight.
 - The browser keeps the latest game and your best scores. A game that a rival helped with sets none.
   All of its tabs show that one game, and a try in any of them carries it on.
+- It also remembers Deduce and Sort, through reloads and new games. Both are on to begin with.
 
 It's written in Stet, whose pages are experimental. It has been tried only in Chromium.
 
@@ -32,8 +34,6 @@ it and release it in a copy of the project, and play both sites in Chromium.
    change the rivals' scores and the answers in saved games.
 2. **Should games vary?** The same tries always get the same answers, so copying a rival's game, or
    repeating one's own, sets a best score. The alternative is to break dead heats by a saved seed.
-3. **Should Deduce stay off?** A reload turns it on again. While it's off, the diagram and Sort
-   still use the deductions.
 
 ## What's proved
 

@@ -13,8 +13,14 @@ try {
     await expectText(".close-up strong", `Lid ${letter} ${verb} bowl ${at + 1}`);
   }
 
+  // That first screen has Deduce on, so the script has to turn it off again.
+  const deduce = find("#grid-title + label input");
+  await evaluate(`${deduce}.click()`);
+  await evaluate("document.body.replaceChildren()");
   await visit();
   await expectText(".figures dd", "12");
+  await expectSoon(`${deduce}.checked`, false);
+  await expectSoon(`document.querySelectorAll(".thread").length`, 12);
   await expectText(".close-up strong", "Lid L overhangs bowl 12");
 } finally {
   await close();

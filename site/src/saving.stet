@@ -19,6 +19,16 @@ pub var has_news = false
 live latest = storage.slot("game", SavedGame {}, on.outside_change: @has_news = true)
 live records = storage.slot("records", Records {})
 
+// The grid's switches are saved apart, so that a tab that moves one can't put back the other.
+live deduce = storage.slot("deduce", true)
+live sort = storage.slot("sort", true)
+pub live shows_deductions = @deduce.value
+pub live is_sorted = @sort.value
+
+pub fn set_deduce(is_on: Bool) { @deduce.set(is_on) }
+
+pub fn set_sort(is_on: Bool) { @sort.set(is_on) }
+
 pub fn load() -> SavedGame { @latest.value }
 
 // The game that another tab has saved since the last call, unless it has been erased or damaged.

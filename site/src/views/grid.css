@@ -27,7 +27,8 @@
 .row-name.held { color: var(--stamp); background: var(--lid) }
 .column-name { color: var(--bowl-ink) }
 
-.square { color: var(--muted-foreground); background: color-mix(in srgb, var(--rule) 38%, var(--panel)); cursor: pointer }
+.square, .narrowed { color: var(--muted-foreground); background: color-mix(in srgb, var(--rule) 38%, var(--panel)) }
+.square { cursor: pointer }
 .square.over { cursor: default }
 .square:not(.over):hover, .latest { box-shadow: inset 0 0 0 2px var(--foreground) }
 
@@ -37,6 +38,9 @@
 .falls_in, .fits, .overhangs { color: var(--foreground); background: color-mix(in srgb, var(--tint) 35%, var(--panel)) }
 .fits:not(.tried) { border: 2px dashed #c79a0e }
 .tried { color: var(--stamp); background: var(--tint); font-weight: 700 }
+
+/* The legend stays by the grid, however tall the diagram beside it grows. */
+.panel > .legend { margin-top: 4px }
 
 /* The grid is for playing on, so in one column it goes next to the cupboard. */
 @media (max-width: 900px) {

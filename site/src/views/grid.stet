@@ -3,13 +3,11 @@ import page
 import widgets/list_keys
 import ../play
 import ../rules/sizes { Answer, Count, Pair, Piece, Span, all_pairs, pieces }
+import ../saving
 import ../words { letter, number }
 
 // The lids from top to bottom, and the bowls from left to right.
 data Axes { lids: List<Piece>, bowls: List<Piece> }
-
-var shows_deductions = true
-var is_sorted = true
 
 // The one square that the Tab key stops at.
 var visited = Pair { lid: 0, bowl: 0 }
@@ -24,7 +22,7 @@ live axes = Axes {
 }
 
 fn arranged(count: Count, spans: [Span]) -> List<Piece> {
-  pieces(count).sorted_by(piece => if @is_sorted { spans[piece].twice_middle() } else { 0 })
+  pieces(count).sorted_by(piece => if saving.is_sorted { spans[piece].twice_middle() } else { 0 })
 }
 
 fn place_of(piece: Piece, axis: [Piece]) -> Size {
@@ -65,8 +63,24 @@ pub view Grid() {
   <section class="panel" aria-labelledby="grid-title">
     <header>
       <h2 id="grid-title">"Every pair"</h2>
-      <label><input type="checkbox" role="switch" checked={edit @shows_deductions}/>"Deduce"</label>
-      <label><input type="checkbox" role="switch" checked={edit @is_sorted}/>"Sort"</label>
+      <label>
+        <input
+          type="checkbox"
+          role="switch"
+          checked={saving.shows_deductions}
+          on.change={saving.set_deduce(checked)}
+        />
+        "Deduce"
+      </label>
+      <label>
+        <input
+          type="checkbox"
+          role="switch"
+          checked={saving.is_sorted}
+          on.change={saving.set_sort(checked)}
+        />
+        "Sort"
+      </label>
     </header>
     <div
       class="grid"
@@ -93,7 +107,7 @@ pub view Grid() {
 
 view Square(pair: Pair) {
   live is_tried = play.known.is_tried(pair)
-  live mark = if @is_tried or @shows_deductions {
+  live mark = if @is_tried or saving.shows_deductions {
     mark_for(play.known.open_answers(pair))
   } else {
     Mark.unknown
@@ -145,6 +159,11 @@ view Legend() {
     for mark in [Mark.falls_in, :fits, :overhangs] {
       <span><i class="tried {mark.name}">{mark.sign}</i>{mark.meaning}</span>
     }
-    if @shows_deductions { <span><i class="falls_in">"<"</i>"deduced"</span> }
+    if saving.shows_deductions {
+      <span><i class="falls_in">"<"</i>"deduced"</span>
+      for mark in [Mark.no_larger, :no_smaller, :no_fit] {
+        <span><i class="narrowed">{mark.sign}</i>{mark.meaning}</span>
+      }
+    }
   </footer>
 }

@@ -19,7 +19,8 @@ pub view Help(on.close) {
       <li>"Matched lids and bowls can still be tried with others, and make good yardsticks."</li>
       <li>
         "A pair is settled once only one answer is left for it. In the grid, ≤, ≥ and ≠ mean that "
-        "two are left. For a harder game, turn off Deduce."
+        "two are left. For a harder game, turn off Deduce. That hides only the grid’s deduced "
+        "marks: the diagram and Sort use deductions regardless."
       </li>
     </ul>
     <h3>"Is the cupboard cheating?"</h3>
