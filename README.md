@@ -25,16 +25,6 @@ It's written in Stet, whose pages are experimental. It has been tried only in Ch
 The checks on the second line fail if the site can't be published. Their scripts, in `test/`, build
 it and release it in a copy of the project, and play both sites in Chromium.
 
-## Open questions for the owner
-
-1. **Should the cupboard try harder to refuse a fit?** It counts a pair as settled only when one
-   answer is left, so it ignores that a fit rules out every other match for its two pieces. The
-   rivals get at most two lucky fits, but a player who hunts for them can get seven of the twelve,
-   and finish in 49 tries to the best rival's 60. Counting those matches would make fits rarer, and
-   change the rivals' scores and the answers in saved games.
-2. **Should games vary?** The same tries always get the same answers, so copying a rival's game, or
-   repeating one's own, sets a best score. The alternative is to break dead heats by a saved seed.
-
 ## What's proved
 
 A *size order* gives each size to exactly one lid and one bowl. An answer is *possible* if some size
@@ -125,10 +115,13 @@ and four full games of twelve from their 20th try on.
   whichever of a finger, the pointer and the focus came last. Scrolling with a finger doesn't end it.
 - Between answers that settle equally few pairs, the cupboard takes a miss, and then the one that
   leaves more orders. A dead heat goes by a checkerboard over the grid. It uses no chance, so the
-  same tries always get the same answers.
+  same tries always get the same answers, and repeating a good game repeats its score.
 - So a lid fits before it has to only when every miss would settle more. That's common once a lid
   has few bowls left, where a miss would usually give away a match anyway. A fit is *lucky* if it
   could have been refused without giving one away.
+- A pair counts as settled only when one answer is left, so the cupboard ignores that a fit rules
+  out every other match for its two pieces. The rivals get at most two lucky fits. A player who
+  hunts them down has earned them, and can get seven, and finish in 49 tries to the best rival's 60.
 
 ## The code
 

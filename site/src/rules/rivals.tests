@@ -31,7 +31,7 @@ test "each rival makes its listed score, wastes nothing and is seldom lucky" {
   expect game.turns.count(is_lucky) <= if rival == :potter { 2 } else { 0 }
 }
 
-// README.md puts this to the owner. It was found by trying whichever pair would get a lucky fit.
+// README.md cites this game. It was found by trying whichever pair would get a lucky fit.
 const hunters_tries = "D5 C7 B2 B5 D6 D4 A6 D7 B5 A4 B1 D5 C6 B3 C5 A4 B6 C4 E4 F6 G4 H7 I6 J4 K6 L1 A7 C8 F9 E10 I11 G2 J9 K9 H6 I9 K11 L6 J12 C10 B8 G3 B12 H12 D12 E5 F4 H1 J2"
 
 test "a player who hunts for lucky fits can get seven, and beat every rival" {
