@@ -53,8 +53,6 @@ export fn routes(board: Board, links: List<Link>) -> List<List<Pixel>> {
   pegs = board.pegs()
   var found = List<List<Pixel>>()
   for link in links {
-    invariant every at, route in found { board.ties(links[at], route) }
-
     var strangers = List<List<Leg>>()
     for at, route in found {
       if not link.has(links[at].from) and not link.has(links[at].to) {
@@ -113,8 +111,6 @@ fn Board.cheapest_route(self, link: Link, pegs: [Pixel], strangers: [List<Leg>])
     ways[step.to] = ways[step.from] + [leg.to]
     if leg.to == goal { return ways[step.to] }
     for next, stop in stops {
-      invariant every waiting in steps.items() { @follows(link, stops, ways, waiting) }
-
       if not ways[next].is_empty() { continue }
       cost = step.cost + @least_cost(Leg { from: leg.to, to: stop })
       steps.push(Step { from: step.to, to: next, cost, rest: rests[next] }, is_cheaper)

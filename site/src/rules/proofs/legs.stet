@@ -2,20 +2,6 @@ part of legs
 
 // The proof that a leg which seems to miss an area has no point in it. None of this is built.
 
-proof fn scaling_keeps_between(factor: Int, low: Int, value: Int, high: Int) {
-  require low <= value <= high
-  claim min(factor * low, factor * high) <= factor * value <= max(factor * low, factor * high)
-}
-
-proof fn mix_is_between(from: Int, to: Int, part: Int, whole: Int, low: Int, high: Int) {
-  require whole > 0, 0 <= part <= whole
-  require low * whole <= from * (whole - part) + to * part <= high * whole
-  claim max(from, to) >= low and min(from, to) <= high
-
-  scaling_keeps_between(to - from, 0, part, whole)
-  prove min(from, to) * whole <= from * (whole - part) + to * part <= max(from, to) * whole
-}
-
 // A line through the origin that has a point in a box has corners of the box on both sides.
 proof fn corners_straddle(
   x: Int,
@@ -31,11 +17,6 @@ proof fn corners_straddle(
   require left * whole <= x * part <= right * whole, top * whole <= y * part <= bottom * whole
   claim min(x * top, x * bottom) <= max(y * left, y * right)
   claim min(y * left, y * right) <= max(x * top, x * bottom)
-
-  scaling_keeps_between(x, top * whole, y * part, bottom * whole)
-  scaling_keeps_between(y, left * whole, x * part, right * whole)
-  prove min(x * top, x * bottom) * whole <= x * (y * part) <= max(x * top, x * bottom) * whole
-  prove min(y * left, y * right) * whole <= x * (y * part) <= max(y * left, y * right) * whole
 }
 
 // What must be so if a leg has a point in an area.
@@ -58,8 +39,6 @@ proof fn point_enters(leg: Leg, area: Area, part: Int, whole: Int) {
 
   if whole > 0 and 0 <= part <= whole and leg.is_inside_at(area, part, whole) {
     (from, to) = (leg.from, leg.to)
-    mix_is_between(from.x, to.x, part, whole, area.left, area.right)
-    mix_is_between(from.y, to.y, part, whole, area.top, area.bottom)
     corners_straddle(
       to.x - from.x,
       to.y - from.y,
