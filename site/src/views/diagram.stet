@@ -28,7 +28,7 @@ live cited: List<Clue> = match play.turn {
   none => []
 }
 
-// Those are drawn even if others have overtaken them, once the layout has caught up with the game.
+// A cited miss is drawn even if others have overtaken it, once the layout has caught up with it.
 live threads = @laid_out.threads + @cited.filter(clue => {
   clue.answer != :fits and @laid_out.known.clues.has(clue) and not @laid_out.threads.has(clue)
 })
@@ -50,22 +50,16 @@ live items = pieces(@bounds.count).map(lid => Item.lid(lid))
 var visited = Item.lid(0)
 live cursor = @items.find(@visited) else 0
 
+pub fn look_away() { @singled_out = none }
+
+fn look_away_from(item: Item) {
+  if @singled_out == item { look_away() }
+}
+
 task look_away_as_the_game_changes {
   restart on play.known
 
-  @singled_out = none
-}
-
-// A piece keeps its own taps from the window, and a finger that scrolls isn't reported as lifted.
-task look_away_at_a_tap_elsewhere {
-  run while @singled_out is not none
-
-  await Window.wait_for(["pointerup"])
-  @singled_out = none
-}
-
-fn look_away_from(item: Item) {
-  if @singled_out == item { @singled_out = none }
+  look_away()
 }
 
 // A finger or a pen leaves a piece as soon as it has tapped it.
@@ -216,6 +210,7 @@ view Token(item: Item) {
     }
     on.blur={look_away_from(item)}
     on.pointerup={
+      // The page looks away at any tap that reaches it.
       event.stop_propagation()
       @singled_out = item
     }

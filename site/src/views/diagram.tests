@@ -366,7 +366,7 @@ fn look_at(tab: BrowserTab, item: Item, count: Int, means: Means) {
   }
 }
 
-fn look_away(tab: BrowserTab, means: Means) {
+fn look_elsewhere(tab: BrowserTab, means: Means) {
   match means {
     :finger => tab.tap(css(".tick", text: "1st"))
     :mouse => tab.hover(css(".tick", text: "1st"))
@@ -403,7 +403,7 @@ test "every piece can be singled out by every means, and looking never changes t
       lit: picture.threads_at(at),
     }
 
-    look_away(tab, means)
+    look_elsewhere(tab, means)
     expect emphasis_in(tab, clues) == usual
   }
 
@@ -456,4 +456,22 @@ test "on a phone, the words stay in sight while a finger scrolls a tall diagram"
     width: 390.0,
     height: 600.0,
   })
+}
+
+test "a piece stays singled out when it's tapped or clicked again" {
+  by_touch = each(true, false)
+  tab = open_game(:four, [Pair { lid: 0, bowl: 0 }], 1280, by_touch: by_touch)
+  for _ in 0..2 {
+    if by_touch { tab.tap(css("#token-A")) } else { tab.click(css("#token-A")) }
+    expect tab.texts(css(".reading")) == ["Lid A: 1st to 3rd smallest"]
+  }
+}
+
+test "a tap in the margin of a wide window ends it too" {
+  tab = open_game(:four, [Pair { lid: 0, bowl: 0 }], 1920, by_touch: true)
+  tab.tap(css("#token-A"))
+  expect tab.count(css(".reading")) == 1
+  tab.finger_down(css("html"), 5.0, 300.0)
+  tab.finger_up()
+  expect tab.count(css(".reading")) == 0
 }
