@@ -82,6 +82,9 @@ and four full games of twelve from their 20th try on.
   windows from 320 to 1920 wide. Each thread is followed a pixel at a time, to see what it touches
   and whether it merges. Many more games are checked by their coordinates, which also shows that
   each piece hangs at its size.
+- Those four games read back the bands too. Every piece of one game is singled out by finger, mouse
+  and keyboard, and the switches are followed through drawn steps in two tabs. Both tests check that
+  the game doesn't change.
 - That no try is lost is checked on drawn steps in three tabs, and on quick keys and clicks in the
   built site. If two tabs each work out a try at the same moment, one of the two can still be lost.
 - The rivals' scores, how seldom they're lucky, saving, and all that the page shows have tests too.
@@ -128,7 +131,8 @@ and four full games of twelve from their 20th try on.
 `site/src/rules/` has no vars or views. Its search is exact, and runs as Wasm. Most answers take a
 few hundredths of a second. After a dozen tries that share no piece, one took 0.4 seconds. A
 reload replays the game, which took up to 3.5 seconds after two or three dozen scattered tries.
-`play.stet` has the state, and `views/` draws it.
+The search for the threads' routes is Wasm too, and adds a few thousandths of a second to most
+tries. `play.stet` has the state, and `views/` draws it.
 
 The page uses Stet's look, icons, menus, dialogs, tooltips, shortcuts, list keys and data table. It
 leaves the data table's grid, since the grid of pairs is a picture whose rows and columns both glide
