@@ -115,7 +115,7 @@ and four full games of twelve from their 20th try on.
   game in another tab, which also stops a rival. A tab that had missed one catches up at its next
   try, in place of making it.
 - A lid and the bowl that it sits on light the same threads. One piece is singled out at a time, by
-  whichever of a finger, the pointer and the focus came last. Scrolling with a finger doesn't end it.
+  whichever of a finger, the pointer and the focus came last. A finger that scrolls doesn't end it.
 - Between answers that settle equally few pairs, the cupboard takes a miss, and then the one that
   leaves more orders. A dead heat goes by a checkerboard over the grid. It uses no chance, so the
   same tries always get the same answers, and repeating a good game repeats its score.

@@ -19,7 +19,11 @@ const config = site.Config { wasm: ["site/src/rules/survey", "site/src/rules/rou
 live hindsight = if play.is_finished { lessons_of(play.game) } else { [] }
 
 view Page() {
-  <main style.--count={play.known.count} on.keydown={keys.press(event)} on.pointerup={diagram.look_away()}>
+  <main
+    style.--count={play.known.count}
+    on.keydown={keys.press(event)}
+    on.pointerup={diagram.look_away()}
+  >
     <header class="masthead">
       <hgroup>
         <h1>"A Lid for Every Bowl"</h1>
