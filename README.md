@@ -11,6 +11,8 @@ awkwardly as it can. Get every lid on in the fewest tries.
 - Tap a piece in the diagram, point at it, or reach it by Tab and the arrows, to single it out. The
   diagram gives its range of sizes in words, draws its band, and lights its threads.
 - Afterward, wind back through the game to see what each try taught, and why a wasted one was.
+  Play on from here begins a game that keeps the tries up to the one shown, and counts them.
+- The notebook keeps your finished games, to open again or compare with.
 - Watch lets Quicksort or another rival take over. New game also has sets of four and eight.
 - The browser keeps the latest game and your best scores. A game that a rival helped with sets none.
   All of its tabs show that one game, and a try in any of them carries it on.
@@ -24,6 +26,26 @@ It's written in Stet, whose pages are experimental. It has been tried only in Ch
 
 The checks on the second line fail if the site can't be published. Their scripts, in `test/`, build
 it and release it in a copy of the project, and play both sites in Chromium.
+
+## The notebook
+
+- Each size of set has its own list, which is the same in every tab. Games are numbered from 1 as
+  they're added, and no number is used twice. They're listed by fewest tries, and then by number.
+- An entry says how many tries it took and wasted, whether it had help, and any game and try that it
+  was played on from.
+- A game *had help* if a rival made any of its tries, kept ones included. So one that's played on
+  from before a rival's first try can set a best score.
+- A game with the same tries as an entry, in the same order, isn't added again. But if it had no
+  help, that entry loses its mark of help.
+- A list has room for 20. One more pushes out the oldest, but never the best, which is the first
+  listed without help.
+- Reading the notebook doesn't disturb the game. Opening an entry makes it the current game, and
+  asks first if that would lose an unfinished game's tries.
+- A finished game can be compared with any other entry of its set, starting with the one that it was
+  played on from. A chart draws the size orders that each had left, with each halving an equal step,
+  and marks where they part. Words give both numbers at the try shown.
+- A finished game that was saved before there was a notebook becomes its set's game 1. An old game
+  that had help had it from its first try. Old best scores stand, even without an entry.
 
 ## What's proved
 
