@@ -45,8 +45,23 @@ fn explain_choice(turn: Turn) -> Text {
     return "No answer would have settled another pair."
   }
 
-  choices = turn.choices.map(choice => "{choice.settles} by {words.noun(choice.answer)}")
-  "Other pairs that the cupboard stood to settle: {choices.join(", ")}."
+  given = match turn.settled() {
+    0 => "no other pair"
+    pairs => pairs.with_noun("other pair", "other pairs")
+  }
+
+  var text = "The {words.noun(turn.clue.answer)} settled {given}."
+  for at, other in turn.choices.filter(choice => choice.answer != turn.clue.answer) {
+    (article, noun) = (words.article(other.answer), words.noun(other.answer))
+    pairs = if other.settles == 0 { "none" } else { "{other.settles}" }
+    if at == 0 {
+      text.add(" {words.capitalized(article)} {noun} would have settled {pairs}")
+    } else {
+      text.add(", and {article} {noun} {pairs}")
+    }
+  }
+
+  "{text}."
 }
 
 fn explain_waste(turn: Turn) -> Text {

@@ -44,7 +44,8 @@ test "an early fit is useful, a sure fit isn't wasted, and a repeat is" {
   tab.click("Only wasted")
   expect column(tab, 2)[..4].all(answer => answer.contains("falls into"))
   expect column(tab, 2)[4..].all(answer => answer.contains("fits"))
-  expect column(tab, 5)[5].ends_with(": 5 by a fall, 1 by a fit, 5 by an overhang.")
+  expect column(tab, 5)[5]
+    == "The fit settled 1 other pair. A fall would have settled 5, and an overhang 5."
   expect column(tab, 3)[5..] == ["Useful", "Useful", "Sure fit"]
 }
 
@@ -54,8 +55,9 @@ test "winding back shows the page as it was, and lights the chain behind a waste
   expect caption(tab) == "Lid A fits bowl 3"
   expect figures(tab) == ["4", "1 of 4", "3 of 16", "48"]
   expect tab.count(css(".square.tried")) == 3
-  expect tab.has_text(css(".lesson"), "Try 4: useful, 1.00 bits.")
-  expect tab.has_text(css(".lesson"), ": 4 by a fall, 0 by a fit, 1 by an overhang.")
+  expect tab.texts(css(".lesson")) == [
+    "Try 4: useful, 1.00 bits. The fit settled no other pair. A fall would have settled 4, and an overhang 1.",
+  ]
   tab.click(css("#timeline g:nth-child(2)"))
   expect caption(tab) == "Lid A falls into bowl 2"
   tab.click("Lid B overhangs bowl 4")
@@ -129,4 +131,31 @@ test "in any game, the tries that a reason cites say what it states, and imply t
       expect_true_reason(lesson.why, game.known.clues[..at], game.known.clues[at])
     }
   }
+}
+
+test "a useful try's reason gives its own answer's count first, and then each other answer's" (
+  drawn: [Pair; 8],
+) {
+  var game = Game(4)
+  for pair in drawn { game.try_on(Pair { lid: pair.lid % 4, bowl: pair.bowl % 4 }) }
+  for turn in game.turns {
+    if turn.choices.all(choice => choice.settles == 0) { continue }
+    marks = explain(turn).replace(",", "").replace(".", "").words().list().filter_map(word => {
+      if word is "no" | "none" { return some("0") }
+      if word is "fall" | "fit" | "overhang" or word[0].is_digit() { some("{word}") } else { none }
+    })
+
+    expect marks == turn.choices
+      .sorted_by(choice => choice.answer != turn.clue.answer)
+      .flat_map(choice => [words.noun(choice.answer), "{choice.settles}"].map(mark => "{mark}"))
+  }
+}
+
+test "a reason names only the answers that were possible" {
+  tab = finished(careless_game)
+  tab.type("Wind back to try", "5")
+  expect tab.has_text(
+    css(".lesson"),
+    "bits. The overhang settled no other pair. A fall would have settled 3.",
+  )
 }

@@ -19,10 +19,16 @@ pub table outcome(answer: Answer) -> Str {
 }
 
 pub table noun(answer: Answer) -> Str {
-  :falls_in  => "a fall"
-  :fits      => "a fit"
-  :overhangs => "an overhang"
+  :falls_in  => "fall"
+  :fits      => "fit"
+  :overhangs => "overhang"
 }
+
+pub fn article(answer: Answer) -> Str {
+  if answer == :overhangs { "an" } else { "a" }
+}
+
+pub fn capitalized(word: Str) -> Text { word[..1].upper_ascii() + word[1..] }
 
 pub fn sentence(clue: Clue) -> Text {
   "Lid {letter(clue.lid)} {verb(clue.answer)} bowl {number(clue.bowl)}"

@@ -35,6 +35,13 @@ pub type Turn {
     (@verdict == :closing) == (@clue.answer == :fits and not @before.clues.has(@clue))
   }
 
+// How many other pairs the given answer settled.
+pub fn Turn.settled(self) -> Int {
+  claim result == gives_away(@before.count, @before.clues, @clue)
+
+  (@choices.first_where(choice => choice.answer == @clue.answer) else never).settles
+}
+
 spec fn is_awkward(count: Count, clues: [Clue], given: Clue) -> Bool {
   every other: Clue {
     if other.pair() == given.pair() and is_possible(count, clues, other) {

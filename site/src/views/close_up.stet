@@ -33,7 +33,7 @@ fn remark(turn: Turn) -> Text {
     :overhangs => "Too large."
   }
 
-  settled = turn.choices.first_where(choice => choice.answer == turn.clue.answer)?.settles else 0
+  settled = turn.settled()
   if settled == 0 { return size }
   "{size} That settles {settled.with_noun("other pair", "other pairs")}."
 }
