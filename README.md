@@ -116,6 +116,7 @@ and four full games of twelve from their 20th try on.
 
 - No label is under 11.5 pixels, and no two pieces overlap once they've glided into place, except a
   lid on its own bowl. The diagram grows taller to make room, and never scrolls sideways.
+- The pieces that have been tried are centered across the diagram, as a group.
 - Pieces that would leave no gap for threads are staggered over several rows. On a phone, where
   sizes run downward, a shaded box joins the rows that hang at one size.
 - A thread touches its own two pieces and no other, and bends round any that are in its way. A lid

@@ -57,6 +57,7 @@ pub fn Layout.new(known: Knowledge, previous: Layout? = none, room: Int? = none)
   threads = essential(known.clues).filter(clue => clue.answer != :fits)
   var layout = Layout { known, lanes: max(usual_lanes, fullest), threads, knots }
   layout.untangle()
+  layout.center()
   layout
 }
 
@@ -121,6 +122,14 @@ fn Layout.untangle(edit self) {
       @knots[at].spot.lane = best
     }
   }
+}
+
+// Knots that are tied together can't leave the edge one at a time, so this moves them all at once.
+fn Layout.center(edit self) {
+  taken = @knots.map(knot => knot.spot.lane)
+  (some(first), some(last)) = (taken.min(), taken.max()) else return
+  shift = (@lanes - 1 - last - first) / 2
+  for edit knot in @knots { knot.spot.lane += shift }
 }
 
 fn Layout.cost(self, ties: [Tie], moved: Size, spot: Spot) -> Int {

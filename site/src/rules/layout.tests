@@ -25,6 +25,18 @@ test "no pieces overlap, and every thread runs from small to large" (drawn: [Pai
   }
 }
 
+test "as many lanes are empty on one side as on the other, give or take one" (drawn: [Pair; 20]) {
+  var game = Game(6)
+  var layout = Layout(game.known)
+  for pair in drawn {
+    game.try_on(Pair { lid: pair.lid % 6, bowl: pair.bowl % 6 })
+    layout = Layout(game.known, previous: layout)
+    before = layout.knots.map(knot => knot.spot.lane).min() else never
+    after = layout.knots.map(knot => layout.lanes - 1 - knot.spot.lane).min() else never
+    expect (before - after).abs() <= 1
+  }
+}
+
 // What a reader would take from the picture: a lid on a bowl fits it, and the left end of a thread
 // is the smaller.
 fn read_off(layout: Layout) -> List<Clue> {

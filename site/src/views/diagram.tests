@@ -281,6 +281,34 @@ test "so it is when Quicksort's whole game is wound back to that try" {
   }
 }
 
+// Whether the pieces' middle is within a twelfth of the diagram from its own, across the sizes.
+fn is_centered(tab: BrowserTab, is_upright: Bool) -> Bool {
+  extents = (tab.bounding_boxes(css(".token path")) + [tab.bounding_box(css(".diagram"))]).map(
+    box => if is_upright { (box.x, box.x + box.width) } else { (box.y, box.y + box.height) }
+  )
+  (from, to) = extents[24]
+  first = extents[..24].map(extent => extent.0).min() else never
+  last = extents[..24].map(extent => extent.1).max() else never
+  ((first + last) / 2.0 - (from + to) / 2.0).abs() < (to - from) / 12.0
+}
+
+// The pieces start from the lanes that they last had, so this comes to the end in several ways.
+test "the diagram at the end of Quicksort's game is centered" {
+  set_time_limit(240s)
+  tab = open_game(:twelve, [], 390)
+  tab.set_frame_rate(4)
+  for button in ["Watch", "Let Quicksort take over"] { tab.click(button) }
+  expect becomes_true(2m, () => tab.is_visible("Wind back to try"))
+  for width in [1280, 390] {
+    tab.resize(width, 800)
+    expect is_centered(tab, width == 390)
+    for tries in ["22", "77"] { tab.type("Wind back to try", tries) }
+    expect is_centered(tab, width == 390)
+    tab.reload()
+    expect is_centered(tab, width == 390)
+  }
+}
+
 // Phones, desktops, and both sides of each width at which the page is rearranged.
 const widths = [320, 360, 390, 620, 621, 768, 900, 901, 1024, 1280, 1920]
 
