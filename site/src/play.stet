@@ -1,5 +1,6 @@
 // The game in progress, which all of the browser's tabs share.
 import ./clinks
+import ./rules/backstory { Backstory }
 import ./rules/game { Game }
 import ./rules/rivals { Dishes, Rival }
 import ./rules/sizes { Pair, Piece }
@@ -9,9 +10,7 @@ const rivals_pace = 900ms
 
 pub var dishes = saving.load().dishes
 pub var game = saving.load().replayed()
-
-// A game that a rival had a hand in sets no record.
-pub var is_helped = saving.load().is_helped
+pub var story = saving.load().story()
 pub var watched: Rival? = none
 
 // A lid stays in hand after a miss, so that it can be taken along the shelf.
@@ -25,17 +24,24 @@ var reviewed: Size? = none
 pub live known = @game.known_after(@reviewed else @game.turns.size)
 pub live turn = @game.turns[..@known.clues.size].last()
 pub live is_finished = @game.known.is_finished()
+pub live is_wound_back = @known.clues.size < @game.turns.size
 
 // Takes up the game as another tab has left it, and says whether one had changed it.
 pub fn catch_up() -> Bool {
   saved = saving.take_news() else return false
-  put_down()
-  @dishes = saved.dishes
-  @game = saved.replayed(so_far: @game)
-  @is_helped = saved.is_helped
-  @reviewed = none
+  take_up(saved.dishes, saved.replayed(so_far: @game), saved.story())
   true
 }
+
+fn take_up(new_dishes: Dishes, take new_game: Game, new_story: Backstory) {
+  put_down()
+  @dishes = new_dishes
+  @game = new_game
+  @story = new_story
+  @reviewed = none
+}
+
+fn save() { saving.save(@dishes, @game, @story) }
 
 task follow_other_tabs {
   run while saving.has_news
@@ -44,12 +50,17 @@ task follow_other_tabs {
 }
 
 pub fn start(chosen: Dishes) {
-  put_down()
-  @dishes = chosen
-  @game = Game(chosen.count)
-  @is_helped = false
-  @reviewed = none
-  saving.save(@dishes, @game, @is_helped)
+  take_up(chosen, Game(chosen.count), Backstory {})
+  save()
+}
+
+// Begins a game with the tries up to the one that's shown.
+pub fn play_on() {
+  // If another tab has moved on, its game isn't the one that the player meant to leave.
+  if catch_up() or not @is_wound_back { return }
+  kept = @known.clues.size
+  take_up(@dishes, @game.opening(kept), @story.played_on(kept))
+  save()
 }
 
 pub fn pick_up(lid: Piece) {
@@ -77,13 +88,16 @@ pub fn try_pair(pair: Pair) {
   if @game.known.bowl_under(pair.lid) == pair.bowl { put_down() }
 }
 
-fn make_try(pair: Pair) {
+fn make_try(pair: Pair, by_rival: Bool = false) {
   // A try that was meant for a game that has since moved on isn't made.
   if catch_up() or not @game.attempt(pair) { return }
   if @turn is some(turn) { clinks.play(turn.clue.answer) }
   @needs_a_lid = false
-  saving.save(@dishes, @game, @is_helped)
-  if @is_finished and not @is_helped { saving.record(@dishes, @game.turns.size) }
+  if by_rival { @story = @story.helped_at(@game.turns.size) }
+  save()
+
+  // A game that a rival had a hand in sets no record.
+  if @is_finished and not @story.had_help() { saving.record(@dishes, @game.turns.size) }
 }
 
 pub fn review(tries: Size) {
@@ -99,8 +113,7 @@ task play_for_rival {
   restart on @watched
 
   while @watched?.next_try(@game.known) is some(pair) {
-    @is_helped = true
-    make_try(pair)
+    make_try(pair, by_rival: true)
     await sleep(rivals_pace)
   }
 

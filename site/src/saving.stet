@@ -1,13 +1,21 @@
 // What the browser remembers between visits.
 import json { Json }
 import storage
-import ./rules/game { Game }
+import ./rules/backstory { Backstory }
+import ./rules/game { Game, shared_opening }
 import ./rules/rivals { Dishes }
 import ./rules/sizes { Pair }
 
 // The answers aren't saved, since the cupboard gives the same ones again. So no saved game, however
 // it has been edited, can hold an answer that breaks the rules.
-pub data SavedGame { dishes: Dishes = :twelve, tries: List<Pair> = [], is_helped: Bool = false }
+pub data SavedGame {
+  dishes: Dishes = :twelve,
+  tries: List<Pair> = [],
+  is_helped: Bool = false,
+  // Older saves don't say where their help began, so it counts from their first try.
+  helped_from: Int = 1,
+}
+
 SavedGame is Json
 
 data Records { fewest_tries: Map<Text, Int> = Map() }
@@ -40,16 +48,23 @@ pub fn take_news() -> SavedGame? {
   @latest.found
 }
 
-pub fn save(dishes: Dishes, game: Game, is_helped: Bool) {
-  @latest.set(SavedGame { dishes, tries: tries_in(game), is_helped })
+pub fn save(dishes: Dishes, game: Game, story: Backstory) {
+  @latest.set(SavedGame {
+    dishes,
+    tries: game.tries(),
+    is_helped: story.had_help(),
+    helped_from: story.first_help else 1,
+  })
 }
 
-fn tries_in(game: Game) -> List<Pair> { game.known.clues.map(clue => clue.pair()) }
+pub fn SavedGame.story(self) -> Backstory {
+  Backstory { first_help: if @is_helped { @helped_from } else { none } }
+}
 
-// A replay can take seconds, so this goes on from `so_far` if the saved game began that way.
+// A replay can take seconds, so this keeps as much of `so_far` as the saved game began with.
 pub fn SavedGame.replayed(self, so_far: Game? = none) -> Game {
-  var game = if so_far is some(begun) and @goes_on_from(begun) {
-    begun
+  var game = if so_far is some(begun) and begun.known.count == @dishes.count {
+    begun.opening(shared_opening(begun.tries(), @tries))
   } else {
     Game(@dishes.count)
   }
@@ -59,11 +74,6 @@ pub fn SavedGame.replayed(self, so_far: Game? = none) -> Game {
   }
 
   game
-}
-
-fn SavedGame.goes_on_from(self, game: Game) -> Bool {
-  made = tries_in(game)
-  game.known.count == @dishes.count and made.size <= @tries.size and @tries[..made.size] == made
 }
 
 pub fn best(dishes: Dishes) -> Int? { @records.value.fewest_tries.get(dishes.name) }

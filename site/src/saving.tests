@@ -2,7 +2,7 @@ import json
 import random
 import test_tabs { BrowserTab, css, open_blank_tab, open_tab }
 import ./rules/sizes { Piece }
-import ./steps { caption, figures, four_bowls, make_tries }
+import ./steps { caption, figures, four_bowls, make_tries, play_on_from, quick_game }
 import ./words { letter, number }
 
 with test_tabs
@@ -82,4 +82,24 @@ test "a game and best scores from before the switches were saved open as they we
   expect tab.is_checked("Deduce") and tab.is_checked("Sort")
   make_tries(tab, "B1 B2 C1 D4")
   expect tab.texts(css(".scores li"))[..2] == ["Your best 6", "You 7"]
+}
+
+test "a tab that missed a save doesn't play on from the game that it was still showing" {
+  tab = four_bowls()
+  make_tries(tab, quick_game)
+  missed = SavedGame { dishes: :eight, tries: [Pair { lid: 7, bowl: 7 }] }
+  tab.store(:local, "game", json.encode(missed), is_heard: false)
+  play_on_from(tab, 3)
+  expect saved_in(tab) == missed and figures(tab)[..2] == ["1", "0 of 8"]
+}
+
+test "a game that's rebuilt from part of another is just what its tries make of a new one" (
+  drawn: [Pair; 10],
+  others: [Pair; 6],
+  shared: u8,
+) {
+  within = (drawn[..] + others).map(pair => Pair { lid: pair.lid % 4, bowl: pair.bowl % 4 })
+  earlier = SavedGame { dishes: :four, tries: within[..10] }.replayed()
+  saved = SavedGame { dishes: :four, tries: within[..shared % 11] + within[10..] }
+  expect saved.replayed(so_far: earlier) == saved.replayed()
 }

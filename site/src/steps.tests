@@ -1,5 +1,5 @@
 // Steps that the page tests share.
-import test_tabs { BrowserTab, css, open_tab }
+import test_tabs { BrowserTab, css, open_tab, wait }
 
 // Two whole games with four bowls. The careless one wastes its 3rd, 7th and 11th tries.
 pub const quick_game = "A1 A2 A3 B1 B2 C1 D4"
@@ -11,6 +11,21 @@ pub fn make_tries(tab: BrowserTab, tries: Str) {
     tab.click("Lid {pair[..1]}")
     tab.click("Bowl {pair[1..]}")
   }
+}
+
+pub fn play_on_from(tab: BrowserTab, number: Int) {
+  tab.type("Wind back to try", "{number}")
+  tab.click("Play on from here")
+}
+
+// Long enough for a rival to finish a game of four.
+pub fn let_rival_finish(tab: BrowserTab, rival: Str) {
+  for button in ["Watch", "Let {rival} take over"] { tab.click(button) }
+  wait(12s)
+}
+
+pub fn scores(tab: BrowserTab) -> List<Text> {
+  tab.texts(css(".scores li")).filter(line => line.starts_with("You") or line.starts_with("With"))
 }
 
 pub fn caption(tab: BrowserTab) -> Text { tab.texts(css(".close-up strong")).join("") }

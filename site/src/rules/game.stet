@@ -153,4 +153,26 @@ pub fn Game.known_after(self, tries: Size) -> Knowledge {
   if tries == @turns.size { @known } else { @turns[tries].before }
 }
 
+// The game as it stood after this many tries.
+pub fn Game.opening(self, tries: Size) -> Game {
+  require tries <= @turns.size
+
+  Game { turns: @turns[..tries], known: @known_after(tries) }
+}
+
+pub fn Game.tries(self) -> List<Pair> { @known.clues.map(clue => clue.pair()) }
+
+// How many tries two games have in common before they part.
+pub fn shared_opening(ours: [Pair], theirs: [Pair]) -> Size {
+  claim result <= min(ours.size, theirs.size) and ours[..result] == theirs[..result]
+  claim result == min(ours.size, theirs.size) or ours[result] != theirs[result]
+
+  both = min(ours.size, theirs.size)
+  for at in 0..both {
+    if ours[at] != theirs[at] { return at }
+  }
+
+  both
+}
+
 pub fn Game.tally(self, verdict: Verdict) -> Int { @turns.count(turn => turn.verdict == verdict) }

@@ -31,7 +31,7 @@ pub view Ending() {
 data Entry { key name: Text, tries: Int, is_this_game: Bool = false }
 
 fn entries() -> List<Entry> {
-  name = if play.is_helped { "With help" } else { "You" }
+  name = if play.story.had_help() { "With help" } else { "You" }
   var all: List<Entry> = [Entry { name, tries: play.game.turns.size, is_this_game: true }]
   if saving.best(play.dishes) is some(tries) { all.push(Entry { name: "Your best", tries }) }
   all += Rival.all.map(rival => Entry { name: rival.title, tries: score(rival, play.dishes) })

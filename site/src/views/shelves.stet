@@ -27,6 +27,7 @@ view LidButton(lid: Piece) {
     class="plain piece lid"
     class.carried={@offset is not none}
     class.away={@home is not none}
+    id="lid-{lid}"
     aria-label="Lid {letter(lid)}"
     aria-description={@home.map(bowl => "Fits bowl {number(bowl)}")}
     aria-pressed={play.held == lid}

@@ -10,3 +10,6 @@ i { background: var(--tint) }
 .shown .slot, g:hover .slot { --tint: var(--rule) }
 
 .lesson { min-height: 2lh }
+
+/* It's as tall as its button, so that the page keeps still as that comes and goes. */
+footer { display: flex; align-items: center; min-height: 44px }

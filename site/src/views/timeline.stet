@@ -5,6 +5,12 @@ import ../play
 const bar_step = 10
 const tallest = 60.0
 
+// The button goes as it's pressed, so the focus moves to the shelves.
+fn play_on() {
+  play.play_on()
+  Window.focus("lid-0")
+}
+
 pub view Timeline(lessons: [Lesson]) {
   shown = play.known.clues.size
 
@@ -35,6 +41,13 @@ pub view Timeline(lessons: [Lesson]) {
         ". {lesson.why}"
       </p>
     }
+    <footer>
+      if play.is_wound_back {
+        <button on.click={play_on()}>"Play on from here"</button>
+      } else {
+        <small class="muted">"Wind back to an earlier try to play on from it."</small>
+      }
+    </footer>
   </section>
 }
 
