@@ -1,7 +1,9 @@
 // What a game's tries don't say about how it came to be played.
+import json { Json }
 
 // `first_help` is the number of the first try that a rival made, counting from 1.
 pub data Backstory { first_help: Int? = none }
+pub Backstory is Json
 
 pub fn Backstory.had_help(self) -> Bool { @first_help is not none }
 

@@ -162,6 +162,11 @@ pub fn Game.opening(self, tries: Size) -> Game {
 
 pub fn Game.tries(self) -> List<Pair> { @known.clues.map(clue => clue.pair()) }
 
+// How many size orders were left at the start, and after each try.
+pub fn Game.orders_left(self) -> List<Int> {
+  @turns.map(turn => turn.before.possible.orders) + [@known.possible.orders]
+}
+
 // How many tries two games have in common before they part.
 pub fn shared_opening(ours: [Pair], theirs: [Pair]) -> Size {
   claim result <= min(ours.size, theirs.size) and ours[..result] == theirs[..result]
