@@ -26,10 +26,25 @@ pub live turn = @game.turns[..@known.clues.size].last()
 pub live is_finished = @game.known.is_finished()
 pub live is_wound_back = @known.clues.size < @game.turns.size
 
+// The notebook's entry that has this game's tries.
+pub live entry = if @is_finished {
+  saving.notebook(@dishes).with_tries(@game.tries())
+} else {
+  none
+}
+
+// A page from before the notebook leaves its finished game without an entry.
+fn note_if_missing() {
+  if @is_finished and @entry is none { saving.note_finished(@dishes, @game, @story) }
+}
+
+task note_an_old_game { note_if_missing() }
+
 // Takes up the game as another tab has left it, and says whether one had changed it.
 pub fn catch_up() -> Bool {
   saved = saving.take_news() else return false
   take_up(saved.dishes, saved.replayed(so_far: @game), saved.story())
+  note_if_missing()
   true
 }
 
@@ -59,7 +74,7 @@ pub fn play_on() {
   // If another tab has moved on, its game isn't the one that the player meant to leave.
   if catch_up() or not @is_wound_back { return }
   kept = @known.clues.size
-  take_up(@dishes, @game.opening(kept), @story.played_on(kept))
+  take_up(@dishes, @game.opening(kept), @story.played_on(kept, @entry?.number))
   save()
 }
 
@@ -94,10 +109,10 @@ fn make_try(pair: Pair, by_rival: Bool = false) {
   if @turn is some(turn) { clinks.play(turn.clue.answer) }
   @needs_a_lid = false
   if by_rival { @story = @story.helped_at(@game.turns.size) }
-  save()
 
-  // A game that a rival had a hand in sets no record.
-  if @is_finished and not @story.had_help() { saving.record(@dishes, @game.turns.size) }
+  // The entry is saved first, so that a tab that hears of the finished game finds it there.
+  if @is_finished { saving.note_finished(@dishes, @game, @story) }
+  save()
 }
 
 pub fn review(tries: Size) {

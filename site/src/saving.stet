@@ -1,8 +1,9 @@
 // What the browser remembers between visits.
 import json { Json }
 import storage
-import ./rules/backstory { Backstory }
+import ./rules/backstory { Backstory, Origin }
 import ./rules/game { Game, shared_opening }
+import ./rules/notebook { Notebook }
 import ./rules/rivals { Dishes }
 import ./rules/sizes { Pair }
 
@@ -14,6 +15,7 @@ pub data SavedGame {
   is_helped: Bool = false,
   // Older saves don't say where their help began, so it counts from their first try.
   helped_from: Int = 1,
+  origin: Origin? = none,
 }
 
 SavedGame is Json
@@ -21,11 +23,15 @@ SavedGame is Json
 data Records { fewest_tries: Map<Text, Int> = Map() }
 Records is Json
 
+data Notebooks { by_set: Map<Text, Notebook> = Map() }
+Notebooks is Json
+
 // Whether another tab has saved a game that this one has yet to take up.
 pub var has_news = false
 
 live latest = storage.slot("game", SavedGame {}, on.outside_change: @has_news = true)
 live records = storage.slot("records", Records {})
+live notebooks = storage.slot("notebooks", Notebooks {})
 
 // The grid's switches are saved apart, so that a tab that moves one can't put back the other.
 live deduce = storage.slot("deduce", true)
@@ -45,6 +51,7 @@ pub fn take_news() -> SavedGame? {
   @latest.read_again()
   if not @has_news { return none }
   @has_news = false
+  read_notebooks_again()
   @latest.found
 }
 
@@ -54,11 +61,12 @@ pub fn save(dishes: Dishes, game: Game, story: Backstory) {
     tries: game.tries(),
     is_helped: story.had_help(),
     helped_from: story.first_help else 1,
+    origin: story.origin,
   })
 }
 
 pub fn SavedGame.story(self) -> Backstory {
-  Backstory { first_help: if @is_helped { @helped_from } else { none } }
+  Backstory { first_help: if @is_helped { @helped_from } else { none }, origin: @origin }
 }
 
 // A replay can take seconds, so this keeps as much of `so_far` as the saved game began with.
@@ -78,7 +86,20 @@ pub fn SavedGame.replayed(self, so_far: Game? = none) -> Game {
 
 pub fn best(dishes: Dishes) -> Int? { @records.value.fewest_tries.get(dishes.name) }
 
-pub fn record(dishes: Dishes, tries: Int) {
+pub fn notebook(dishes: Dishes) -> Notebook {
+  @notebooks.value.by_set.get(dishes.name) else Notebook()
+}
+
+pub fn read_notebooks_again() { @notebooks.read_again() }
+
+pub fn note_finished(dishes: Dishes, game: Game, story: Backstory) {
+  @notebooks.change(it => it.by_set.get_or_insert(dishes.name, Notebook()).add(game, story))
+
+  // A game that a rival had a hand in sets no record.
+  if not story.had_help() { record(dishes, game.turns.size) }
+}
+
+fn record(dishes: Dishes, tries: Int) {
   @records.change(it => {
     edit fewest = it.fewest_tries.get_or_insert(dishes.name, tries)
     fewest = min(fewest, tries)

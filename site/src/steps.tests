@@ -1,4 +1,5 @@
 // Steps that the page tests share.
+import json
 import test_tabs { BrowserTab, css, open_tab, wait }
 
 // Two whole games with four bowls. The careless one wastes its 3rd, 7th and 11th tries.
@@ -39,4 +40,22 @@ pub fn four_bowls() -> BrowserTab {
   tab.click("New game")
   tab.click("4 bowls")
   tab
+}
+
+// The notebook's list for the set that's being played, with a line for each entry.
+pub fn notebook_in(tab: BrowserTab) -> List<Text> {
+  tab.click("Notebook")
+  cells = tab.texts(css(".notebook td:nth-child(-n + 5)"))
+  tab.click("Back to the bowls")
+  if cells.size < 5 { [] } else { cells.chunks(5).map(line => line.join(", ")) }
+}
+
+// Saves a game as another tab would, which is quicker than clicking through it.
+pub fn store_game(tab: BrowserTab, dishes: Str, tries: Str, is_helped: Bool = false) {
+  pairs = tries.words().list().map(pair => {
+    json.fill(`{"lid":?,"bowl":?}`, Int(pair[0] - 'A'), (pair[1..].to_int() else never) - 1)
+  })
+
+  saved = json.fill(`{"dishes":?,"is_helped":?,"tries":[]}`, dishes, is_helped)
+  tab.store(:local, "game", saved.replace("[]", "[{pairs.join(",")}]"))
 }

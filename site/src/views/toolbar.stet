@@ -3,6 +3,7 @@ import icons { Icon }
 import widgets/dialog
 import widgets/menus
 import ./help { Help }
+import ./notebook { NotebookDialog }
 import ../clinks
 import ../dragging
 import ../play
@@ -24,6 +25,7 @@ action start_over(dishes: Dishes) {
 
 pub view Toolbar() {
   var shows_help = false
+  var shows_notebook = false
 
   <div class="row toolbar">
     <button
@@ -35,6 +37,10 @@ pub view Toolbar() {
     </button>
     <button class="ghost" on.click={@shows_help = true}>"How it works"</button>
     if @shows_help { <Help on.close={@shows_help = false}/> }
+    <button class="ghost" on.click={@shows_notebook = true}>
+      <Icon name={icons.notebook_text}/>"Notebook"
+    </button>
+    if @shows_notebook { <NotebookDialog on.close={@shows_notebook = false}/> }
     if not play.is_finished { <Watch/> }
     <menus.Menu class.primary={play.is_finished}>
       view label() { <Icon name={icons.rotate_ccw}/>"New game" }

@@ -1,0 +1,72 @@
+// The finished games of each set, to read at any time.
+import fields
+import extra/data_table
+import widgets/dialog
+import widgets/tabs
+import ../play
+import ../rules/notebook { Notebook, is_best }
+import ../rules/rivals { Dishes }
+import ../saving
+
+data Line { number: Int, tries: Int, wasted: Int, help: Text, origin: Text, is_best: Bool }
+Line is fields.Fields
+
+fn lines_of(notebook: Notebook) -> List<Line> {
+  notebook.listed().map(entry => Line {
+    number: entry.number,
+    tries: entry.tries.size,
+    wasted: entry.wasted,
+    help: if entry.story.had_help() { "With help" } else { "No help" },
+    origin: entry.story.origin.map(from => "Try {from.tries} of game {from.game}") else "–",
+    is_best: is_best(entry, notebook.entries),
+  })
+}
+
+pub view NotebookDialog(on.close) {
+  var dishes = play.dishes
+
+  // A tab that the browser had frozen hasn't heard of the games that were finished meanwhile.
+  task catch_up { saving.read_notebooks_again() }
+
+  <dialog.Dialog class="notebook" aria-labelledby="notebook-title" on.close={on.close()}>
+    <h2 id="notebook-title" tabindex="-1" autofocus>"Notebook"</h2>
+    <tabs.Tabs
+      id="sets"
+      aria-label="Sets"
+      items={Dishes.all}
+      selected={@dishes}
+      on.select={@dishes = value}
+    >
+      view label(set) { "{set.count} bowls" }
+    </tabs.Tabs>
+    <tabs.Panel id="sets"><Entries dishes={@dishes} key={@dishes}/></tabs.Panel>
+    <footer><button class="primary" on.click={on.close()}>"Back to the bowls"</button></footer>
+  </dialog.Dialog>
+}
+
+view Entries(dishes: Dishes) {
+  live columns = [
+    data_table.column("number", "Game", sortable: false),
+    data_table.column("tries", "Tries", sortable: false),
+    data_table.column("wasted", "Wasted", sortable: false),
+    data_table.column("help", "Help", sortable: false),
+    data_table.column("origin", "Played on from", sortable: false),
+  ]
+  live lines = lines_of(saving.notebook(dishes))
+  live table = data_table.table(@lines, line => "{line.number}", @columns, is_paged: false)
+
+  <data_table.Table
+    table={@table}
+    label="Finished games of {dishes.count} bowls"
+    empty="No game of {dishes.count} bowls has been finished yet."
+  >
+    view cell(line, field) {
+      if field == "number" {
+        "Game {line.number}"
+        if line.is_best { " " <span class="badge success">"Best"</span> }
+      } else {
+        "{@table.cell_text(line, field)}"
+      }
+    }
+  </data_table.Table>
+}
