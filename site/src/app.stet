@@ -18,6 +18,9 @@ const config = site.Config { wasm: ["site/src/rules/survey", "site/src/rules/rou
 
 live hindsight = if play.is_finished { lessons_of(play.game) } else { [] }
 
+// One finished game can follow another directly, and what was chosen for one doesn't suit the next.
+live which_game = (play.dishes, play.entry?.number)
+
 view Page() {
   <main
     style.--count={play.known.count}
@@ -45,7 +48,7 @@ view Page() {
       <Diagram/>
       <Grid/>
     </div>
-    if play.is_finished { <Ledger lessons={@hindsight}/> }
+    if play.is_finished { <Ledger lessons={@hindsight} key={@which_game}/> }
     <dialog.ConfirmDialog/>
     <tooltips.Tooltips/>
   </main>

@@ -78,6 +78,16 @@ pub fn play_on() {
   save()
 }
 
+// Makes an entry the current game, unless another tab has just pushed it out.
+pub fn open(chosen: Dishes, number: Int) -> Bool {
+  saving.read_notebooks_again()
+  opened = saving.notebook(chosen).numbered(number) else return false
+  replayed = saving.SavedGame { dishes: chosen, tries: opened.tries }.replayed(so_far: @game)
+  take_up(chosen, replayed, opened.story)
+  save()
+  true
+}
+
 pub fn pick_up(lid: Piece) {
   put_down()
   if not @is_finished { @held = lid }

@@ -59,3 +59,7 @@ pub fn store_game(tab: BrowserTab, dishes: Str, tries: Str, is_helped: Bool = fa
   saved = json.fill(`{"dishes":?,"is_helped":?,"tries":[]}`, dishes, is_helped)
   tab.store(:local, "game", saved.replace("[]", "[{pairs.join(",")}]"))
 }
+
+pub fn open_entry(tab: BrowserTab, number: Int) {
+  for button in ["Notebook", "Open game {number}"] { tab.click(button) }
+}

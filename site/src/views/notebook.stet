@@ -8,12 +8,22 @@ import ../rules/notebook { Notebook, is_best }
 import ../rules/rivals { Dishes }
 import ../saving
 
-data Line { number: Int, tries: Int, wasted: Int, help: Text, origin: Text, is_best: Bool }
+data Line {
+  number: Int,
+  name: Text,
+  tries: Int,
+  wasted: Int,
+  help: Text,
+  origin: Text,
+  is_best: Bool,
+}
+
 Line is fields.Fields
 
 fn lines_of(notebook: Notebook) -> List<Line> {
   notebook.listed().map(entry => Line {
     number: entry.number,
+    name: "Game {entry.number}",
     tries: entry.tries.size,
     wasted: entry.wasted,
     help: if entry.story.had_help() { "With help" } else { "No help" },
@@ -22,7 +32,7 @@ fn lines_of(notebook: Notebook) -> List<Line> {
   })
 }
 
-pub view NotebookDialog(on.close) {
+pub view NotebookDialog(on.open: (Dishes, Int), on.close) {
   var dishes = play.dishes
 
   // A tab that the browser had frozen hasn't heard of the games that were finished meanwhile.
@@ -30,6 +40,7 @@ pub view NotebookDialog(on.close) {
 
   <dialog.Dialog class="notebook" aria-labelledby="notebook-title" on.close={on.close()}>
     <h2 id="notebook-title" tabindex="-1" autofocus>"Notebook"</h2>
+    <p class="muted">"Choose a game to wind it back, or to play on from it."</p>
     <tabs.Tabs
       id="sets"
       aria-label="Sets"
@@ -39,14 +50,16 @@ pub view NotebookDialog(on.close) {
     >
       view label(set) { "{set.count} bowls" }
     </tabs.Tabs>
-    <tabs.Panel id="sets"><Entries dishes={@dishes} key={@dishes}/></tabs.Panel>
+    <tabs.Panel id="sets">
+      <Entries dishes={@dishes} key={@dishes} on.open={on.open((@dishes, value))}/>
+    </tabs.Panel>
     <footer><button class="primary" on.click={on.close()}>"Back to the bowls"</button></footer>
   </dialog.Dialog>
 }
 
-view Entries(dishes: Dishes) {
+view Entries(dishes: Dishes, on.open: Int) {
   live columns = [
-    data_table.column("number", "Game", sortable: false),
+    data_table.column("name", "Game", sortable: false),
     data_table.column("tries", "Tries", sortable: false),
     data_table.column("wasted", "Wasted", sortable: false),
     data_table.column("help", "Help", sortable: false),
@@ -61,8 +74,10 @@ view Entries(dishes: Dishes) {
     empty="No game of {dishes.count} bowls has been finished yet."
   >
     view cell(line, field) {
-      if field == "number" {
-        "Game {line.number}"
+      if field == "name" {
+        <button class="link" aria-label="Open game {line.number}" on.click={on.open(line.number)}>
+          {line.name}
+        </button>
         if line.is_best { " " <span class="badge success">"Best"</span> }
       } else {
         "{@table.cell_text(line, field)}"

@@ -1,7 +1,7 @@
-import test_tabs { BrowserTab, css, open_blank_tab, open_tab, wait }
+import test_tabs { BrowserTab, css, open_blank_tab, open_tab, role, wait }
 import ../steps {
-  caption, careless_game, figures, four_bowls, make_tries, notebook_in, play_on_from, quick_game,
-  scores, store_game,
+  caption, careless_game, figures, four_bowls, let_rival_finish, make_tries, notebook_in,
+  open_entry, play_on_from, quick_game, scores, store_game,
 }
 
 with test_tabs
@@ -100,4 +100,71 @@ test "a tab that missed a finished game lists it, and doesn't write over it" {
 
   make_tries(tab, quick_game)
   expect notebook_in(tab) == ["Game 2 Best, 7, 0, No help, –", "Game 1, 13, 3, No help, –"]
+}
+
+test "opening an entry of another set asks before it loses a try, and opens it in every tab" {
+  set_time_limit(120s)
+  (tab, other) = (four_bowls(), open_tab("/"))
+  finish(tab, quick_game)
+  for button in ["New game", "8 bowls", "Lid A on bowl 1", "Notebook"] { tab.click(button) }
+  expect tab.is_visible("No game of 8 bowls has been finished yet.")
+  for button in [role(:tab, "4 bowls"), "Open game 1"] { tab.click(button) }
+  expect tab.is_visible("Leave this game?")
+  tab.click("Cancel")
+  for shown in [tab, other] { expect figures(shown)[..2] == ["1", "0 of 8"] }
+  for button in ["Open game 1", "Open it"] { tab.click(button) }
+  expect tab.count(css("dialog")) == 0
+  for shown in [tab, other] {
+    expect figures(shown) == ["7", "4 of 4", "10 of 16", "4"]
+      and caption(shown) == "Lid D fits bowl 4"
+    expect notebook_in(shown) == ["Game 1 Best, 7, 0, No help, –"]
+  }
+}
+
+test "an entry that's opened over a finished game asks nothing, and looks as it did when it ended" {
+  set_time_limit(120s)
+  tab = four_bowls()
+  var endings = List<List<Text>>()
+  shown = css(".ending, .close-up p, .lesson, .figures, .square, tbody tr")
+  for tries in [quick_game, careless_game] {
+    finish(tab, tries)
+    endings.push(tab.texts(shown))
+  }
+
+  for number in [1, 2, 2] {
+    tab.type("Wind back to try", "3")
+    open_entry(tab, number)
+    expect tab.texts(shown) == endings[number - 1]
+    expect tab.value("Wind back to try") == figures(tab)[0]
+  }
+
+  expect notebook_in(tab).size == 2
+}
+
+test "an opened entry still has its help, from the try where that began" {
+  set_time_limit(120s)
+  tab = four_bowls()
+  make_tries(tab, "A1 A2")
+  let_rival_finish(tab, "Quicksort")
+  for button in ["New game", "8 bowls", "Notebook", role(:tab, "4 bowls"), "Open game 1"] {
+    tab.click(button)
+  }
+
+  tab.reload()
+  expect scores(tab) == ["With help 9"]
+  kept = each(2, 3)
+  play_on_from(tab, kept)
+  make_tries(tab, "A3 B1 B2 C1 D4")
+  expect scores(tab).join(", ") == if kept == 2 { "You 7, Your best 7" } else { "With help 7" }
+}
+
+test "an entry that another tab pushes out while the player is being asked isn't opened" {
+  set_time_limit(240s)
+  (tab, other) = (four_bowls(), open_tab("/"))
+  for times in 1..=20 { store_game(tab, "four", slow_start(times)) }
+  store_game(tab, "four", "B1")
+  open_entry(tab, 2)
+  finish(other, careless_game)
+  tab.click("Open it")
+  expect figures(tab)[0] == "13" and tab.count("Open game 2") == 0 and tab.count("Open game 3") == 1
 }

@@ -9,23 +9,33 @@ import ../dragging
 import ../play
 import ../rules/rivals { Dishes, Rival, score }
 
-action start_over(dishes: Dishes) {
-  skip if running
-
+// Asks first if leaving would lose an unfinished game's tries.
+fn may_leave(accept: Str) -> Bool {
   dragging.cancel()
   play.put_down()
   _ = play.catch_up()
-  if not play.is_finished and not play.game.turns.is_empty() {
-    detail = "The tries that have been made so far will be lost."
-    if not await dialog.confirm("Leave this game?", detail: detail, accept: "Start over") { return }
-  }
+  if play.is_finished or play.game.turns.is_empty() { return true }
+  detail = "The tries that have been made so far will be lost."
+  await dialog.confirm("Leave this game?", detail: detail, accept: accept)
+}
 
-  play.start(dishes)
+action start_over(dishes: Dishes) {
+  skip if running
+
+  if await may_leave("Start over") { play.start(dishes) }
 }
 
 pub view Toolbar() {
   var shows_help = false
   var shows_notebook = false
+
+  action open_entry(dishes: Dishes, number: Int) {
+    skip if running
+
+    if await may_leave("Open it") and play.open(dishes, number) {
+      @shows_notebook = false
+    }
+  }
 
   <div class="row toolbar">
     <button
@@ -40,7 +50,7 @@ pub view Toolbar() {
     <button class="ghost" on.click={@shows_notebook = true}>
       <Icon name={icons.notebook_text}/>"Notebook"
     </button>
-    if @shows_notebook { <NotebookDialog on.close={@shows_notebook = false}/> }
+    if @shows_notebook { <NotebookDialog on.open={open_entry(value.0, value.1)} on.close={@shows_notebook = false}/> }
     if not play.is_finished { <Watch/> }
     <menus.Menu class.primary={play.is_finished}>
       view label() { <Icon name={icons.rotate_ccw}/>"New game" }
