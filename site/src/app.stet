@@ -6,6 +6,7 @@ import ./keys
 import ./lessons { lessons_of }
 import ./play
 import ./views/close_up { CloseUp }
+import ./views/comparison { Comparison }
 import ./views/diagram { Diagram }
 import ./views/ending { Ending, Scoreboard }
 import ./views/figures { Figures }
@@ -19,7 +20,7 @@ const config = site.Config { wasm: ["site/src/rules/survey", "site/src/rules/rou
 live hindsight = if play.is_finished { lessons_of(play.game) } else { [] }
 
 // One finished game can follow another directly, and what was chosen for one doesn't suit the next.
-live which_game = (play.dishes, play.entry?.number)
+live which_game = (play.dishes, play.entry?.number, play.story.origin?.game)
 
 view Page() {
   <main
@@ -41,7 +42,11 @@ view Page() {
       <CloseUp/>
     </section>
     if play.is_finished {
-      <div class="panels"><Timeline lessons={@hindsight}/><Scoreboard/></div>
+      <div class="panels">
+        <Timeline lessons={@hindsight}/>
+        <Scoreboard/>
+        <Comparison key={@which_game}/>
+      </div>
     }
     <Figures/>
     <div class="panels">

@@ -63,3 +63,12 @@ pub fn store_game(tab: BrowserTab, dishes: Str, tries: Str, is_helped: Bool = fa
 pub fn open_entry(tab: BrowserTab, number: Int) {
   for button in ["Notebook", "Open game {number}"] { tab.click(button) }
 }
+
+// The last try is made on the page, and the others come as if from another tab.
+pub fn finish(tab: BrowserTab, tries: Str) {
+  (opening, some(last)) = tries.cut_last(' ') else never
+  store_game(tab, "four", opening)
+  make_tries(tab, last)
+}
+
+pub fn slow_start(times: Int) -> Text { "{"A1 A2 ".repeat(times)}A3 B1 B2 C1 D4" }

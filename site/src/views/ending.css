@@ -10,3 +10,8 @@ hgroup p { color: var(--cream); font-size: 1rem }
 .scores b { text-align: end }
 .this-game { font-weight: 700 }
 .scores .this-game i { background: var(--primary-text) }
+
+/* In one column, the comparison goes next to the slider that it follows. */
+@media (max-width: 900px) {
+  .panel { order: 1 }
+}

@@ -1,19 +1,10 @@
 import test_tabs { BrowserTab, css, open_blank_tab, open_tab, role, wait }
 import ../steps {
-  caption, careless_game, figures, four_bowls, let_rival_finish, make_tries, notebook_in,
-  open_entry, play_on_from, quick_game, scores, store_game,
+  caption, careless_game, figures, finish, four_bowls, let_rival_finish, make_tries, notebook_in,
+  open_entry, play_on_from, quick_game, scores, slow_start, store_game,
 }
 
 with test_tabs
-
-// The last try is made on the page, and the others come as if from another tab.
-fn finish(tab: BrowserTab, tries: Str) {
-  (opening, some(last)) = tries.cut_last(' ') else never
-  store_game(tab, "four", opening)
-  make_tries(tab, last)
-}
-
-fn slow_start(times: Int) -> Text { "{"A1 A2 ".repeat(times)}A3 B1 B2 C1 D4" }
 
 fn line_for(number: Int, times: Int) -> Text {
   "Game {number}{if number == 1 { " Best" } else { "" }}, {2 * times + 5}, {2 * times - 2}, No help, –"

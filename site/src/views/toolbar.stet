@@ -32,9 +32,7 @@ pub view Toolbar() {
   action open_entry(dishes: Dishes, number: Int) {
     skip if running
 
-    if await may_leave("Open it") and play.open(dishes, number) {
-      @shows_notebook = false
-    }
+    if await may_leave("Open it") and play.open(dishes, number) { @shows_notebook = false }
   }
 
   <div class="row toolbar">
@@ -50,7 +48,9 @@ pub view Toolbar() {
     <button class="ghost" on.click={@shows_notebook = true}>
       <Icon name={icons.notebook_text}/>"Notebook"
     </button>
-    if @shows_notebook { <NotebookDialog on.open={open_entry(value.0, value.1)} on.close={@shows_notebook = false}/> }
+    if @shows_notebook {
+      <NotebookDialog on.open={open_entry(value.0, value.1)} on.close={@shows_notebook = false}/>
+    }
     if not play.is_finished { <Watch/> }
     <menus.Menu class.primary={play.is_finished}>
       view label() { <Icon name={icons.rotate_ccw}/>"New game" }
