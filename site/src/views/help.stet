@@ -23,6 +23,25 @@ pub view Help(on.close) {
         "marks: the diagram and Sort use deductions regardless."
       </li>
     </ul>
+    <h3>"Playing on, and the notebook"</h3>
+    <ul>
+      <li>
+        "Wind a finished game back, and choose Play on from here. The tries up to the one shown "
+        "are kept and count toward your score, and what the later ones taught is forgotten."
+      </li>
+      <li>
+        "The notebook keeps up to 20 finished games of each set, and the same tries only once. One "
+        "more pushes out the oldest, but never your best. Open one to wind it back or play on."
+      </li>
+      <li>
+        "A game had help if a rival made any of its tries, kept ones included, and then it sets no "
+        "best score. Play on from before the rival’s first try, and it can."
+      </li>
+      <li>
+        "Compare a finished game with another of its set, to see where they part and how many size "
+        "orders each had left."
+      </li>
+    </ul>
     <h3>"Is the cupboard cheating?"</h3>
     <p>
       "Nearly. It hasn’t chosen the sizes, and gives whichever answer settles the fewest other "

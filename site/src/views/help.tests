@@ -16,3 +16,11 @@ test "the order that the cupboard shows agrees with its answers" with test_tabs 
   tab.click("Back to the bowls")
   expect figures(tab)[0] == "2"
 }
+
+test "the help explains playing on, the notebook, help and comparing" with test_tabs {
+  tab = open_tab("/")
+  tab.click("How it works")
+  for phrase in ["Play on from here", "up to 20 finished games", "had help", "where they part"] {
+    expect tab.has_text(css(".help"), phrase)
+  }
+}
