@@ -1,8 +1,11 @@
 import json
 import random
 import test_tabs { BrowserTab, css, open_blank_tab, open_tab }
+import ./rules/rivals { Rival }
 import ./rules/sizes { Piece }
-import ./steps { caption, figures, four_bowls, make_tries, play_on_from, quick_game }
+import ./steps {
+  caption, figures, four_bowls, make_tries, notebook_in, open_entry, play_on_from, quick_game,
+}
 import ./words { letter, number }
 
 with test_tabs
@@ -102,4 +105,69 @@ test "a game that's rebuilt from part of another is just what its tries make of 
   earlier = SavedGame { dishes: :four, tries: within[..10] }.replayed()
   saved = SavedGame { dishes: :four, tries: within[..shared % 11] + within[10..] }
   expect saved.replayed(so_far: earlier) == saved.replayed()
+}
+
+// The model remembers who made every try, and replays each game from its start.
+data Made { pair: Pair, by_rival: Bool }
+data Played { tries: List<Made> = [], origin: Text = "–" }
+
+fn Played.pairs(self) -> List<Pair> { @tries.map(made => made.pair) }
+
+fn Played.afresh(self) -> Game { SavedGame { dishes: :four, tries: @pairs() }.replayed() }
+
+fn Played.had_help(self) -> Bool { @tries.any(made => made.by_rival) }
+
+fn expect_notebook(tab: BrowserTab, entries: [Played]) {
+  lines = List.filled_by(entries.size, at => {
+    (entry, wasted) = (entries[at], entries[at].afresh().tally(:wasted))
+    help = if entry.had_help() { "With help" } else { "No help" }
+    (entry.tries.size, "Game {at + 1}, {entry.tries.size}, {wasted}, {help}, {entry.origin}")
+  })
+
+  expect notebook_in(tab).map(line => line.replace(" Best", ""))
+    == lines.sorted_by(line => line.0).map(line => line.1)
+
+  fewest = entries.filter(entry => not entry.had_help()).map(entry => entry.tries.size).min()
+  expect tab.texts(css(".scores li")).filter(line => line.starts_with("Your best"))
+    == [fewest].filter_map(best => best).map(best => "Your best {best}")
+}
+
+test "whoever plays in whichever tab, the notebook has each game, and help sets no best score" {
+  set_time_limit(480s)
+  var rng = random.new(each(1, 2)), entries = List<Played>(), current = Played {}
+  tabs = [four_bowls(), open_tab("/")]
+  for _ in 0..8 {
+    while Rival.plodder.next_try(current.afresh().known) is some(plodders) {
+      (tab, kind) = (tabs[rng.below(2)], rng.below(10))
+      pair = if kind < 8 { plodders } else { Pair { lid: rng.below(4), bowl: rng.below(4) } }
+      if kind == 0 {
+        for button in ["Watch", "Let Plodder take over"] { tab.click(button) }
+        tab.press("escape")
+      } else {
+        try_in(tab, pair)
+      }
+
+      if current.pairs().last() != pair { current.tries.push(Made { pair, by_rival: kind == 0 }) }
+    }
+
+    if not entries.any(entry => entry.pairs() == current.pairs()) { entries.push(current) }
+    var at = entries.find_where(entry => entry.pairs() == current.pairs()) else never
+    if not current.had_help() { entries[at].tries = current.tries }
+    tabs[rng.below(2)].reload()
+    for tab in tabs { expect_notebook(tab, entries) }
+
+    if rng.below(2) == 0 {
+      at = rng.below(entries.size)
+      current = entries[at]
+      open_entry(tabs[rng.below(2)], at + 1)
+    }
+
+    kept = 1 + rng.below(current.tries.size - 1)
+    play_on_from(tabs[rng.below(2)], kept)
+    current = Played { tries: current.tries[..kept], origin: "Try {kept} of game {at + 1}" }
+    orders = current.afresh().known.possible.orders
+    for tab in tabs {
+      expect figures(tab)[0] == "{kept}" and figures(tab)[3] == "{orders}"
+    }
+  }
 }
