@@ -94,12 +94,12 @@ pub fn read_notebooks_again() { @notebooks.read_again() }
 
 pub fn note_finished(dishes: Dishes, game: Game, story: Backstory) {
   @notebooks.change(it => it.by_set.get_or_insert(dishes.name, Notebook()).add(game, story))
-
-  // A game that a rival had a hand in sets no record.
-  if not story.had_help() { record(dishes, game.turns.size) }
+  if not story.had_help() { record(dishes, game.turns.size, story) }
 }
 
-fn record(dishes: Dishes, tries: Int) {
+fn record(dishes: Dishes, tries: Int, story: Backstory) {
+  proved require not story.had_help()  // A game that a rival had a hand in sets no record.
+
   @records.change(it => {
     edit fewest = it.fewest_tries.get_or_insert(dishes.name, tries)
     fewest = min(fewest, tries)

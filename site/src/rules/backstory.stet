@@ -23,3 +23,22 @@ pub fn Backstory.played_on(self, kept: Size, entry: Int?) -> Backstory {
     origin: entry.map(game => Origin { game, tries: kept }),
   }
 }
+
+// Whether the story is true of a game in which a rival made just the tries that are marked.
+spec fn is_true_of(story: Backstory, by_rival: [Bool]) -> Bool {
+  match story.first_help {
+    none => not by_rival.has(true)
+    some(first) =>
+      1 <= first <= by_rival.size and by_rival[first - 1] and not by_rival[..first - 1].has(true)
+  }
+}
+
+// However a game is made, it had help exactly if a rival made one of its tries, kept ones included.
+pub proof fn help_is_tracked(story: Backstory, by_rival: [Bool], kept: Size, entry: Int?) {
+  require is_true_of(story, by_rival), kept <= by_rival.size, by_rival.size < Int.max_value()
+  claim story.had_help() == by_rival.has(true)
+  claim is_true_of(Backstory {}, [])
+  claim is_true_of(story, by_rival + [false])
+  claim is_true_of(story.helped_at(by_rival.size + 1), by_rival + [true])
+  claim is_true_of(story.played_on(kept, entry), by_rival[..kept])
+}

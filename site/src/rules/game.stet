@@ -98,6 +98,9 @@ pub fn Game.attempt(edit self, tried: Pair) -> Bool {
   claim if result { @turns[old @turns.size].clue.pair() == tried }
   claim @turns[..old @turns.size] == old @turns and @known.count == old @known.count
 
+  // Going back to an earlier try undoes this one without a trace.
+  claim every kept in 0..=old @turns.size { @opening(kept) == (old self).opening(kept) }
+
   if @known.is_finished() or not tried.is_among(@known.count) { return false }
   @try_on(tried)
   true
@@ -109,6 +112,7 @@ pub fn Game.try_on(edit self, tried: Pair) {
   claim terminates
   claim @turns.size == old @turns.size + 1 and @turns[..old @turns.size] == old @turns
   claim @turns[old @turns.size].clue.pair() == tried and @known.count == old @known.count
+  claim @turns[old @turns.size].before == old @known
 
   // No answer that the cupboard can verify would have settled fewer other pairs.
   claim every answer: Answer {
@@ -156,6 +160,8 @@ pub fn Game.known_after(self, tries: Size) -> Knowledge {
 // The game as it stood after this many tries.
 pub fn Game.opening(self, tries: Size) -> Game {
   require tries <= @turns.size
+  claim result.turns == @turns[..tries] and result.known.clues == @known.clues[..tries]
+  claim if tries == @turns.size { result == self }
 
   Game { turns: @turns[..tries], known: @known_after(tries) }
 }
