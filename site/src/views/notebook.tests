@@ -18,6 +18,19 @@ test "a 21st game pushes out the oldest but not the best, and its number isn't u
   expect notebook_in(tab) == [line_for(1, 1)] + rest
   finish(tab, slow_start(2))
   expect notebook_in(tab) == [line_for(1, 1), line_for(22, 2)] + rest[1..]
+
+  // On a phone the list is far taller than the window, and its last entry can still be reached.
+  tab.resize(320, 600)
+  tab.click("Notebook")
+  expect not tab.overflows_horizontally(css(".notebook"))
+  way_out = tab.bounding_box("Back to the bowls")
+  expect way_out.y + way_out.height < 600.0
+  tab.focus("Open game 1")
+  for _ in 0..19 { tab.press("tab") }
+  last = tab.bounding_box("Open game 21")
+  expect last.y > 0.0 and last.y + last.height < way_out.y
+  tab.press("enter")
+  expect figures(tab)[0] == "47"
 }
 
 test "every tab lists a game once, before and after a reload" {
