@@ -53,8 +53,9 @@ A *size order* gives each size to exactly one lid and one bowl. An answer is *po
 order that agrees with the earlier answers gives it, and *implied* if all of them do. A pair whose
 answer is implied is *settled*. `site/src/rules/sizes.stet` defines these words for the claims.
 
-These hold for every game of up to twelve pairs. The claims for 1 to 5 are in `game.stet`, for 6 in
-`reasons.stet`, for 7 in `layout.stet`, and for 8 in `routing.stet`.
+These hold for every game of up to twelve pairs. The claims for 1 to 5 and 9 are in `game.stet`, for
+6 in `reasons.stet`, for 7 in `layout.stet`, for 8 in `routing.stet`, for 10 in `backstory.stet` and
+`saving.stet`, and for 11 in `notebook.stet`.
 
 1. **Every answer leaves a size order** that agrees with all the answers so far.
 2. **No possible answer would settle fewer other pairs** than the one that the cupboard gives. It
@@ -76,6 +77,16 @@ These hold for every game of up to twelve pairs. The claims for 1 to 5 are in `g
 8. **A thread's route joins its own two pieces, and no point of it is in the box round another.**
    That's for the boxes and the pairs that the search is given. It's only tested that those match
    what's drawn, that the search always finds a route, and that routes don't merge.
+9. **Going back to a try gives exactly the game as it stood then,** with no trace of the later ones.
+   It's only tested that the page goes back to the try shown, and replays an entry's own tries.
+10. **A game is marked as helped exactly if a rival made one of its tries,** kept ones included, and
+    a marked game sets no best score. It's only tested that the page reports each of a rival's
+    tries, and that the mark outlasts a reload and the opening of an entry.
+11. **Adding a game never changes another entry,** except that a repeat without help clears its
+    entry's mark. A new game gets a higher number than any that's listed, and pushes one out only if
+    the list is full. That's the oldest apart from the best, and one without help goes only if a
+    better one stays. No two entries have the same tries, and the list is in order. It's only tested
+    that each finished game is added and saved, and that an entry's figures are its game's.
 
 The proofs stop at these values, and no claim says what a view draws or how a sentence is worded.
 They also take as they stand the definitions in `sizes.stet`, and for 6, what `chains.stet` counts
@@ -109,6 +120,11 @@ and four full games of twelve from their 20th try on.
   the game doesn't change.
 - That no try is lost is checked on drawn steps in three tabs, and on quick keys and clicks in the
   built site. If two tabs each work out a try at the same moment, one of the two can still be lost.
+- The notebook is compared with a plain list. Drawn games, with rivals, reloads, playing on and
+  opening, are followed in two tabs by a model that knows who made each try.
+- The comparison's words are read back, and its chart is read off against its own labels.
+- The built site is timed with an empty notebook and a full one. Sixty entries added about 15 ms to
+  the page's opening and 20 ms to a game's last try, and nothing to any other try.
 - The rivals' scores, how seldom they're lucky, saving, and all that the page shows have tests too.
   No test listens to the sounds.
 
@@ -137,6 +153,14 @@ and four full games of twelve from their 20th try on.
 - Choosing a new game drops a lid that's being carried, without trying it. So does a try or a new
   game in another tab, which also stops a rival. A tab that had missed one catches up at its next
   try, in place of making it.
+- The best entry is found with the newcomer counted. So a new best can push out the one that it
+  beat, if that's the oldest. A repeat doesn't make its entry any newer, or change where it came
+  from.
+- A game that wasn't played on, or whose origin has gone, is compared with none until one is chosen.
+  One that repeats the entry that it was played on from starts with that entry's own origin.
+- Opening an entry drops the lid in hand and stops a rival, even if it's then declined, as New game
+  does. An entry that another tab pushes out during the question isn't opened. A tab that had missed
+  a save catches up in place of playing on.
 - A lid and the bowl that it sits on light the same threads. One piece is singled out at a time, by
   whichever of a finger, the pointer and the focus came last. A finger that scrolls doesn't end it.
 - Between answers that settle equally few pairs, the cupboard takes a miss, and then the one that
@@ -155,10 +179,14 @@ and four full games of twelve from their 20th try on.
 few hundredths of a second. After a dozen tries that share no piece, one took 0.4 seconds. A
 reload replays the game, which took up to 3.5 seconds after two or three dozen scattered tries.
 The search for the threads' routes is Wasm too, and adds a few thousandths of a second to most
-tries. `play.stet` has the state, and `views/` draws it.
+tries. An entry keeps its wasted count and its numbers of orders, so listing and comparing replay
+nothing. Opening one replays it, from where it parts from the current game. `play.stet` has the
+state, and `views/` draws it.
 
-The page uses Stet's look, icons, menus, dialogs, tooltips, shortcuts, list keys and data table. It
-leaves the data table's grid, since the grid of pairs is a picture whose rows and columns both glide
-into order, and has no records to edit. It leaves extra/sortable, since dropping a lid reorders
-nothing, and extra/zoomable, since the diagram turns upright and grows taller to fit a phone. A
-piece's sizes aren't a tooltip, which a finger can't bring up, and which would cover its threads.
+The page uses Stet's look, icons, menus, dialogs, tabs, tooltips, shortcuts, list keys and data
+table. The chart is drawn by hand, since Stet has no part for one, and a plain select picks its
+game. The page leaves the data table's grid, since the grid of pairs is a picture whose rows and
+columns both glide into order, and has no records to edit. It leaves extra/sortable, since dropping
+a lid reorders nothing, and extra/zoomable, since the diagram turns upright and grows taller to fit
+a phone. A piece's sizes aren't a tooltip, which a finger can't bring up, and which would cover its
+threads.
