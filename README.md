@@ -11,7 +11,9 @@ awkwardly as it can. Get every lid on in the fewest tries.
 - Tap a piece in the diagram, point at it, or reach it by Tab and the arrows, to single it out. The
   diagram gives its range of sizes in words, draws its band, and lights its threads.
 - Afterward, wind back through the game to see what each try taught, and why a wasted one was.
-  Play on from here begins a game that keeps the tries up to the one shown, and counts them.
+  The slider stays at the top of the window as you scroll down to the chart or the diagram.
+- Play on from here begins a game that keeps the tries up to the one shown, and counts them.
+  Strike out this try makes a finished game of all the others.
 - The notebook keeps your finished games, to open again or compare with.
 - Watch lets Quicksort or another rival take over. New game also has sets of four and eight.
 - The browser keeps the latest game and your best scores. A game that a rival helped with sets none.
@@ -27,23 +29,42 @@ It's written in Stet, whose pages are experimental. It has been tried only in Ch
 The checks on the second line fail if the site can't be published. Their scripts, in `test/`, build
 it and release it in a copy of the project, and play both sites in Chromium.
 
+## Striking out a try
+
+**An open question for the owner.** The ticket lets any try be struck out, bar two kinds, and keeps
+the other tries' answers. But without a useful try, the cupboard would often have answered a later
+one differently. Keeping that answer would break rule 2 below, or the rule that the same tries
+always get the same answers. Striking out every miss would even make a best score of twelve lucky
+fits. So those rules stand, and such a strike is refused. That's most useful tries: none of
+Quicksort's 65 misses with twelve bowls can go. Should they be allowed, in games that set no score?
+
+- Striking out the try shown makes a finished game of all the other tries, in the same order and
+  with the same answers. It becomes the current game, shown at its end.
+- If that leaves the same try twice running, it counts once.
+- A try can't be struck out if it first put a lid on its bowl, if it's a rival's first, or if the
+  cupboard would have answered a later try differently without it. Pressing the button then says
+  why, and changes nothing. A wasted try never changes a later answer.
+- A game that had help still has it, from that same try of the rival's.
+- The new game goes into the notebook, and can set a best score, like any other. So in a full list
+  it can push out the game that it came from, if that's the oldest.
+
 ## The notebook
 
 - Each size of set has its own list, which is the same in every tab. Games are numbered from 1 as
   they're added, and no number is used twice. They're listed by fewest tries, and then by number.
 - An entry says how many tries it took and wasted, whether it had help, and any game and try that it
-  was played on from.
+  came from: "Try 5 of game 1" if it was played on, or "Game 1 without try 3".
 - A game *had help* if a rival made any of its tries, kept ones included. So one that's played on
   from before a rival's first try can set a best score.
 - A game with the same tries as an entry, in the same order, isn't added again. But if it had no
   help, that entry loses its mark of help.
 - A list has room for 20. One more pushes out the oldest, but never the best, which is the first
-  listed without help.
+  listed without help, counting the newcomer. So a new best may push out the one that it beat.
 - Reading the notebook doesn't disturb the game. Opening an entry makes it the current game, and
   asks first if that would lose an unfinished game's tries.
-- A finished game can be compared with any other entry of its set, starting with the one that it was
-  played on from. A chart draws the size orders that each had left, with each halving an equal step,
-  and marks where they part. Words give both numbers at the try shown.
+- A finished game can be compared with any other entry of its set, starting with the one that it
+  came from. A chart draws the size orders that each had left, with each halving an equal step, and
+  marks where they part. Words give both numbers at the try shown.
 - A finished game that was saved before there was a notebook becomes its set's game 1. An old game
   that had help had it from its first try. Old best scores stand, even without an entry.
 
@@ -153,14 +174,12 @@ and four full games of twelve from their 20th try on.
 - Choosing a new game drops a lid that's being carried, without trying it. So does a try or a new
   game in another tab, which also stops a rival. A tab that had missed one catches up at its next
   try, in place of making it.
-- The best entry is found with the newcomer counted. So a new best can push out the one that it
-  beat, if that's the oldest. A repeat doesn't make its entry any newer, or change where it came
-  from.
-- A game that wasn't played on, or whose origin has gone, is compared with none until one is chosen.
+- A repeat doesn't make its entry any newer, or change where it came from.
+- A game that has no origin, or whose origin has gone, is compared with none until one is chosen.
   One that repeats the entry that it was played on from starts with that entry's own origin.
 - Opening an entry drops the lid in hand and stops a rival, even if it's then declined, as New game
   does. An entry that another tab pushes out during the question isn't opened. A tab that had missed
-  a save catches up in place of playing on.
+  a save catches up in place of playing on or striking out.
 - A lid and the bowl that it sits on light the same threads. One piece is singled out at a time, by
   whichever of a finger, the pointer and the focus came last. A finger that scrolls doesn't end it.
 - Between answers that settle equally few pairs, the cupboard takes a miss, and then the one that
