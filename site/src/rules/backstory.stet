@@ -1,8 +1,9 @@
 // What a game's tries don't say about how it came to be played.
 import json { Json }
 
-// The entry that a game was played on from, and how many of its tries were kept.
-pub data Origin { game: Int, tries: Int }
+// The entry that a game came from, and the try that it had been wound back to. That try was either
+// played on from or struck out.
+pub data Origin { game: Int, tries: Int, is_struck_out: Bool = false }
 pub Origin is Json
 
 // `first_help` is the number of the first try that a rival made, counting from 1.
@@ -24,6 +25,14 @@ pub fn Backstory.played_on(self, kept: Size, entry: Int?) -> Backstory {
   }
 }
 
+// For a game that has lost this many tries, from the one with this number on.
+pub fn Backstory.struck_out(self, number: Size, lost: Size, entry: Int?) -> Backstory {
+  Backstory {
+    first_help: @first_help.map(first => if first > number { first - lost } else { first }),
+    origin: entry.map(game => Origin { game, tries: number, is_struck_out: true }),
+  }
+}
+
 // Whether the story is true of a game in which a rival made just the tries that are marked.
 spec fn is_true_of(story: Backstory, by_rival: [Bool]) -> Bool {
   match story.first_help {
@@ -41,4 +50,12 @@ pub proof fn help_is_tracked(story: Backstory, by_rival: [Bool], kept: Size, ent
   claim is_true_of(story, by_rival + [false])
   claim is_true_of(story.helped_at(by_rival.size + 1), by_rival + [true])
   claim is_true_of(story.played_on(kept, entry), by_rival[..kept])
+  claim every lost in 1..=by_rival.size - kept {
+    if story.first_help is not some(first) or first <= kept or first > kept + lost {
+      is_true_of(
+        story.struck_out(kept + 1, lost, entry),
+        by_rival[..kept] + by_rival[kept + lost..],
+      )
+    }
+  }
 }
