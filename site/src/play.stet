@@ -4,6 +4,7 @@ import ./rules/backstory { Backstory }
 import ./rules/game { Game }
 import ./rules/rivals { Dishes, Rival }
 import ./rules/sizes { Pair, Piece }
+import ./rules/striking { Refusal, without_try }
 import ./saving
 
 const rivals_pace = 900ms
@@ -19,6 +20,10 @@ pub var needs_a_lid = false
 
 // A finished game can be wound back to how it stood after this many tries.
 var reviewed: Size? = none
+
+// Why the try that's shown wasn't struck out. It's only worked out when that's asked for, since it
+// can take a replay.
+pub var refusal: Refusal? = none
 
 // The knowledge and the turn that the page shows.
 pub live known = @game.known_after(@reviewed else @game.turns.size)
@@ -54,6 +59,7 @@ fn take_up(new_dishes: Dishes, take new_game: Game, new_story: Backstory) {
   @game = new_game
   @story = new_story
   @reviewed = none
+  @refusal = none
 }
 
 fn save() { saving.save(@dishes, @game, @story) }
@@ -75,6 +81,19 @@ pub fn play_on() {
   if catch_up() or not @is_wound_back { return }
   kept = @known.clues.size
   take_up(@dishes, @game.opening(kept), @story.played_on(kept, @entry?.number))
+  save()
+}
+
+// Makes a finished game of all the tries but the one that's shown.
+pub fn strike_out() {
+  if catch_up() or not @is_finished { return }
+  struck = without_try(@game, @story, @known.clues.size, entry: @entry?.number) catch refused {
+    @refusal = refused
+    return
+  }
+
+  take_up(@dishes, struck.game, struck.story)
+  saving.note_finished(@dishes, @game, @story)
   save()
 }
 
@@ -127,6 +146,7 @@ fn make_try(pair: Pair, by_rival: Bool = false) {
 
 pub fn review(tries: Size) {
   if @is_finished and tries <= @game.turns.size { @reviewed = tries }
+  @refusal = none
 }
 
 pub fn watch(rival: Rival) {

@@ -4,7 +4,8 @@ import test_tabs { BrowserTab, css, open_blank_tab, open_tab }
 import ./rules/rivals { Rival }
 import ./rules/sizes { Piece }
 import ./steps {
-  caption, figures, four_bowls, make_tries, notebook_in, open_entry, play_on_from, quick_game,
+  caption, careless_game, figures, finish, four_bowls, make_tries, notebook_in, open_entry,
+  play_on_from, quick_game, strike_out,
 }
 import ./words { letter, number }
 
@@ -94,6 +95,16 @@ test "a tab that missed a save doesn't play on from the game that it was still s
   tab.store(:local, "game", json.encode(missed), is_heard: false)
   play_on_from(tab, 3)
   expect saved_in(tab) == missed and figures(tab)[..2] == ["1", "0 of 8"]
+}
+
+test "nor does it strike a try out of that game" {
+  tab = four_bowls()
+  finish(tab, careless_game)
+  missed = SavedGame { dishes: :eight, tries: [Pair { lid: 7, bowl: 7 }] }
+  tab.store(:local, "game", json.encode(missed), is_heard: false)
+  entries = tab.stored(:local, "notebooks")
+  strike_out(tab, 3)
+  expect saved_in(tab) == missed and tab.stored(:local, "notebooks") == entries
 }
 
 test "a game that's rebuilt from part of another is just what its tries make of a new one" (

@@ -19,6 +19,11 @@ pub fn play_on_from(tab: BrowserTab, number: Int) {
   tab.click("Play on from here")
 }
 
+pub fn strike_out(tab: BrowserTab, number: Int) {
+  tab.type("Wind back to try", "{number}")
+  tab.click("Strike out this try")
+}
+
 // Long enough for a rival to finish a game of four.
 pub fn let_rival_finish(tab: BrowserTab, rival: Str) {
   for button in ["Watch", "Let {rival} take over"] { tab.click(button) }

@@ -1,4 +1,5 @@
 // What the page calls things. Lids have letters and bowls have numbers.
+import ./rules/backstory { Origin }
 import ./rules/chains { Item }
 import ./rules/sizes { Answer, Clue, Piece, Span }
 
@@ -32,6 +33,14 @@ pub fn capitalized(word: Str) -> Text { word[..1].upper_ascii() + word[1..] }
 
 pub fn sentence(clue: Clue) -> Text {
   "Lid {letter(clue.lid)} {verb(clue.answer)} bowl {number(clue.bowl)}"
+}
+
+pub fn source(origin: Origin) -> Text {
+  if origin.is_struck_out {
+    "Game {origin.game} without try {origin.tries}"
+  } else {
+    "Try {origin.tries} of game {origin.game}"
+  }
 }
 
 pub fn mark(item: Item) -> Text {

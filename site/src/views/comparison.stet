@@ -8,7 +8,7 @@ import ./chart { Chart }
 live others =
   saving.notebook(play.dishes).listed().filter(entry => entry.number != play.entry?.number)
 
-// A game that repeats the very entry that it was played on from goes by that entry's own origin.
+// A game that repeats the very entry that it came from goes by that entry's own origin.
 fn first_choice() -> Int? {
   [play.story.origin, play.entry?.story.origin]
     .filter_map(origin => origin?.game)

@@ -7,6 +7,7 @@ import ../play
 import ../rules/notebook { Notebook, is_best }
 import ../rules/rivals { Dishes }
 import ../saving
+import ../words
 
 data Line {
   number: Int,
@@ -27,7 +28,7 @@ fn lines_of(notebook: Notebook) -> List<Line> {
     tries: entry.tries.size,
     wasted: entry.wasted,
     help: if entry.story.had_help() { "With help" } else { "No help" },
-    origin: entry.story.origin.map(from => "Try {from.tries} of game {from.game}") else "–",
+    origin: entry.story.origin.map(words.source) else "–",
     is_best: is_best(entry, notebook.entries),
   })
 }
@@ -40,7 +41,7 @@ pub view NotebookDialog(on.open: (Dishes, Int), on.close) {
 
   <dialog.Dialog class="notebook" aria-labelledby="notebook-title" on.close={on.close()}>
     <h2 id="notebook-title" tabindex="-1" autofocus>"Notebook"</h2>
-    <p class="muted">"Choose a game to wind it back, or to play on from it."</p>
+    <p class="muted">"Choose a game to wind it back, play on from it or strike out a try."</p>
     <tabs.Tabs
       id="sets"
       aria-label="Sets"
@@ -63,7 +64,7 @@ view Entries(dishes: Dishes, on.open: Int) {
     data_table.column("tries", "Tries", sortable: false),
     data_table.column("wasted", "Wasted", sortable: false),
     data_table.column("help", "Help", sortable: false),
-    data_table.column("origin", "Played on from", sortable: false),
+    data_table.column("origin", "Came from", sortable: false),
   ]
   live lines = lines_of(saving.notebook(dishes))
   live table = data_table.table(@lines, line => "{line.number}", @columns, is_paged: false)

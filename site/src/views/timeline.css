@@ -11,5 +11,10 @@ i { background: var(--tint) }
 
 .lesson { min-height: 2lh }
 
-/* It's as tall as its button, so that the page keeps still as that comes and goes. */
-footer { display: flex; align-items: center; min-height: 44px }
+/* Each row is as tall as a button, so that the page keeps still as Play on comes and goes. */
+footer { display: grid; grid-template-columns: 1fr auto; grid-auto-rows: minmax(44px, auto); gap: 0 12px; place-items: center start }
+.striking { min-height: 1lh; margin: 0 }
+
+@media (max-width: 420px) {
+  footer { grid-template-columns: 1fr }
+}

@@ -1,6 +1,9 @@
 // A bar for each try of a finished game. Choosing one winds the whole page back to it.
 import ../lessons { Lesson, verdict_name }
 import ../play
+import ../rules/sizes { Clue }
+import ../rules/striking { Refusal }
+import ../words { letter, number }
 
 const bar_step = 10
 const tallest = 60.0
@@ -9,6 +12,23 @@ const tallest = 60.0
 fn play_on() {
   play.play_on()
   Window.focus("lid-0")
+}
+
+// By the second click of a double click, the page is showing the new game's last try.
+fn press_strike(event: PointerEvent) {
+  if event.click_count < 2 { play.strike_out() }
+}
+
+fn reason(refusal: Refusal, shown: Clue) -> Text {
+  match refusal {
+    :first_fit => "It first put lid {letter(shown.lid)} on bowl {number(shown.bowl)}."
+    :first_help => "It’s where a rival’s help began."
+    :other_answer(turn) => {
+      (lid, verb, bowl) =
+        (letter(turn.clue.lid), words.verb(turn.clue.answer), number(turn.clue.bowl))
+      "Without it, a later answer would change: the cupboard would say that lid {lid} {verb} bowl {bowl}."
+    }
+  }
 }
 
 pub view Timeline(lessons: [Lesson]) {
@@ -47,7 +67,18 @@ pub view Timeline(lessons: [Lesson]) {
       } else {
         <small class="muted">"Wind back to an earlier try to play on from it."</small>
       }
+      <button on.click={press_strike(event)}>"Strike out this try"</button>
     </footer>
+    <p class="striking" role="status">
+      if play.refusal is some(refusal) and play.turn is some(turn) {
+        <b>"Try {shown} can’t be struck out."</b>
+        " {reason(refusal, turn.clue)}"
+      } else if not play.is_wound_back
+          and play.story.origin is some(origin)
+          and origin.is_struck_out {
+        "This is {words.source(origin).lower_ascii()}."
+      }
+    </p>
   </section>
 }
 
