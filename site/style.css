@@ -21,14 +21,21 @@
 
 html, body { background: var(--paper) }
 
+/* In a grid, the slider could only stick within its own row. */
 main {
-  display: grid;
-  grid-template-columns: minmax(0, 1fr);
+  --winder-height: 0px;
+  display: flex;
+  flex-direction: column;
   gap: 14px;
   max-width: 1280px;
   margin-inline: auto;
   padding: 16px clamp(10px, 2.5vw, 32px) 48px;
 }
+
+main.finished { --winder-height: 48px }
+
+/* What's scrolled to stops short of the slider, which a padding on the window would count as hidden. */
+.winder ~ * * { scroll-margin-top: calc(var(--winder-height) + 6px) }
 
 h2, h3 { font-family: var(--font-heading) }
 h1 { font-size: 1.9rem; line-height: 1.15 }

@@ -14,6 +14,7 @@ import ./views/grid { Grid }
 import ./views/ledger { Ledger }
 import ./views/shelves { Shelves }
 import ./views/timeline { Timeline }
+import ./views/winder { Winder }
 
 const config = site.Config { wasm: ["site/src/rules/survey", "site/src/rules/routing"] }
 
@@ -24,6 +25,7 @@ live which_game = (play.dishes, play.entry?.number, play.story.origin?.game)
 
 view Page() {
   <main
+    class.finished={play.is_finished}
     style.--count={play.known.count}
     on.keydown={keys.press(event)}
     on.pointerup={diagram.look_away()}
@@ -42,6 +44,7 @@ view Page() {
       <CloseUp/>
     </section>
     if play.is_finished {
+      <Winder/>
       <div class="panels">
         <Timeline lessons={@hindsight}/>
         <Scoreboard/>

@@ -77,3 +77,11 @@ pub fn finish(tab: BrowserTab, tries: Str) {
 }
 
 pub fn slow_start(times: Int) -> Text { "{"A1 A2 ".repeat(times)}A3 B1 B2 C1 D4" }
+
+pub fn tab_to(tab: BrowserTab, target: Str, key: Str = "tab") {
+  for _ in 0..12 {
+    if not tab.is_focused(target) { tab.press(key) }
+  }
+
+  expect tab.is_focused(target)
+}

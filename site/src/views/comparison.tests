@@ -1,7 +1,7 @@
 import test_tabs { BoundingBox, BrowserTab, becomes_true, css, open_tab, wait }
 import ../steps {
   careless_game, figures, finish, four_bowls, make_tries, notebook_in, open_entry, play_on_from,
-  quick_game, slow_start, store_game,
+  quick_game, slow_start, store_game, tab_to,
 }
 
 with test_tabs
@@ -150,14 +150,6 @@ test "Plodder plays on from try 30 of Quicksort's game, and the two can be read 
     expect_readable(tab, ".notebook td, .notebook [role=tab]", ".notebook")
     tab.press("escape")
   }
-}
-
-fn tab_to(tab: BrowserTab, target: Str, key: Str = "tab") {
-  for _ in 0..12 {
-    if not tab.is_focused(target) { tab.press(key) }
-  }
-
-  expect tab.is_focused(target)
 }
 
 test "the keyboard alone can play on, open an entry and compare it" {

@@ -4,7 +4,7 @@
 .hint, .reading { align-self: center; margin: 0; font-size: 0.8rem; line-height: 24px; white-space: nowrap }
 .reading {
   position: sticky;
-  top: 6px;
+  top: calc(var(--winder-height) + 6px);
   z-index: 1;
   padding-inline: 12px;
   border-radius: 12px;

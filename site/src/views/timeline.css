@@ -1,5 +1,4 @@
 svg { width: 100%; height: 78px; cursor: pointer }
-input { width: 100% }
 
 rect { fill: var(--tint) }
 i { background: var(--tint) }
@@ -15,6 +14,8 @@ i { background: var(--tint) }
 footer { display: grid; grid-template-columns: 1fr auto; grid-auto-rows: minmax(44px, auto); gap: 0 12px; place-items: center start }
 .striking { min-height: 1lh; margin: 0 }
 
-@media (max-width: 420px) {
+/* The chart is watched just below, so there's room for a lesson's third line. */
+@media (max-width: 460px) {
+  .lesson { min-height: 3lh }
   footer { grid-template-columns: 1fr }
 }

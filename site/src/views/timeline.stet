@@ -44,14 +44,6 @@ pub view Timeline(lessons: [Lesson]) {
       </div>
     </header>
     <Bars lessons={lessons} shown={shown}/>
-    <input
-      type="range"
-      aria-label="Wind back to try"
-      min="1"
-      max={lessons.size}
-      value={shown}
-      on.input={play.review(value)}
-    />
     if lessons.first_where(lesson => lesson.number == shown) is some(lesson) {
       <p class="lesson">
         <b>
