@@ -61,10 +61,10 @@ pub view NotebookDialog(on.open: (Dishes, Int), on.close) {
 view Entries(dishes: Dishes, on.open: Int) {
   live columns = [
     data_table.column("name", "Game", sortable: false),
-    data_table.column("tries", "Tries", sortable: false),
-    data_table.column("wasted", "Wasted", sortable: false),
+    data_table.column("tries", "Tries", sortable: false, width: 90),
+    data_table.column("wasted", "Wasted", sortable: false, width: 100),
     data_table.column("help", "Help", sortable: false),
-    data_table.column("origin", "Came from", sortable: false),
+    data_table.column("origin", "Came from", sortable: false, width: 200, cell_class: "wrap"),
   ]
   live lines = lines_of(saving.notebook(dishes))
   live table = data_table.table(@lines, line => "{line.number}", @columns, is_paged: false)

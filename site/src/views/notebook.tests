@@ -1,7 +1,7 @@
 import test_tabs { BrowserTab, css, open_blank_tab, open_tab, role, wait }
 import ../steps {
   caption, careless_game, figures, finish, four_bowls, let_rival_finish, make_tries, notebook_in,
-  open_entry, play_on_from, quick_game, scores, slow_start, store_game,
+  open_entry, play_on_from, quick_game, scores, slow_start, store_game, strike_out,
 }
 
 with test_tabs
@@ -171,4 +171,17 @@ test "an entry that another tab pushes out while the player is being asked isn't
   finish(other, careless_game)
   tab.click("Open it")
   expect figures(tab)[0] == "13" and tab.count("Open game 2") == 0 and tab.count("Open game 3") == 1
+}
+
+test "the game and the try that an entry came from aren't cut off, at any width" {
+  set_time_limit(120s)
+  tab = four_bowls()
+  finish(tab, careless_game)
+  strike_out(tab, 11)
+  tab.click("Notebook")
+  for width in [1280, 720, 390, 320] {
+    tab.resize(width, 800)
+    expect not tab.overflows_horizontally(css(".notebook td", text: "Game 1 without try 11"))
+    expect not tab.overflows_horizontally(css(".notebook"))
+  }
 }
