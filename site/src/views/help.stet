@@ -23,11 +23,25 @@ pub view Help(on.close) {
         "marks: the diagram and Sort use deductions regardless."
       </li>
     </ul>
-    <h3>"Playing on, and the notebook"</h3>
+    <h3>"Playing on, striking out and the notebook"</h3>
     <ul>
+      <li>
+        "The slider that winds a finished game back stays at the top of the window, so you can watch "
+        "the diagram or the chart as you move it."
+      </li>
       <li>
         "Wind a finished game back, and choose Play on from here. The tries up to the one shown "
         "are kept and count toward your score, and what the later ones taught is forgotten."
+      </li>
+      <li>
+        "Or choose Strike out this try, to make a new finished game of all the other tries, with the "
+        "answers that they had. A try that’s left twice running counts once. The new game goes into "
+        "the notebook, keeps any help, and can set a best score like any other."
+      </li>
+      <li>
+        "A try has to stay if it first put a lid on its bowl, if it’s a rival’s first, or if the "
+        "cupboard would have answered a later try differently without it. That’s true of most useful "
+        "tries, but a wasted one never changes a later answer."
       </li>
       <li>
         "The notebook keeps up to 20 finished games of each set, and the same tries only once. One "

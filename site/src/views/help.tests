@@ -24,3 +24,11 @@ test "the help explains playing on, the notebook, help and comparing" with test_
     expect tab.has_text(css(".help"), phrase)
   }
 }
+
+test "the help explains the slider, striking out, and which tries have to stay" with test_tabs {
+  tab = open_tab("/")
+  tab.click("How it works")
+  for phrase in ["top of the window", "Strike out this try", "rival’s first,", "try differently"] {
+    expect tab.has_text(css(".help"), phrase)
+  }
+}
