@@ -2,10 +2,10 @@ import json
 import random
 import test_tabs { BrowserTab, css, open_blank_tab, open_tab }
 import ./rules/rivals { Rival }
-import ./rules/sizes { Piece }
+import ./rules/sizes { Clue, Piece }
 import ./steps {
-  caption, careless_game, figures, finish, four_bowls, make_tries, notebook_in, open_entry,
-  play_on_from, quick_game, strike_out,
+  caption, careless_game, figures, finish, four_bowls, let_rival_finish, make_tries, notebook_in,
+  open_entry, play_on_from, quick_game, strike_out,
 }
 import ./words { letter, number }
 
@@ -181,4 +181,63 @@ test "whoever plays in whichever tab, the notebook has each game, and help sets 
       expect figures(tab)[0] == "{kept}" and figures(tab)[3] == "{orders}"
     }
   }
+}
+
+// The game that striking out a try should make, or none if that try has to stay.
+fn Played.without(self, at: Size, entry: Int) -> Played? {
+  clues = @afresh().known.clues
+  if clues[at].answer == :fits and clues.find(clues[at]) == at { return none }
+  if @tries.find_where(made => made.by_rival) == at { return none }
+
+  var shorter = Played { origin: "Game {entry} without try {at + 1}" }, answers = List<Clue>()
+  for place, made in @tries {
+    if place == at or shorter.pairs().last() == made.pair { continue }
+    shorter.tries.push(made)
+    answers.push(clues[place])
+  }
+
+  if shorter.afresh().known.clues == answers { shorter } else { none }
+}
+
+test "whichever tab strikes out whichever try, the notebook has each game and keeps its source" {
+  set_time_limit(480s)
+  tabs = [four_bowls(), open_tab("/")]
+  var rng = random.new(each(1, 2)), current = Played {}
+  for bowl in [0, 1, 0, 1, 0, 1] {
+    try_in(tabs[0], Pair { lid: 0, bowl })
+    current.tries.push(Made { pair: Pair { lid: 0, bowl }, by_rival: false })
+  }
+
+  let_rival_finish(tabs[1], "Potter")
+  while Rival.potter.next_try(current.afresh().known) is some(pair) {
+    current.tries.push(Made { pair, by_rival: true })
+  }
+
+  var entries: List<Played> = [current], at = 0
+  for step in 0..10 {
+    (tab, struck) = (tabs[rng.below(2)], rng.below(min(8, current.tries.size)))
+    strike_out(tab, struck + 1)
+    shorter = current.without(struck, at + 1)
+    expect tab.has_text(css(".striking"), "can’t be struck out") == (shorter is none)
+    current = shorter else current
+    if not entries.any(entry => entry.pairs() == current.pairs()) { entries.push(current) }
+    at = entries.find_where(entry => entry.pairs() == current.pairs()) else never
+    first_help = current.tries.find_where(made => made.by_rival).map(place => place + 1)
+    expect saved_in(tab)?.tries == current.pairs() and saved_in(tab)?.helped_from == first_help
+    for shown in tabs {
+      expect shown.texts(css(".ending h2"))[0].ends_with(" {current.tries.size} tries")
+    }
+
+    if step % 3 == 2 {
+      tabs[rng.below(2)].reload()
+      at = rng.below(entries.size)
+      current = entries[at]
+      open_entry(tabs[rng.below(2)], at + 1)
+    }
+  }
+
+  for tab in tabs { expect_notebook(tab, entries) }
+  kept = json.decode<Notebooks>(tabs[0].stored(:local, "notebooks") else never).by_set.get("four")
+  expect entries.size > 2
+    and kept?.entries.map(entry => entry.tries) == entries.map(entry => entry.pairs())
 }

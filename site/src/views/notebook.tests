@@ -185,3 +185,27 @@ test "the game and the try that an entry came from aren't cut off, at any width"
     expect not tab.overflows_horizontally(css(".notebook"))
   }
 }
+
+test "in a full notebook, a strike pushes out the oldest entry, even the one that it came from" {
+  set_time_limit(240s)
+  tab = four_bowls()
+  for times in 2..=21 { store_game(tab, "four", slow_start(times)) }
+  open_entry(tab, 1)
+  strike_out(tab, 3)
+  expect notebook_in(tab)[..2]
+    == ["Game 21 Best, 7, 0, No help, Game 1 without try 3", line_for(2, 3)]
+  expect tab.count(css(".comparison option")) == 20 and tab.count(css(".chart")) == 0
+}
+
+test "an entry from before tries could be struck out still says where it was played on from" {
+  set_time_limit(120s)
+  tab = four_bowls()
+  finish(tab, careless_game)
+  play_on_from(tab, 5)
+  make_tries(tab, "D1 B1 C2 D4")
+  saved = tab.stored(:local, "notebooks") else never
+  expect saved.contains(`,"is_struck_out":false`)
+  tab.store(:local, "notebooks", saved.replace(`,"is_struck_out":false`, ""))
+  tab.reload()
+  expect notebook_in(tab)[0] == "Game 2 Best, 9, 1, No help, Try 5 of game 1"
+}
