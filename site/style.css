@@ -35,7 +35,7 @@ main {
 main.finished { --winder-height: 48px }
 
 /* What's scrolled to stops short of the slider, which a padding on the window would count as hidden. */
-.winder ~ * * { scroll-margin-top: calc(var(--winder-height) + 6px) }
+#timeline, .winder ~ * :is(button, input, select, [tabindex]) { scroll-margin-top: calc(var(--winder-height) + 6px) }
 
 h2, h3 { font-family: var(--font-heading) }
 h1 { font-size: 1.9rem; line-height: 1.15 }
