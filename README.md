@@ -44,9 +44,10 @@ Quicksort's 65 misses with twelve bowls can go. Should they be allowed, in games
 - A try can't be struck out if it first put a lid on its bowl, if it's a rival's first, or if the
   cupboard would have answered a later try differently without it. Pressing the button then says
   why, and changes nothing. A wasted try never changes a later answer.
-- A game that had help still has it, from that same try of the rival's.
+- A game that had help still has it, from that same try of the rival's. In an old game, whose help
+  counts from its first try, that's the one that has to stay.
 - The new game goes into the notebook, and can set a best score, like any other. So in a full list
-  it can push out the game that it came from, if that's the oldest.
+  it can push out the game that it came from, if that's the oldest. It's then compared with none.
 
 ## The notebook
 
@@ -76,7 +77,7 @@ answer is implied is *settled*. `site/src/rules/sizes.stet` defines these words 
 
 These hold for every game of up to twelve pairs. The claims for 1 to 5 and 9 are in `game.stet`, for
 6 in `reasons.stet`, for 7 in `layout.stet`, for 8 in `routing.stet`, for 10 in `backstory.stet` and
-`saving.stet`, and for 11 in `notebook.stet`.
+`saving.stet`, for 11 in `notebook.stet`, and for 12 in `striking.stet`.
 
 1. **Every answer leaves a size order** that agrees with all the answers so far.
 2. **No possible answer would settle fewer other pairs** than the one that the cupboard gives. It
@@ -108,6 +109,12 @@ These hold for every game of up to twelve pairs. The claims for 1 to 5 and 9 are
     the list is full. That's the oldest apart from the best, and one without help goes only if a
     better one stays. No two entries have the same tries, and the list is in order. It's only tested
     that each finished game is added and saved, and that an entry's figures are its game's.
+12. **Striking out a try keeps the others' order and answers,** with one that's left twice running
+    counted once. A finished game stays finished, and 1 to 4 hold of it. Help is neither lost nor
+    gained, and begins at the same try. A first fit and a rival's first try are always refused. Any
+    other is refused only with a later try that got another answer when it was made again. By 11,
+    adding the new game changes no entry's tries. It's only tested that a wasted try is never refused
+    in that way, that the page strikes out the try shown, and that the answers outlast a reload.
 
 The proofs stop at these values, and no claim says what a view draws or how a sentence is worded.
 They also take as they stand the definitions in `sizes.stet`, and for 6, what `chains.stet` counts
@@ -143,6 +150,9 @@ and four full games of twelve from their 20th try on.
   built site. If two tabs each work out a try at the same moment, one of the two can still be lost.
 - The notebook is compared with a plain list. Drawn games, with rivals, reloads, playing on and
   opening, are followed in two tabs by a model that knows who made each try.
+- Every try of drawn games of three and four is struck out, and compared with a new game of the
+  others. Drawn strikes, with a rival's help, reloads and opening, are followed in two tabs.
+- The slider is dragged at the diagram and at the chart, from 320 to 1280 wide, and both keep still.
 - The comparison's words are read back, and its chart is read off against its own labels.
 - The built site is timed with an empty notebook and a full one. Sixty entries added about 15 ms to
   the page's opening and 20 ms to a game's last try, and nothing to any other try.
@@ -199,8 +209,9 @@ few hundredths of a second. After a dozen tries that share no piece, one took 0.
 reload replays the game, which took up to 3.5 seconds after two or three dozen scattered tries.
 The search for the threads' routes is Wasm too, and adds a few thousandths of a second to most
 tries. An entry keeps its wasted count and its numbers of orders, so listing and comparing replay
-nothing. Opening one replays it, from where it parts from the current game. `play.stet` has the
-state, and `views/` draws it.
+nothing. Opening one replays it, from where it parts from the current game. Striking out a try
+replays the later ones, so it can take as long as a reload, and winding back doesn't look ahead to
+whether it would be refused. `play.stet` has the state, and `views/` draws it.
 
 The page uses Stet's look, icons, menus, dialogs, tabs, tooltips, shortcuts, list keys and data
 table. The chart is drawn by hand, since Stet has no part for one, and a plain select picks its
