@@ -113,8 +113,9 @@ These hold for every game of up to twelve pairs. The claims for 1 to 5 and 9 are
     counted once. A finished game stays finished, and 1 to 4 hold of it. Help is neither lost nor
     gained, and begins at the same try. A first fit and a rival's first try are always refused. Any
     other is refused only with a later try that got another answer when it was made again. By 11,
-    adding the new game changes no entry's tries. It's only tested that a wasted try is never refused
-    in that way, that the page strikes out the try shown, and that the answers outlast a reload.
+    adding the new game changes no entry's tries. It's only tested that a wasted try is never
+    refused in that way, that the page strikes out the try shown, and that the answers outlast a
+    reload.
 
 The proofs stop at these values, and no claim says what a view draws or how a sentence is worded.
 They also take as they stand the definitions in `sizes.stet`, and for 6, what `chains.stet` counts
