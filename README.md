@@ -75,52 +75,61 @@ A *size order* gives each size to exactly one lid and one bowl. An answer is *po
 order that agrees with the earlier answers gives it, and *implied* if all of them do. A pair whose
 answer is implied is *settled*. `site/src/rules/sizes.stet` defines these words for the claims.
 
-These hold for every game of up to twelve pairs. The claims for 1 to 5 and 9 are in `game.stet`, for
-6 in `reasons.stet`, for 7 in `layout.stet`, for 8 in `routing.stet`, for 10 in `backstory.stet` and
-`saving.stet`, for 11 in `notebook.stet`, and for 12 in `striking.stet`.
+These hold for every game of up to twelve pairs. They're about the game's rules, and not the page
+that uses them. So it's only tested that a click or a key reaches the right rule, that the result is
+drawn and worded rightly, and that it's saved and outlasts a reload. The number of size orders left,
+and each piece's range of sizes, are only tested too.
 
 1. **Every answer leaves a size order** that agrees with all the answers so far.
 2. **No possible answer would settle fewer other pairs** than the one that the cupboard gives. It
-   can verify every possible answer and no other, and its counts of settled pairs are the true ones.
-   A lid fits only if every possible miss would have settled more.
+   weighs every possible answer, and counts rightly the pairs that each would settle. A lid fits
+   only if every possible miss would have settled more.
 3. **A try is called wasted only if earlier answers implied it.** None is missed, either: every
    implied try is called wasted, unless it puts a lid on its bowl for the first time.
-4. **Each turn remembers what was known at that try:** all of the earlier answers and no others,
-   and just the answers that those left possible. Winding back reads that.
-5. **A try never panics, and always ends,** short of running out of memory. It's refused only if the
-   game is over or its set has no such pieces. Otherwise just that pair is tried, and the earlier
-   turns stay as they were. That covers working out the answer and recording the turn. It doesn't
-   cover turning a click or a key into a try, drawing, saving or sound, or say how long a try takes.
+4. **Winding back gives what was known at that try:** the answers up to it and no others, and just
+   the answers that those left possible.
+5. **Working out a try's answer never crashes, and always ends,** short of running out of memory.
+   Nothing says how soon. A try is refused only if the game is over or its set has no such pieces.
+   Otherwise just that pair is tried, and the earlier tries stay as they were.
 6. **The tries that are cited for a wasted one** came before it, and imply its answer by themselves.
-   If just one is cited, it had the same pair and answer. None is cited, and the reason is
-   "elimination", only if no chain of earlier answers leads from the smaller piece to the larger.
+   If just one is cited, it had the same pair and answer. The reason is "elimination" only if no
+   chain of earlier answers leads from the smaller piece to the larger.
 7. **The diagram's threads say all that the answers did.** Each is a miss that was seen. With the
-   lids that sit on their bowls, they allow exactly the size orders that the answers do.
-8. **A thread's route joins its own two pieces, and no point of it is in the box round another.**
-   That's for the boxes and the pairs that the search is given. It's only tested that those match
-   what's drawn, that the search always finds a route, and that routes don't merge.
-9. **Going back to a try gives exactly the game as it stood then,** with no trace of the later ones.
-   It's only tested that the page goes back to the try shown, and replays an entry's own tries.
+   lids that sit on their bowls, they allow exactly the size orders that the answers do. It's only
+   tested that a thread's smaller piece hangs to the left, or on a phone, above.
+8. **A thread's route joins its own two pieces, and stays out of the box round any other.** It's
+   only tested that the boxes match the pieces as drawn, that a route is always found, and that
+   routes don't merge.
+9. **Playing on from a try starts from exactly the game as it stood then,** with no trace of the
+   later tries.
 10. **A game is marked as helped exactly if a rival made one of its tries,** kept ones included, and
-    a marked game sets no best score. It's only tested that the page reports each of a rival's
-    tries, and that the mark outlasts a reload and the opening of an entry.
-11. **Adding a game never changes another entry,** except that a repeat without help clears its
-    entry's mark. A new game gets a higher number than any that's listed, and pushes one out only if
-    the list is full. That's the oldest apart from the best, and one without help goes only if a
-    better one stays. No two entries have the same tries, and the list is in order. It's only tested
-    that each finished game is added and saved, and that an entry's figures are its game's.
+    a marked game sets no best score. It's only tested that the page reports who made each try, and
+    that opening an entry brings back its mark.
+11. **Adding a game to the notebook never edits another entry,** except that a repeat without help
+    clears its entry's mark. A new game gets a higher number than any that's listed. It pushes one
+    out only if the list is full, and that's the oldest apart from the best. An entry without help
+    goes only if a better one stays. No two entries have the same tries, and the list is in order.
+    It's only tested that each finished game is added, with its own tries and figures.
 12. **Striking out a try keeps the others' order and answers,** with one that's left twice running
-    counted once. A finished game stays finished, and 1 to 4 hold of it. Help is neither lost nor
-    gained, and begins at the same try. A first fit and a rival's first try are always refused. Any
-    other is refused only with a later try that got another answer when it was made again. By 11,
-    adding the new game changes no entry's tries. It's only tested that a wasted try is never
-    refused in that way, that the page strikes out the try shown, and that the answers outlast a
-    reload.
+    counted once. The answers are checked on every strike: the later tries are made again, and the
+    strike is refused if one is answered differently. A first fit and a rival's first try are always
+    refused, and there's no other reason to refuse. The new game is still finished, 1 to 4 hold of
+    it, and any help begins at the same try. It's only tested that a wasted try never changes a
+    later answer.
 
-The proofs stop at these values, and no claim says what a view draws or how a sentence is worded.
-They also take as they stand the definitions in `sizes.stet`, and for 6, what `chains.stet` counts
-as a step of a chain. The code shares some of those. `stet prove` may list `Knowledge.after` as
-assumed to return, which 5 proves of a try's calls.
+| Rules | Their claims, in `site/src/` |
+|-|-|
+| 1 to 5, and 9 | `rules/game.stet` |
+| 6 | `rules/reasons.stet` |
+| 7 | `rules/layout.stet` |
+| 8 | `rules/routing.stet` |
+| 10 | `rules/backstory.stet` and `saving.stet` |
+| 11 | `rules/notebook.stet` |
+| 12 | `rules/striking.stet` |
+
+The proofs trust the definitions in `sizes.stet`, and for 6, what `chains.stet` counts as a step of
+a chain. The code shares some of those, so a slip in one could get past the proofs. `stet prove` may
+list `Knowledge.after` as assumed to return, but 5 proves that it does whenever a try calls it.
 
 The cupboard also checks at run time each size order that its search proposes. That check is proved
 never to refuse one.
