@@ -54,3 +54,50 @@ All of it was on the built site, in Chromium.
 - With storage full, the page says that it couldn't save, and plays on. It opens with a saved game
   or notebook that's cut short.
 - Not tried: other browsers, a screen reader, the sounds, and whether threads merge.
+
+## 2027-01-08, at 21b0ec5
+
+A second look at the same code, where the review above didn't go. One more small bug, in the diagram
+on a phone. No wrong answer, wrong figure, lost data or panic turned up. The bug and the four
+questions above are still open.
+
+### Bug: on a phone, threads merge well short of README.md's limit
+
+- **Input.** On a phone 320 wide, in a new game of twelve, take lids F, E, I, J, C, B, K, H, A and L
+  in that order. Try F, J, B, H and L on bowls 1 3 5 7 9 11, and the others on bowls 2 4 6 8 10 12.
+  That's 60 tries, and 60 threads. Don't reload, which lays the diagram out afresh.
+- **Right answer.** No two threads that share no piece stay within 2.5 pixels for a piece's width,
+  which is 29. README.md promises that up to "about 70 threads", from 320 wide. The ticket "The
+  diagram ties together pieces that never met" allows a merge only past the limit that it gives.
+- **What it did.** Once the pieces had come to rest, the threads of L5 and E10 stayed that close for
+  53 pixels. Two more inputs, each in a new game of twelve:
+  - **47 threads,** the fewest found, 320 wide. Take lids B, J, A, F, C, I, H and E. Try B, J, F and
+    H on the even bowls and the others on the odd ones, from left to right, and stop after E9. The
+    threads of H12 and B4 merge for 34 pixels.
+  - **56 threads, 390 wide.** Try A on the odd bowls, B on the even ones, C on the odd ones and so
+    on, and stop after J4. The threads of I1 and C3 merge for 35 pixels.
+- **How common.** Only games that follow a pattern had one: a checkerboard over the grid, or A to E
+  on bowls 1 to 5 and then the other lids on the other bowls. None had one from 621 wide up.
+
+### What was tried
+
+All of it was on the released site, in Chromium.
+
+- The first 17 tries of 24 games of twelve, against a separately written exact model. Every answer,
+  count of pairs settled, number of orders, mark in the grid and range of sizes agreed. Numbers of
+  orders up to 18 digits long came back unchanged in a comparison, after a reload.
+- Some 17,000 diagrams of patterned and partly scattered games, with up to 72 threads and from 320
+  to 1280 wide, were searched for merges. None was blank, or had a thread's ends the wrong way round.
+- Each rival took over six scattered games. All finished, wasted no try, were marked as helped from
+  the right try, and set no best score.
+- Back in the browser's history, with and without its cache, a frozen tab, and another tab changing
+  to four bowls while lid L was being carried. With storage blocked, the page says that it couldn't
+  save, and its notebook works for that visit.
+- Dragging by touch, the tones asked for on a miss, muting, Escape in dialogs and menus, a held
+  Enter on Strike out, the order of Tab, and sorting "Try by try". Every control of a finished game
+  has a name in the accessibility tree. A game of 1,075 tries opens, and strikes, in under a second.
+- Seen, but not counted as bugs. In forced colors, the legends lose their swatches, and only bold
+  type tells a tried square from a deduced one. With the browser's font at 24 pixels, a finished
+  game scrolls sideways by 6 pixels at 320 wide. On a French keyboard, the 6 key without Shift types
+  `-`, and so tries bowl 11.
+- Not tried: other browsers, a real phone or screen reader, and listening to the sounds.
