@@ -186,15 +186,70 @@ test "the game and the try that an entry came from aren't cut off, at any width"
   }
 }
 
-test "in a full notebook, a strike pushes out the oldest entry, even the one that it came from" {
-  set_time_limit(240s)
+// This game is game 1, and the 19 after it are the padded games from this many times over.
+fn full_notebook(first: Str, times: Int) -> BrowserTab {
   tab = four_bowls()
-  for times in 2..=21 { store_game(tab, "four", slow_start(times)) }
+  store_game(tab, "four", first)
+  for more in 0..19 { store_game(tab, "four", slow_start(times + more)) }
+  tab
+}
+
+fn without_game(lines: [Text], number: Int) -> List<Text> {
+  expect lines.count(line => line.starts_with("Game {number},")) == 1
+  lines.filter(line => not line.starts_with("Game {number},"))
+}
+
+fn expect_compared_with_game_1(tab: BrowserTab) {
+  expect tab.value("Compare with") == "1" and tab.count(css(".chart")) == 1
+  expect tab.has_text(css(".standing"), "They share their first 2 tries.")
+}
+
+test "a full notebook spares the entry that a new one came from, but only for that new one" {
+  set_time_limit(480s)
+  tab = full_notebook(careless_game, 1)
+  var lines = notebook_in(tab)
+  expect lines.size == 20 and lines[0] == "Game 2 Best, 7, 0, No help, –"
+
   open_entry(tab, 1)
   strike_out(tab, 3)
-  expect notebook_in(tab)[..2]
-    == ["Game 21 Best, 7, 0, No help, Game 1 without try 3", line_for(2, 3)]
-  expect tab.count(css(".comparison option")) == 20 and tab.count(css(".chart")) == 0
+  expect_compared_with_game_1(tab)
+  lines = without_game(lines, 3)
+  lines.insert(2, "Game 21, 12, 2, No help, Game 1 without try 3")
+  expect notebook_in(tab) == lines
+
+  open_entry(tab, 1)
+  play_on_from(tab, 2)
+  tab.reload()
+  make_tries(tab, "A3 C3 B1 B2 C1 D4")
+  expect_compared_with_game_1(tab)
+  lines = without_game(lines, 4)
+  lines.insert(1, "Game 22, 8, 0, No help, Try 2 of game 1")
+  expect notebook_in(tab) == lines
+
+  for button in ["New game", "4 bowls"] { tab.click(button) }
+  make_tries(tab, "A1 A2 A3 B1 A3 B2 C1 D4")
+  lines = without_game(lines, 1)
+  lines.insert(2, "Game 23, 8, 1, No help, –")
+  expect notebook_in(tab) == lines
+}
+
+test "a new best pushes out the best that it beat, unless it came from that one" {
+  set_time_limit(240s)
+  tab = full_notebook("A1 A2 A3 C3 B1 B2 C1 D4", 2)
+  padded = List.filled_by(19, at => line_for(at + 2, at + 2))
+  expect notebook_in(tab) == ["Game 1 Best, 8, 0, No help, –"] + padded
+  if each(true, false) {
+    open_entry(tab, 1)
+    strike_out(tab, 4)
+    expect tab.value("Compare with") == "1"
+    expect notebook_in(tab)
+      == ["Game 21 Best, 7, 0, No help, Game 1 without try 4", "Game 1, 8, 0, No help, –"]
+        + padded[1..]
+  } else {
+    for button in ["New game", "4 bowls"] { tab.click(button) }
+    make_tries(tab, quick_game)
+    expect notebook_in(tab) == ["Game 21 Best, 7, 0, No help, –"] + padded
+  }
 }
 
 test "an entry from before tries could be struck out still says where it was played on from" {
