@@ -95,10 +95,21 @@ pub fn Notebook.add(edit self, game: Game, story: Backstory) {
       })
   }
 
-  // The entry that goes is the oldest, apart from the best.
+  // The entry that goes is the oldest, apart from the best and the one that this game came from.
   claim every gone in before {
     if @entries.all(entry => entry.number != gone.number) {
-      every entry in @entries { gone.number < entry.number or is_best(entry, @entries) }
+      every entry in @entries {
+        gone.number < entry.number or is_best(entry, @entries) or entry.number == story.origin?.game
+      }
+    }
+  }
+
+  // Improving on a game never loses it, so the two can be compared.
+  claim every source in before {
+    if story.origin is some(origin) and origin.game == source.number {
+      any entry in @entries {
+        entry.number == source.number and entry.tries == source.tries
+      }
     }
   }
 

@@ -1,4 +1,5 @@
 import random
+import ./backstory { Origin }
 
 // Each of these numbers gives different tries, and from one to six of them.
 fn game_for(code: Int) -> Game {
@@ -22,7 +23,7 @@ fn numbers(notebook: Notebook) -> List<Int> { notebook.entries.map(entry => entr
 data Row { number: Int, tries: List<Pair>, had_help: Bool }
 data Model { rows: List<Row> = [], added: Int = 0 }
 
-fn Model.add(edit self, tries: List<Pair>, had_help: Bool) {
+fn Model.add(edit self, tries: List<Pair>, had_help: Bool, source: Int?) {
   for edit row in @rows {
     if row.tries != tries { continue }
     row.had_help = row.had_help and had_help
@@ -34,17 +35,24 @@ fn Model.add(edit self, tries: List<Pair>, had_help: Bool) {
   @rows.insert(place, Row { number: @added, tries, had_help })
   if @rows.size == 21 {
     best = @rows.first_where(row => not row.had_help)?.number
-    oldest = @rows.map(row => row.number).filter(number => number != best).min()
+    oldest =
+      @rows.map(row => row.number).filter(number => number != best and number != source).min()
     @rows.retain(row => row.number != oldest)
   }
 }
 
-test "a notebook agrees with a plain list, however often its games have help" (seed: u8) {
+test "a notebook agrees with a plain list, whichever games have help or come from others" (
+  seed: u8,
+) {
   var rng = random.new(seed), notebook = Notebook(), model = Model {}
   for _ in 0..70 {
     (game, had_help) = (game_for(1 + rng.below(45)), rng.below(10) < seed % 11)
-    notebook.add(game, story_for(had_help))
-    model.add(game.turns.map(turn => turn.clue.pair()), had_help)
+
+    // It's the oldest few that are at risk. A game may also have no source, or one that has gone.
+    source = [numbers(notebook).get(rng.below(3)), some(rng.below(45)), none][rng.below(3)]
+    origin = source.map(number => Origin { game: number, tries: 1 })
+    notebook.add(game, Backstory { ..story_for(had_help), origin })
+    model.add(game.turns.map(turn => turn.clue.pair()), had_help, source)
     expect model.rows == notebook.listed().map(entry => Row {
       number: entry.number,
       tries: entry.tries,
