@@ -31,19 +31,14 @@ it and release it in a copy of the project, and play both sites in Chromium.
 
 ## Striking out a try
 
-**An open question for the owner.** The ticket lets any try be struck out, bar two kinds, and keeps
-the other tries' answers. But without a useful try, the cupboard would often have answered a later
-one differently. Keeping that answer would break rule 2 below, or the rule that the same tries
-always get the same answers. Striking out every miss would even make a best score of twelve lucky
-fits. So those rules stand, and such a strike is refused. That's most useful tries: none of
-Quicksort's 65 misses with twelve bowls can go. Should they be allowed, in games that set no score?
-
 - Striking out the try shown makes a finished game of all the other tries, in the same order and
   with the same answers. It becomes the current game, shown at its end.
 - If that leaves the same try twice running, it counts once.
 - A try can't be struck out if it first put a lid on its bowl, if it's a rival's first, or if the
   cupboard would have answered a later try differently without it. Pressing the button then says
-  why, and changes nothing. A wasted try never changes a later answer.
+  why, and changes nothing. That holds even in a game that sets no score. It rules out most useful
+  tries, such as all 65 of Quicksort's misses with twelve bowls, but a wasted try never changes a
+  later answer.
 - A game that had help still has it, from that same try of the rival's. In an old game, whose help
   counts from its first try, that's the one that has to stay.
 - The new game goes into the notebook, and can set a best score, like any other. So in a full list
