@@ -41,8 +41,7 @@ it and release it in a copy of the project, and play both sites in Chromium.
   later answer.
 - A game that had help still has it, from that same try of the rival's. In an old game, whose help
   counts from its first try, that's the one that has to stay.
-- The new game goes into the notebook, and can set a best score, like any other. So in a full list
-  it can push out the game that it came from, if that's the oldest. It's then compared with none.
+- The new game goes into the notebook, and can set a best score, like any other.
 
 ## The notebook
 
@@ -54,8 +53,10 @@ it and release it in a copy of the project, and play both sites in Chromium.
   from before a rival's first try can set a best score.
 - A game with the same tries as an entry, in the same order, isn't added again. But if it had no
   help, that entry loses its mark of help.
-- A list has room for 20. One more pushes out the oldest, but never the best, which is the first
-  listed without help, counting the newcomer. So a new best may push out the one that it beat.
+- A list has room for 20. One more pushes out the oldest, but never the best, and never the entry
+  that it came from. The best is the first listed without help, counting the newcomer. So a new best
+  may push out the one that it beat, unless it came from that one. An entry that was spared may be
+  pushed out by the next newcomer as usual.
 - Reading the notebook doesn't disturb the game. Opening an entry makes it the current game, and
   asks first if that would lose an unfinished game's tries.
 - A finished game can be compared with any other entry of its set, starting with the one that it
@@ -102,9 +103,10 @@ and each piece's range of sizes, are only tested too.
     that opening an entry brings back its mark.
 11. **Adding a game to the notebook never edits another entry,** except that a repeat without help
     clears its entry's mark. A new game gets a higher number than any that's listed. It pushes one
-    out only if the list is full, and that's the oldest apart from the best. An entry without help
-    goes only if a better one stays. No two entries have the same tries, and the list is in order.
-    It's only tested that each finished game is added, with its own tries and figures.
+    out only if the list is full, and that's the oldest apart from the best and the one that it came
+    from, which always stays. An entry without help goes only if a better one stays. No two entries
+    have the same tries, and the list is in order. It's only tested that each finished game is
+    added, with its own tries, figures and origin.
 12. **Striking out a try keeps the others' order and answers,** with one that's left twice running
     counted once. The answers are checked on every strike: the later tries are made again, and the
     strike is refused if one is answered differently. A first fit and a rival's first try are always

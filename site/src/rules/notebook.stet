@@ -131,6 +131,15 @@ pub fn Notebook.add(edit self, game: Game, story: Backstory) {
   wasted = game.tally(:wasted)
   @entries.push(Entry { number, tries, story, wasted, orders_left: game.orders_left() })
   if @entries.size > room {
-    _ = @entries.remove(if is_best(@entries[0], @entries) { 1 } else { 0 })
+    _ = @entries.remove(first_to_go(@entries, story.origin?.game))
   }
+}
+
+// At most two entries have to stay, so one of the oldest three can go.
+fn first_to_go(entries: [Entry], source: Int?) -> Size {
+  for at in 0..2 {
+    if not is_best(entries[at], entries) and entries[at].number != source { return at }
+  }
+
+  2
 }

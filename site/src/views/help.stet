@@ -45,7 +45,8 @@ pub view Help(on.close) {
       </li>
       <li>
         "The notebook keeps up to 20 finished games of each set, and the same tries only once. One "
-        "more pushes out the oldest, but never your best. Open one to wind it back or play on."
+        "more pushes out the oldest, but never your best, or the game that it came from. Open one "
+        "to wind it back or play on."
       </li>
       <li>
         "A game had help if a rival made any of its tries, kept ones included, and then it sets no "
