@@ -42,30 +42,36 @@ async function send(method, params, sessionId) {
   return (await new Promise(resolve => waiting.push(resolve))).result;
 }
 
-const { targetId } = await send("Target.createTarget", { url: "about:blank" });
-const { sessionId } = await send("Target.attachToTarget", { targetId, flatten: true });
+export const find = selector => `document.querySelector(${JSON.stringify(selector)})`;
 
-export const tell = (method, params) => send(method, params, sessionId);
+// Each tab has a window of its own, so that none is slowed for being in the background.
+export async function openTab() {
+  const { targetId } = await send("Target.createTarget", { url: "about:blank", newWindow: true });
+  const { sessionId } = await send("Target.attachToTarget", { targetId, flatten: true });
+  const tell = (method, params) => send(method, params, sessionId);
 
-export async function evaluate(expression) {
-  const reply = await tell("Runtime.evaluate", { expression, returnByValue: true });
-  return reply?.result.value;
-}
-
-export async function expectSoon(expression, expected) {
-  const deadline = Date.now() + 60_000;
-  while (Date.now() < deadline) {
-    if (isDeepStrictEqual(await evaluate(expression), expected)) return;
-    await sleep(20);
+  async function evaluate(expression) {
+    const reply = await tell("Runtime.evaluate", { expression, returnByValue: true });
+    return reply?.result.value;
   }
 
-  assert.deepEqual(await evaluate(expression), expected);
+  async function expectSoon(expression, expected) {
+    const deadline = Date.now() + 60_000;
+    while (Date.now() < deadline) {
+      if (isDeepStrictEqual(await evaluate(expression), expected)) return;
+      await sleep(20);
+    }
+
+    assert.deepEqual(await evaluate(expression), expected);
+  }
+
+  const expectText = (selector, text) => expectSoon(`${find(selector)}.textContent`, text);
+  const visit = () => tell("Page.navigate", { url: `http://127.0.0.1:${server.address().port}/` });
+  return { tell, evaluate, expectSoon, expectText, visit };
 }
 
-export const find = selector => `document.querySelector(${JSON.stringify(selector)})`;
-export const expectText = (selector, text) => expectSoon(`${find(selector)}.textContent`, text);
-export const visit = () =>
-  tell("Page.navigate", { url: `http://127.0.0.1:${server.address().port}/` });
+export const firstTab = await openTab();
+export const { tell, evaluate, expectSoon, expectText, visit } = firstTab;
 
 export async function close() {
   send("Browser.close");
