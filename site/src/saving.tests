@@ -65,6 +65,65 @@ test "a tab that takes up a different game keeps none of its own tries" {
   expect saved_in(tab)?.tries == tries + [Pair { lid: 3, bowl: 3 }]
 }
 
+// The notices of dropped tries, which are then dismissed.
+fn take_notices(tab: BrowserTab) -> List<Text> {
+  notices = tab.texts(css("[data-kind=warning]"))
+  for _ in notices { tab.click(css("[data-kind=warning]:last-child button")) }
+  notices
+}
+
+fn notices_for(dropped: [Pair]) -> List<Text> {
+  first = dropped.first() else return []
+  later = if dropped.size == 1 { "" } else { ", with {dropped.size - 1} more" }
+  [
+    "Another tab changed the game, so the try of lid {letter(first.lid)} on bowl {number(first.bowl)} was dropped{later}.",
+  ]
+}
+
+// A tab that's busy hears of no saves, so it adds its try to the game as it was some tries ago.
+test "however late another tab saves, each try is kept or is said to be dropped, and never both" {
+  set_time_limit(480s)
+  (tab, bystander) = (four_bowls(), open_tab("/"))
+  var rng = random.new(each(1, 2, 3)), tries = List<Pair>()
+  for _ in 0..24 {
+    // This tab tries only bowls 1 and 2, and the busy one only 3 and 4.
+    (ours, kind) = (next_try(tries, rng.below(2)), rng.below(10))
+    heard = max(tries.size - rng.below(4), 0)
+    theirs = tries[..heard] + [next_try(tries[..heard], 2 + rng.below(2))]
+    late = json.encode(SavedGame { ..saved_in(tab) else never, tries: theirs })
+    var notices = notices_for(tries[heard..].filter(pair => pair.bowl < 2))
+    match kind {
+      0 => tab.store(:local, "game", late)
+      1 => {
+        tab.store(:local, "game", late, is_heard: false)
+        tab.click("Lid {letter(ours.lid)} on bowl {number(ours.bowl)}")
+        bystander.reload()
+        notices += notices_for([ours])
+      }
+      2 => {
+        tab.click("Lid {letter(ours.lid)}")
+        tab.store(:local, "game", late)
+        tab.click("Bowl {number(ours.bowl)}")
+        notices += notices_for([ours])
+      }
+      3 => {
+        for button in ["New game", "4 bowls"] { bystander.click(button) }
+        if not tries.is_empty() { bystander.click("Start over") }
+        notices.clear()
+      }
+      else => {
+        try_in(tab, ours)
+        notices.clear()
+      }
+    }
+
+    tries = if kind < 3 { theirs } else if kind == 3 { [] } else { tries + [ours] }
+    expect take_notices(tab) == notices and take_notices(bystander) == []
+    expect saved_in(tab)?.tries == tries
+    for shown in [tab, bystander] { expect figures(shown)[0] == "{tries.size}" }
+  }
+}
+
 test "a game goes on while it can't be saved, or when its save is erased" {
   tab = four_bowls()
   make_tries(tab, "A1")
