@@ -17,7 +17,8 @@ awkwardly as it can. Get every lid on in the fewest tries.
 - The notebook keeps your finished games, to open again or compare with.
 - Watch lets Quicksort or another rival take over. New game also has sets of four and eight.
 - The browser keeps the latest game and your best scores. A game that a rival helped with sets none.
-  All of its tabs show that one game, and a try in any of them carries it on.
+  All of its tabs show that one game, and a try in any of them carries it on. If two tries clash,
+  one is dropped, and the tab where it was made says so.
 - It also remembers Deduce and Sort, through reloads and new games. Both are on to begin with.
 
 It's written in Stet, whose pages are experimental. It has been tried only in Chromium.
@@ -64,6 +65,19 @@ it and release it in a copy of the project, and play both sites in Chromium.
   marks where they part. Words give both numbers at the try shown.
 - A finished game that was saved before there was a notebook becomes its set's game 1. An old game
   that had help had it from its first try. Old best scores stand, even without an entry.
+
+## Two tabs at once
+
+- If two tabs are working out a try at the same time, the one that saves last is kept. Both end
+  with that game. The other tab names the try that was dropped, and counts any that followed it, in
+  a notice that stays until it's dismissed. The same try in both tabs counts once.
+- A try or a new game in another tab takes the lid out of the hand, and stops a rival. If the player
+  goes on to try that lid without picking it up again, the try is dropped, with the same notice.
+- A tab that had missed a save catches up at its next try, and drops that try with the notice too.
+- There's no notice for tries that go because the player has left their game for another.
+- **The limit:** a tab remembers which tries were its own only while it's open. So if it's closed or
+  reloaded before the other tab's save reaches it, a try can still be lost silently. That takes as
+  long as the other tab's answer, which is usually under a second.
 
 ## What's proved
 
@@ -154,7 +168,8 @@ and four full games of twelve from their 20th try on.
   and keyboard, and the switches are followed through drawn steps in two tabs. Both tests check that
   the game doesn't change.
 - That no try is lost is checked on drawn steps in three tabs, and on quick keys and clicks in the
-  built site. If two tabs each work out a try at the same moment, one of the two can still be lost.
+  built site. That each try is either kept or reported is checked on drawn late saves, and by racing
+  two real tabs from 0 to 0.3 seconds apart.
 - The notebook is compared with a plain list. Drawn games, with rivals, reloads, playing on and
   opening, are followed in two tabs by a model that knows who made each try.
 - Every try of drawn games of three and four is struck out, and compared with a new game of the
@@ -188,9 +203,7 @@ and four full games of twelve from their 20th try on.
 - A game ends when every lid has been put on its bowl, even if several size orders are left.
 - Putting a lid on a bowl that it was sure to fit counts as a try, but isn't called wasted unless
   it had been on before. The same try made twice running counts once, and so does a double click.
-- Choosing a new game drops a lid that's being carried, without trying it. So does a try or a new
-  game in another tab, which also stops a rival. A tab that had missed one catches up at its next
-  try, in place of making it.
+- Choosing a new game drops a lid that's being carried, without trying it.
 - A repeat doesn't make its entry any newer, or change where it came from.
 - A game that has no origin, or whose origin has gone, is compared with none until one is chosen.
   One that repeats the entry that it was played on from starts with that entry's own origin.
@@ -220,8 +233,8 @@ nothing. Opening one replays it, from where it parts from the current game. Stri
 replays the later ones, so it can take as long as a reload, and winding back doesn't look ahead to
 whether it would be refused. `play.stet` has the state, and `views/` draws it.
 
-The page uses Stet's look, icons, menus, dialogs, tabs, tooltips, shortcuts, list keys and data
-table. The chart is drawn by hand, since Stet has no part for one, and a plain select picks its
+The page uses Stet's look, icons, menus, dialogs, tabs, toasts, tooltips, shortcuts, list keys and
+data table. The chart is drawn by hand, since Stet has no part for one, and a plain select picks its
 game. The page leaves the data table's grid, since the grid of pairs is a picture whose rows and
 columns both glide into order, and has no records to edit. It leaves extra/sortable, since dropping
 a lid reorders nothing, and extra/zoomable, since the diagram turns upright and grows taller to fit

@@ -22,20 +22,19 @@ async function reload(tab, count) {
   await tab.expectSoon(triesShown, count);
 }
 
-// Each tab picks up its lid, and the second tries it this many milliseconds after the first.
-async function race(delay, tries) {
+// The dropped tries that a tab's notices own up to.
+const droppedCount = `[...document.body.innerText.matchAll(/was dropped(?:, with (\\d+) more)?/g)]
+  .reduce((sum, notice) => sum + 1 + Number(notice[1] ?? 0), 0)`;
+
+const click = (tab, label) => tab.evaluate(`${find(`[aria-label="${label}"]`)}.click()`);
+
+async function setUp() {
   await firstTab.evaluate(`localStorage.game = '${JSON.stringify({ tries: opening })}'`);
   await Promise.all(tabs.map(tab => reload(tab, opening.length)));
-  for (const [at, tab] of tabs.entries()) {
-    await tab.evaluate(`${find(`[aria-label="Lid ${tries[at][0]}"]`)}.click()`);
-  }
+}
 
-  await Promise.all(tabs.map(async (tab, at) => {
-    await sleep(at * delay);
-    await tab.evaluate(`${find(`[aria-label="Bowl ${tries[at].slice(1)}"]`)}.click()`);
-  }));
-
-  // Both tabs come to show the one game that's saved.
+// Both tabs come to show the one game that's saved, and each says how many of its tries that lacks.
+async function expectAccountedFor(made) {
   const state = tab => tab.evaluate(`String([${savedTries}, ${triesShown}, ${triedSquares}])`);
   for (let round = 0; (await state(tabs[0])) !== (await state(tabs[1])); round++) {
     assert.ok(round < 600, "the tabs never agreed");
@@ -43,24 +42,35 @@ async function race(delay, tries) {
   }
 
   const kept = await firstTab.evaluate(savedTries);
-  console.log(`${tries.join(" and ")}, ${delay} ms apart: kept ${kept.join(" ")}`);
-  assert.ok(kept.length > 0 && kept.every(pair => tries.includes(pair)));
+  console.log(`${made.join(" and ")}: kept ${kept}`);
+  assert.ok(kept.length > 0 && kept.every(pair => made.flat().includes(pair)));
   for (const [at, tab] of tabs.entries()) {
-    const notice = `lid ${tries[at][0]} on bowl ${tries[at].slice(1)} was dropped`;
-    await tab.expectSoon(`document.body.innerText.includes("${notice}")`, !kept.includes(tries[at]));
+    await tab.expectSoon(droppedCount, made[at].filter(pair => !kept.includes(pair)).length);
   }
 
-  return kept;
+  await reload(firstTab, opening.length + kept.length);
+  assert.deepEqual(await firstTab.evaluate(savedTries), kept);
 }
 
 try {
   await firstTab.visit();
   await firstTab.expectSoon(triesShown, 0);
   for (const delay of [0, 100, 300]) {
-    const kept = await race(delay, ["K11", "L12"]);
-    await reload(firstTab, opening.length + kept.length);
-    assert.deepEqual(await firstTab.evaluate(savedTries), kept);
+    await setUp();
+    await click(tabs[0], "Lid K");
+    await click(tabs[1], "Lid L");
+    await Promise.all([click(tabs[0], "Bowl 11"), sleep(delay).then(() => click(tabs[1], "Bowl 12"))]);
+    await expectAccountedFor([["K11"], ["L12"]]);
   }
+
+  // Each tab goes on without waiting for its answers, so a save can write over several tries.
+  await setUp();
+  const made = [["K11", "K1", "K3"], ["L12", "L2", "L4"]];
+  await Promise.all(tabs.flatMap((tab, at) => made[at].map(async (pair, step) => {
+    await sleep(step * 150 + at * 50);
+    await click(tab, `Lid ${pair[0]} on bowl ${pair.slice(1)}`);
+  })));
+  await expectAccountedFor(made);
 } finally {
   await close();
 }

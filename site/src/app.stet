@@ -1,5 +1,6 @@
 import site
 import widgets/dialog
+import widgets/toasts
 import widgets/tooltips
 import ./views/toolbar { Toolbar }
 import ./keys
@@ -58,6 +59,7 @@ view Page() {
     </div>
     if play.is_finished { <Ledger lessons={@hindsight} key={@which_game}/> }
     <dialog.ConfirmDialog/>
+    <toasts.ToastList/>
     <tooltips.Tooltips/>
   </main>
 }

@@ -1,7 +1,7 @@
 // Carrying a lid to a bowl with a mouse or a finger.
 import page
 import ./play
-import ./rules/sizes { Pair, Piece, pieces }
+import ./rules/sizes { Piece, pieces }
 
 // A press that has moved fewer pixels than this is still just a click.
 const slack = 6.0
@@ -35,9 +35,9 @@ pub fn drop(event: PointerEvent) {
   if carried.pointer != event.id { return }
   cancel()
 
-  // The lid has left the hand if another tab changed the game on the way.
-  if play.held != carried.lid { return }
-  if carried.over is some(bowl) { play.try_pair(Pair { lid: carried.lid, bowl }) }
+  // The player may have put the lid down on the way, or chosen another.
+  if play.chosen_lid != carried.lid { return }
+  if carried.over is some(bowl) { play.try_held_on(bowl) }
 }
 
 pub fn cancel() { @carry = none }

@@ -1,5 +1,5 @@
 import test_tabs { BrowserTab, css, open_blank_tab, open_tab }
-import ./steps { caption }
+import ./steps { caption, take_notices }
 
 with test_tabs
 
@@ -57,4 +57,6 @@ test "nor is one that's being carried as another tab starts a game" {
   tab.store(:local, "game", `{"dishes":"four","tries":[]}`)
   tab.pointer_up()
   expect tab.count(css(".piece.bowl")) == 4 and caption(tab) == "Pick up a lid"
+  expect take_notices(tab)
+    == ["Another tab changed the game, so the try of lid B on bowl 4 was dropped."]
 }

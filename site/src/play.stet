@@ -1,11 +1,13 @@
 // The game in progress, which all of the browser's tabs share.
+import widgets/toasts
 import ./clinks
 import ./rules/backstory { Backstory }
-import ./rules/game { Game }
+import ./rules/game { Game, shared_opening }
 import ./rules/rivals { Dishes, Rival }
 import ./rules/sizes { Pair, Piece }
 import ./rules/striking { Refusal, without_try }
 import ./saving
+import ./words
 
 const rivals_pace = 900ms
 
@@ -13,10 +15,18 @@ pub var dishes = saving.load().dishes
 pub var game = saving.load().replayed()
 pub var story = saving.load().story()
 pub var watched: Rival? = none
+var serial = saving.load().serial
+
+// Where in the game the tries are that were made in this tab.
+var own_tries = List<Size>()
 
 // A lid stays in hand after a miss, so that it can be taken along the shelf.
 pub var held: Piece? = none
 pub var needs_a_lid = false
+
+// The lid that another tab's save took out of the hand, which the player may not have noticed.
+var snatched: Piece? = none
+pub live chosen_lid = @held else @snatched
 
 // A finished game can be wound back to how it stood after this many tries.
 var reviewed: Size? = none
@@ -48,9 +58,30 @@ task note_an_old_game { note_if_missing() }
 // Takes up the game as another tab has left it, and says whether one had changed it.
 pub fn catch_up() -> Bool {
   saved = saving.take_news() else return false
+  (tries, lid) = (@game.tries(), copy @chosen_lid)
+
+  // Unless the player has left this game, a save that lacks a try was made before hearing of it.
+  if saved.serial > @serial { @own_tries.clear() }
+  kept = if saved.dishes == @dishes { shared_opening(tries, saved.tries) } else { 0 }
+  lost = @own_tries.filter(at => at >= kept).map(at => tries[at])
+  @own_tries.retain(at => at < kept)
+
   take_up(saved.dishes, saved.replayed(so_far: @game), saved.story())
+  @serial = saved.serial
+  @snatched = lid
+  report_dropped(lost)
   note_if_missing()
   true
+}
+
+// The notice stays, since the player may be looking at the other tab.
+fn report_dropped(tries: [Pair]) {
+  // If the other tab has just made the same try, the two count once.
+  if tries.is_empty() or (tries.size == 1 and @game.tries().last() == tries[0]) { return }
+  first = "lid {words.letter(tries[0].lid)} on bowl {words.number(tries[0].bowl)}"
+  others = if tries.size == 1 { "" } else { ", with {tries.size - 1} more" }
+  text = "Another tab changed the game, so the try of {first} was dropped{others}."
+  toasts.show(text, kind: :warning, duration: 0s)
 }
 
 fn take_up(new_dishes: Dishes, take new_game: Game, new_story: Backstory) {
@@ -62,7 +93,13 @@ fn take_up(new_dishes: Dishes, take new_game: Game, new_story: Backstory) {
   @refusal = none
 }
 
-fn save() { saving.save(@dishes, @game, @story) }
+fn leave_for(new_dishes: Dishes, take new_game: Game, new_story: Backstory) {
+  take_up(new_dishes, new_game, new_story)
+  @serial += 1
+  @own_tries.clear()
+}
+
+fn save() { saving.save(@dishes, @game, @story, @serial) }
 
 task follow_other_tabs {
   run while saving.has_news
@@ -71,7 +108,7 @@ task follow_other_tabs {
 }
 
 pub fn start(chosen: Dishes) {
-  take_up(chosen, Game(chosen.count), Backstory {})
+  leave_for(chosen, Game(chosen.count), Backstory {})
   save()
 }
 
@@ -80,7 +117,7 @@ pub fn play_on() {
   // If another tab has moved on, its game isn't the one that the player meant to leave.
   if catch_up() or not @is_wound_back { return }
   kept = @known.clues.size
-  take_up(@dishes, @game.opening(kept), @story.played_on(kept, @entry?.number))
+  leave_for(@dishes, @game.opening(kept), @story.played_on(kept, @entry?.number))
   save()
 }
 
@@ -92,7 +129,7 @@ pub fn strike_out() {
     return
   }
 
-  take_up(@dishes, struck.game, struck.story)
+  leave_for(@dishes, struck.game, struck.story)
   saving.note_finished(@dishes, @game, @story)
   save()
 }
@@ -102,7 +139,7 @@ pub fn open(chosen: Dishes, number: Int) -> Bool {
   saving.read_notebooks_again()
   opened = saving.notebook(chosen).numbered(number) else return false
   replayed = saving.SavedGame { dishes: chosen, tries: opened.tries }.replayed(so_far: @game)
-  take_up(chosen, replayed, opened.story)
+  leave_for(chosen, replayed, opened.story)
   save()
   true
 }
@@ -115,12 +152,19 @@ pub fn pick_up(lid: Piece) {
 // Whatever the player does with a lid takes the game back from a rival.
 pub fn put_down() {
   @held = none
+  @snatched = none
   @needs_a_lid = false
   @watched = none
 }
 
 pub fn try_held_on(bowl: Piece) {
-  if @held is some(lid) { try_pair(Pair { lid, bowl }) } else { @needs_a_lid = not @is_finished }
+  if @held is some(lid) {
+    try_pair(Pair { lid, bowl })
+  } else if @snatched.take() is some(lid) {
+    report_dropped([Pair { lid, bowl }])
+  } else {
+    @needs_a_lid = not @is_finished
+  }
 }
 
 pub fn try_pair(pair: Pair) {
@@ -134,7 +178,9 @@ pub fn try_pair(pair: Pair) {
 
 fn make_try(pair: Pair, by_rival: Bool = false) {
   // A try that was meant for a game that has since moved on isn't made.
-  if catch_up() or not @game.attempt(pair) { return }
+  if catch_up() { return report_dropped([pair]) }
+  if not @game.attempt(pair) { return }
+  @own_tries.push(@game.turns.size - 1)
   if @turn is some(turn) { clinks.play(turn.clue.answer) }
   @needs_a_lid = false
   if by_rival { @story = @story.helped_at(@game.turns.size) }

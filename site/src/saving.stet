@@ -16,6 +16,8 @@ pub data SavedGame {
   // Older saves don't say where their help began, so it counts from their first try.
   helped_from: Int = 1,
   origin: Origin? = none,
+  // This goes up whenever the player leaves a game for another, and stays the same at a try.
+  serial: Int = 0,
 }
 
 SavedGame is Json
@@ -55,13 +57,14 @@ pub fn take_news() -> SavedGame? {
   @latest.found
 }
 
-pub fn save(dishes: Dishes, game: Game, story: Backstory) {
+pub fn save(dishes: Dishes, game: Game, story: Backstory, serial: Int) {
   @latest.set(SavedGame {
     dishes,
     tries: game.tries(),
     is_helped: story.had_help(),
     helped_from: story.first_help else 1,
     origin: story.origin,
+    serial,
   })
 }
 

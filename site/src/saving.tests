@@ -1,11 +1,11 @@
 import json
 import random
-import test_tabs { BrowserTab, css, open_blank_tab, open_tab }
+import test_tabs { BrowserTab, css, open_blank_tab, open_tab, wait }
 import ./rules/rivals { Rival }
 import ./rules/sizes { Clue, Piece }
 import ./steps {
   caption, careless_game, figures, finish, four_bowls, let_rival_finish, make_tries, notebook_in,
-  open_entry, play_on_from, quick_game, strike_out,
+  open_entry, play_on_from, quick_game, strike_out, take_notices,
 }
 import ./words { letter, number }
 
@@ -20,7 +20,7 @@ fn next_try(tries: [Pair], drawn: Piece) -> Pair { Pair { lid: tries.size % 3, b
 
 test "whatever is done in whichever tab, every try is kept until the player agrees to start over" {
   set_time_limit(240s)
-  var rng = random.new(each(1, 2)), tries = List<Pair>()
+  var rng = random.new(each(1, 2)), tries = List<Pair>(), serial = 1
   tabs = [four_bowls(), open_tab("/"), open_tab("/")]
   for _ in 0..24 {
     tab = tabs[rng.below(3)]
@@ -33,6 +33,8 @@ test "whatever is done in whichever tab, every try is kept until the player agre
           tab.click(if agrees { "Start over" } else { "Cancel" })
           if agrees { tries.clear() }
         }
+
+        if tries.is_empty() { serial += 1 }
       }
       else => {
         pair = next_try(tries, rng.below(4))
@@ -41,7 +43,7 @@ test "whatever is done in whichever tab, every try is kept until the player agre
       }
     }
 
-    expect saved_in(tab) == SavedGame { dishes: :four, tries }
+    expect saved_in(tab) == SavedGame { dishes: :four, tries, serial }
     for shown in tabs { expect figures(shown)[0] == "{tries.size}" }
   }
 }
@@ -63,13 +65,6 @@ test "a tab that takes up a different game keeps none of its own tries" {
   tab.store(:local, "game", json.encode(SavedGame { dishes: :four, tries }))
   make_tries(tab, "D4")
   expect saved_in(tab)?.tries == tries + [Pair { lid: 3, bowl: 3 }]
-}
-
-// The notices of dropped tries, which are then dismissed.
-fn take_notices(tab: BrowserTab) -> List<Text> {
-  notices = tab.texts(css("[data-kind=warning]"))
-  for _ in notices { tab.click(css("[data-kind=warning]:last-child button")) }
-  notices
 }
 
 fn notices_for(dropped: [Pair]) -> List<Text> {
@@ -122,6 +117,41 @@ test "however late another tab saves, each try is kept or is said to be dropped,
     expect saved_in(tab)?.tries == tries
     for shown in [tab, bystander] { expect figures(shown)[0] == "{tries.size}" }
   }
+}
+
+test "a try that both tabs make at once counts once, and isn't said to be dropped" {
+  tab = four_bowls()
+  same = SavedGame { ..saved_in(tab) else never, tries: [Pair { lid: 0, bowl: 0 }] }
+  tab.store(:local, "game", json.encode(same), is_heard: false)
+  make_tries(tab, "A1")
+  expect figures(tab)[0] == "1" and take_notices(tab) == []
+}
+
+test "nor is one that the player leaves behind in another tab" {
+  set_time_limit(120s)
+  (tab, other) = (four_bowls(), open_tab("/"))
+  make_tries(tab, careless_game)
+  match each(0..3) {
+    0 => play_on_from(other, 2)
+    1 => strike_out(other, 3)
+    else => {
+      play_on_from(tab, 2)
+      make_tries(tab, "B1")
+      open_entry(other, 1)
+      other.click("Open it")
+    }
+  }
+
+  expect figures(tab) == figures(other) and take_notices(tab) == []
+}
+
+test "a try is said to be dropped if a late save brings back the game before it" {
+  tab = four_bowls()
+  late = SavedGame { ..saved_in(tab) else never, tries: [Pair { lid: 0, bowl: 0 }] }
+  for button in ["New game", "8 bowls", "Lid A on bowl 1", "Lid B on bowl 1"] { tab.click(button) }
+  tab.store(:local, "game", json.encode(late))
+  wait(1m)
+  expect take_notices(tab) == notices_for([Pair { lid: 0, bowl: 0 }, Pair { lid: 1, bowl: 0 }])
 }
 
 test "a game goes on while it can't be saved, or when its save is erased" {

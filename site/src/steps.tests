@@ -1,6 +1,8 @@
 // Steps that the page tests share.
 import json
 import test_tabs { BrowserTab, css, open_tab, wait }
+import ./rules/sizes { Pair }
+import ./saving { SavedGame }
 
 // Two whole games with four bowls. The careless one wastes its 3rd, 7th and 11th tries.
 pub const quick_game = "A1 A2 A3 B1 B2 C1 D4"
@@ -36,6 +38,13 @@ pub fn scores(tab: BrowserTab) -> List<Text> {
 
 pub fn caption(tab: BrowserTab) -> Text { tab.texts(css(".close-up strong")).join("") }
 
+// The notices of dropped tries, oldest first, which are then dismissed. The page has the newest on top.
+pub fn take_notices(tab: BrowserTab) -> List<Text> {
+  notices = tab.texts(css("[data-kind=warning]")).map(text => text.replace(" ×", ""))
+  for _ in notices { tab.click(css("[data-kind=warning]:last-child button")) }
+  notices.reversed()
+}
+
 pub fn figures(tab: BrowserTab) -> List<Text> { tab.texts(css(".figures dd")) }
 
 // Without its animations, which a test would have to sit through.
@@ -55,24 +64,32 @@ pub fn notebook_in(tab: BrowserTab) -> List<Text> {
   if cells.size < 5 { [] } else { cells.chunks(5).map(line => line.join(", ")) }
 }
 
-// Saves a game as another tab would, which is quicker than clicking through it.
-pub fn store_game(tab: BrowserTab, dishes: Str, tries: Str, is_helped: Bool = false) {
-  pairs = tries.words().list().map(pair => {
-    json.fill(`{"lid":?,"bowl":?}`, Int(pair[0] - 'A'), (pair[1..].to_int() else never) - 1)
-  })
+fn pairs_of(tries: Str) -> List<Pair> {
+  tries.words()
+    .list()
+    .map(pair => Pair { lid: Int(pair[0] - 'A'), bowl: (pair[1..].to_int() else never) - 1 })
+}
 
-  saved = json.fill(`{"dishes":?,"is_helped":?,"tries":[]}`, dishes, is_helped)
-  tab.store(:local, "game", saved.replace("[]", "[{pairs.join(",")}]"))
+// Saves a game as an old page in another tab would, which is quicker than clicking through it.
+pub fn store_game(tab: BrowserTab, dishes: Str, tries: Str, is_helped: Bool = false) {
+  saved = json.fill(`{"dishes":?,"is_helped":?,"tries":?}`, dishes, is_helped, pairs_of(tries))
+  tab.store(:local, "game", saved)
 }
 
 pub fn open_entry(tab: BrowserTab, number: Int) {
   for button in ["Notebook", "Open game {number}"] { tab.click(button) }
 }
 
-// The last try is made on the page, and the others come as if from another tab.
+// The last try is made on the page, and the others come as a new game from another tab.
 pub fn finish(tab: BrowserTab, tries: Str) {
   (opening, some(last)) = tries.cut_last(' ') else never
-  store_game(tab, "four", opening)
+  serial = json.decode<SavedGame>(tab.stored(:local, "game") else "\{}").serial + 1
+  tab.store(:local, "game", json.encode(SavedGame {
+    dishes: :four,
+    tries: pairs_of(opening),
+    serial,
+  }))
+
   make_tries(tab, last)
 }
 

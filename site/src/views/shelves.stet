@@ -58,7 +58,7 @@ view BowlButton(bowl: Piece) {
     aria-description={@cover.map(lid => "Has lid {letter(lid)}")}
     on.click={
       // After a fit the hand is empty, and the second click of a double click isn't a mistake.
-      if play.held is not none or event.click_count < 2 { play.try_held_on(bowl) }
+      if play.chosen_lid is not none or event.click_count < 2 { play.try_held_on(bowl) }
     }
   >
     <svg viewBox="-32 -32 64 68" aria-hidden="true">
