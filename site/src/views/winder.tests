@@ -1,5 +1,7 @@
 import test_tabs { BrowserTab, becomes_true, css, open_tab, wait }
-import ../steps { careless_game, figures, finish, four_bowls, make_tries, notebook_in, tab_to }
+import ../steps {
+  careless_game, figures, finish, four_bowls, make_tries, notebook_in, strike_out, tab_to,
+}
 
 with test_tabs
 
@@ -27,14 +29,19 @@ fn wind_back_watching(tab: BrowserTab, selector: Str) {
   tab.pointer_up()
 }
 
-test "a game of twelve loses a try by keyboard, and winds back at the diagram or the chart" {
-  set_time_limit(480s)
+fn quicksort_after_a_wasted_try() -> BrowserTab {
   tab = open_tab("/")
   tab.set_reduced_motion(true)
   tab.set_frame_rate(4)
   make_tries(tab, "A1 A2 A1")
   for button in ["Watch", "Let Quicksort take over"] { tab.click(button) }
   expect becomes_true(2m, () => tab.is_visible(slider))
+  tab
+}
+
+test "a game of twelve loses a try by keyboard, and winds back at the diagram or the chart" {
+  set_time_limit(480s)
+  tab = quicksort_after_a_wasted_try()
   tab.resize(320, 800)
   tab_to(tab, slider)
   for key in "home right right tab tab enter".words() { tab.press(key) }
@@ -57,6 +64,23 @@ test "a game of twelve loses a try by keyboard, and winds back at the diagram or
     tab.type(slider, "77")
     scroll_to(tab, ".diagram", -100.0)
     wind_back_watching(tab, ".diagram")
+  }
+}
+
+test "on a phone, a chart that's just under the slider keeps still at every try" {
+  set_time_limit(480s)
+  tab = quicksort_after_a_wasted_try()
+  strike_out(tab, 3)
+  tab.resize(320, 800)
+  tab.focus(slider)
+  scroll_to(tab, ".chart", 60.0)
+  for (key, last) in [("left", "1"), ("right", "77")] {
+    for _ in 0..76 {
+      tab.press(key)
+      expect (top_of(tab, ".chart") - 60.0).abs() < 2.0
+    }
+
+    expect figures(tab)[0] == last
   }
 }
 
