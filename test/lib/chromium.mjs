@@ -51,7 +51,11 @@ export async function openTab() {
   const tell = (method, params) => send(method, params, sessionId);
 
   async function evaluate(expression) {
-    const reply = await tell("Runtime.evaluate", { expression, returnByValue: true });
+    const reply = await tell("Runtime.evaluate", {
+      expression,
+      returnByValue: true,
+      awaitPromise: true,
+    });
     return reply?.result.value;
   }
 
