@@ -71,6 +71,9 @@ test "a game whose origin has been pushed out still names it, and is compared wi
   open_entry(tab, 1)
   play_on_from(tab, 2)
   make_tries(tab, "A3 B1 B2 C1 D4")
+  expect tab.count(css(".chart")) == 1
+  finish(tab, careless_game)
+  open_entry(tab, 21)
   expect notebook_in(tab)[0] == "Game 21 Best, 7, 0, No help, Try 2 of game 1"
   expect tab.count(css(".comparison option")) == 20 and tab.count(css(".chart")) == 0
 }
