@@ -12,6 +12,7 @@ awkwardly as it can. Get every lid on in the fewest tries.
   diagram gives its range of sizes in words, draws its band, and lights its threads.
 - Afterward, wind back through the game to see what each try taught, and why a wasted one was.
   The slider stays at the top of the window as you scroll down to the chart or the diagram.
+  Both keep still as you wind, since the words above them have room for their longest form.
 - Play on from here begins a game that keeps the tries up to the one shown, and counts them.
   Strike out this try makes a finished game of all the others.
 - The notebook keeps your finished games, to open again or compare with.
@@ -28,7 +29,8 @@ It's written in Stet, whose pages are experimental. It has been tried only in Ch
     stet release        # writes the site to site/dist
 
 The checks on the second line fail if the site can't be published. Their scripts, in `test/`, build
-it and release it in a copy of the project, and play both sites in Chromium.
+it and release it in a copy of the project, and play both sites in Chromium. The checks in `slow/`
+take some minutes each, and are run by hand.
 
 ## Striking out a try
 
@@ -174,7 +176,9 @@ and four full games of twelve from their 20th try on.
   opening, are followed in two tabs by a model that knows who made each try.
 - Every try of drawn games of three and four is struck out, and compared with a new game of the
   others. Drawn strikes, with a rival's help, reloads and opening, are followed in two tabs.
-- The slider is dragged at the diagram and at the chart, from 320 to 1280 wide, and both keep still.
+- That the chart and the diagram keep still is measured at every try of a game of four and one of
+  twelve. The windows are from 320 to 1920 wide and 500 to 1400 high, and the one that's watched
+  begins at drawn places in the top half, sometimes just after a refused strike.
 - The comparison's words are read back, and its chart is read off against its own labels.
 - The built site is timed with an empty notebook and a full one. Sixty entries added about 15 ms to
   the page's opening and 20 ms to a game's last try, and nothing to any other try.

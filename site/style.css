@@ -34,6 +34,15 @@ main {
 
 main.finished { --winder-height: 48px }
 
+/* Nothing above the diagram changes height as a game is wound back. So what varies shares its place
+   with hidden copies of all that it might become. */
+.steady { display: grid; grid-template-columns: minmax(0, 1fr) }
+.steady > * { grid-area: 1 / 1; margin: 0 }
+.steady > :not(:first-child) { visibility: hidden }
+
+/* Nor may the browser scroll to follow something that moves within a panel. */
+.finished :is(.panel, .cupboard, .steady) > * { overflow-anchor: none }
+
 /* What's scrolled to stops short of the slider, which a padding on the window would count as hidden. */
 #timeline, .winder ~ * :is(button, input, select, [tabindex]) { scroll-margin-top: calc(var(--winder-height) + 6px) }
 

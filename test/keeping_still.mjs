@@ -78,6 +78,9 @@ function drawnView(last, width, watched) {
 }
 
 try {
+  // Gliding pieces make each frame far slower to draw.
+  const features = [{ name: "prefers-reduced-motion", value: "reduce" }];
+  if (!isThorough) await tell("Emulation.setEmulatedMedia", { features });
   await visit();
   await expectSoon(`${find(".figures dd")}?.textContent`, "0");
   for (const dishes of ["four", "twelve"]) {

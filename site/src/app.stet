@@ -28,6 +28,7 @@ view Page() {
   <main
     class.finished={play.is_finished}
     style.--count={play.known.count}
+    style.min-height="{winder.held_height}px"
     on.keydown={keys.press(event)}
     on.pointerup={diagram.look_away()}
   >

@@ -31,9 +31,10 @@ pub live chosen_lid = @held else @snatched
 // A finished game can be wound back to how it stood after this many tries.
 var reviewed: Size? = none
 
-// Why the try that's shown wasn't struck out. It's only worked out when that's asked for, since it
-// can take a replay.
-pub var refusal: Refusal? = none
+// Which try of this game last wasn't struck out, and why. It's only worked out when that's asked
+// for, since it can take a replay, and it shows until the game is wound to another try.
+pub var latest_refusal: (Size, Refusal)? = none
+pub var shows_refusal = false
 
 // The knowledge and the turn that the page shows.
 pub live known = @game.known_after(@reviewed else @game.turns.size)
@@ -90,7 +91,8 @@ fn take_up(new_dishes: Dishes, take new_game: Game, new_story: Backstory) {
   @game = new_game
   @story = new_story
   @reviewed = none
-  @refusal = none
+  @latest_refusal = none
+  @shows_refusal = false
 }
 
 fn leave_for(new_dishes: Dishes, take new_game: Game, new_story: Backstory) {
@@ -125,7 +127,8 @@ pub fn play_on() {
 pub fn strike_out() {
   if catch_up() or not @is_finished { return }
   struck = without_try(@game, @story, @known.clues.size, entry: @entry?.number) catch refused {
-    @refusal = refused
+    @latest_refusal = (@known.clues.size, refused)
+    @shows_refusal = true
     return
   }
 
@@ -192,7 +195,7 @@ fn make_try(pair: Pair, by_rival: Bool = false) {
 
 pub fn review(tries: Size) {
   if @is_finished and tries <= @game.turns.size { @reviewed = tries }
-  @refusal = none
+  @shows_refusal = false
 }
 
 pub fn watch(rival: Rival) {

@@ -38,7 +38,8 @@ pub fn scores(tab: BrowserTab) -> List<Text> {
 
 pub fn caption(tab: BrowserTab) -> Text { tab.texts(css(".close-up strong")).join("") }
 
-// The notices of dropped tries, oldest first, which are then dismissed. The page has the newest on top.
+// The notices of dropped tries, oldest first, which are then dismissed. The page has the newest on
+// top.
 pub fn take_notices(tab: BrowserTab) -> List<Text> {
   notices = tab.texts(css("[data-kind=warning]")).map(text => text.replace(" ×", ""))
   for _ in notices { tab.click(css("[data-kind=warning]:last-child button")) }

@@ -1,7 +1,7 @@
 .close-up { display: grid; align-content: center; justify-items: center; padding: 6px 8px 10px; overflow: hidden }
 
 svg { width: 100%; max-width: 250px; overflow: visible }
-p { display: grid; text-align: center }
+p { display: grid; align-content: center; text-align: center }
 strong { font: 600 1.2rem var(--font-heading) }
 span { font-size: 0.85rem; opacity: 0.85 }
 

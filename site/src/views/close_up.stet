@@ -8,22 +8,31 @@ import ./pottery { Lid }
 pub view CloseUp() {
   <div class="close-up">
     <CutAway clue={play.turn?.clue} key={play.known.clues.size}/>
-    <p role="status">
-      if play.needs_a_lid {
-        <strong>"Pick up a lid first"</strong>
-        <span>"Bowls can’t be compared with each other."</span>
-      } else if play.turn is some(turn) {
-        <strong>{sentence(turn.clue)}</strong>
-        <span>{remark(turn)}</span>
-      } else if play.held is some(lid) {
-        <strong>"Now choose a bowl"</strong>
-        <span>"Lid {letter(lid)} will fall in, overhang or fit."</span>
-      } else {
-        <strong>"Pick up a lid"</strong>
-        <span>"Then try it on any bowl."</span>
+    <div class="steady">
+      <p role="status">
+        if play.needs_a_lid {
+          <strong>"Pick up a lid first"</strong>
+          <span>"Bowls can’t be compared with each other."</span>
+        } else if play.turn is some(turn) {
+          <Caption turn={turn}/>
+        } else if play.held is some(lid) {
+          <strong>"Now choose a bowl"</strong>
+          <span>"Lid {letter(lid)} will fall in, overhang or fit."</span>
+        } else {
+          <strong>"Pick up a lid"</strong>
+          <span>"Then try it on any bowl."</span>
+        }
+      </p>
+      if play.is_finished {
+        for at, turn in play.game.turns key at { <p><Caption turn={turn}/></p> }
       }
-    </p>
+    </div>
   </div>
+}
+
+view Caption(turn: Turn) {
+  <strong>{sentence(turn.clue)}</strong>
+  <span>{remark(turn)}</span>
 }
 
 fn remark(turn: Turn) -> Text {

@@ -23,8 +23,7 @@ fn sharing(tries: Size) -> Text {
   }
 }
 
-fn standing(other: Entry) -> Text {
-  (shown, ours) = (play.known.clues.size, play.known.possible.orders)
+fn standing(other: Entry, shown: Size, ours: Int) -> Text {
   orders = "{ours.with_commas()} size {if ours == 1 { "order" } else { "orders" }}"
   theirs = match other.orders_left.get(shown) {
     some(left) => "has {left.with_commas()}"
@@ -68,7 +67,19 @@ pub view Comparison() {
         shared={shared}
         shown={play.known.clues.size}
       />
-      <p class="standing">"{sharing(shared)} {standing(other)}"</p>
+      <Standing other={other} shared={shared}/>
     }
   </section>
+}
+
+view Standing(other: Entry, shared: Size) {
+  live wordings = {
+    left = play.game.orders_left()
+    List.filled_by(left.size - 1, at => "{sharing(shared)} {standing(other, at + 1, left[at + 1])}")
+  }
+
+  <div class="steady">
+    <p class="standing">{@wordings[play.known.clues.size - 1]}</p>
+    for wording in @wordings { <p class="standing">{wording}</p> }
+  </div>
 }

@@ -1,5 +1,8 @@
 .diagram { width: 100%; margin-block: auto; overflow: visible; user-select: none }
 
+/* Centered, it would shift as it's wound back and its height changes. */
+:global(.finished) .diagram { margin-top: 0 }
+
 /* These take turns at one height. The reading stays in sight, since a phone shows only part of a tall diagram. */
 .hint, .reading { align-self: center; margin: 0; font-size: 0.8rem; line-height: 24px; white-space: nowrap }
 .reading {

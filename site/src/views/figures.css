@@ -1,4 +1,4 @@
-.figures { display: flex; flex-wrap: wrap; gap: 4px 36px; margin: 0; padding-inline: 6px }
+.figures { display: flex; flex-wrap: wrap; align-content: start; gap: 4px 36px; margin: 0; padding-inline: 6px }
 .figures div { display: flex; gap: 0 9px; align-items: baseline }
 .orders { margin-left: auto }
 

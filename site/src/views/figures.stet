@@ -1,8 +1,19 @@
 // The running totals.
 import ../play
+import ../rules/knowledge { Knowledge }
 
 pub view Figures() {
-  known = play.known
+  <div class="steady">
+    <Totals known={play.known} orders={play.known.possible.orders}/>
+
+    // The orders are at their most after the first try, and the other figures after the last.
+    if play.is_finished {
+      <Totals known={play.game.known} orders={play.game.known_after(1).possible.orders}/>
+    }
+  </div>
+}
+
+view Totals(known: Knowledge, orders: Int) {
   pairs = Int(known.count) * known.count
 
   <dl class="figures">
@@ -12,8 +23,6 @@ pub view Figures() {
       <dt>"Pairs settled"</dt>
       <dd>"{pairs - known.open_pairs().size}"<small>" of {pairs}"</small></dd>
     </div>
-    <div class="orders">
-      <dt>"Size orders left"</dt><dd>{known.possible.orders.with_commas()}</dd>
-    </div>
+    <div class="orders"><dt>"Size orders left"</dt><dd>{orders.with_commas()}</dd></div>
   </dl>
 }

@@ -8,14 +8,10 @@ i { background: var(--tint) }
 .slot { --tint: transparent }
 .shown .slot, g:hover .slot { --tint: var(--rule) }
 
-.lesson { min-height: 2lh }
-
 /* Each row is as tall as a button, so that the page keeps still as Play on comes and goes. */
 footer { display: grid; grid-template-columns: 1fr auto; grid-auto-rows: minmax(44px, auto); gap: 0 12px; place-items: center start }
-.striking { min-height: 1lh; margin: 0 }
+.striking { min-height: 1lh }
 
-/* The chart is watched just below, so there's room for a lesson's third line. */
 @media (max-width: 460px) {
-  .lesson { min-height: 3lh }
   footer { grid-template-columns: 1fr }
 }

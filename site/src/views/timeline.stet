@@ -4,6 +4,7 @@ import ../play
 import ../rules/sizes { Clue }
 import ../rules/striking { Refusal }
 import ../words { letter, number }
+import ./winder { wind_to }
 
 const bar_step = 10
 const tallest = 60.0
@@ -44,15 +45,12 @@ pub view Timeline(lessons: [Lesson]) {
       </div>
     </header>
     <Bars lessons={lessons} shown={shown}/>
-    if lessons.first_where(lesson => lesson.number == shown) is some(lesson) {
-      <p class="lesson">
-        <b>
-          "Try {lesson.number}: {verdict_name(lesson.verdict).lower_ascii()}"
-          if lesson.verdict == :informative { ", {lesson.bits.to_fixed(2)} bits" }
-        </b>
-        ". {lesson.why}"
-      </p>
-    }
+    <div class="steady">
+      if lessons.first_where(lesson => lesson.number == shown) is some(lesson) {
+        <Taught lesson={lesson}/>
+      }
+      for lesson in lessons { <Taught lesson={lesson}/> }
+    </div>
     <footer>
       if play.is_wound_back {
         <button on.click={play_on()}>"Play on from here"</button>
@@ -61,17 +59,37 @@ pub view Timeline(lessons: [Lesson]) {
       }
       <button on.click={press_strike(event)}>"Strike out this try"</button>
     </footer>
-    <p class="striking" role="status">
-      if play.refusal is some(refusal) and play.turn is some(turn) {
-        <b>"Try {shown} can’t be struck out."</b>
-        " {reason(refusal, turn.clue)}"
-      } else if not play.is_wound_back
-          and play.story.origin is some(origin)
-          and origin.is_struck_out {
-        "This is {words.source(origin).lower_ascii()}."
-      }
-    </p>
+    <div class="steady">
+      <p class="striking" role="status">
+        if play.shows_refusal { <Refused/> } else if not play.is_wound_back { <Source/> }
+      </p>
+      <p class="striking"><Refused/></p>
+      <p class="striking"><Source/></p>
+    </div>
   </section>
+}
+
+view Taught(lesson: Lesson) {
+  <p class="lesson">
+    <b>
+      "Try {lesson.number}: {verdict_name(lesson.verdict).lower_ascii()}"
+      if lesson.verdict == :informative { ", {lesson.bits.to_fixed(2)} bits" }
+    </b>
+    ". {lesson.why}"
+  </p>
+}
+
+view Refused() {
+  (tries, refusal) = play.latest_refusal else return
+
+  <b>"Try {tries} can’t be struck out."</b>
+  " {reason(refusal, play.game.turns[tries - 1].clue)}"
+}
+
+view Source() {
+  if play.story.origin is some(origin) and origin.is_struck_out {
+    "This is {words.source(origin).lower_ascii()}."
+  }
 }
 
 // The tries that taught nothing hang below the line.
@@ -83,11 +101,7 @@ view Bars(lessons: [Lesson], shown: Size) {
       x = bar_step * (lesson.number - 1)
       height = tallest * lesson.bits / most
       // The slider does the same job for the keyboard.
-      <g
-        role="presentation"
-        class.shown={lesson.number == shown}
-        on.click={play.review(lesson.number)}
-      >
+      <g role="presentation" class.shown={lesson.number == shown} on.click={wind_to(lesson.number)}>
         <rect class="slot" x={x} y="-62" width={bar_step} height="78"/>
         if lesson.verdict == :informative {
           <rect class="informative" x={x + 1} y={-height} width="8" height={height}/>

@@ -1,5 +1,22 @@
 // The slider that winds a finished game back. It stays in sight all the way down the page.
+import page
+import viewport
 import ../play
+
+// The diagram is shorter at some tries, and a page that ended above the foot of the window would be
+// scrolled. So the page keeps this much of its height.
+pub var held_height = 0.0
+
+task let_go {
+  restart on play.game.tries(), viewport.width
+
+  @held_height = 0.0
+}
+
+pub fn wind_to(tries: Size) {
+  if page.rect("main") is some(box) { @held_height = F64(viewport.height) - box.y }
+  play.review(tries)
+}
 
 pub view Winder() {
   (shown, tries) = (play.known.clues.size, play.game.turns.size)
@@ -12,7 +29,7 @@ pub view Winder() {
       min="1"
       max={tries}
       value={shown}
-      on.input={play.review(value)}
+      on.input={wind_to(value)}
     />
   </div>
 }
