@@ -331,6 +331,30 @@ test "every piece and thread can be read at every point of a drawn game, in a wi
   }
 }
 
+// Each lid is tried on every other bowl, starting from the one that's given with it.
+test "on a phone, a checkerboard's threads don't merge" {
+  set_time_limit(480s)
+  (width, starts, tries) = each(
+    (320, "B2 J2 A1 F2 C1 I1 H2 E1", 47),
+    (390, "A1 B2 C1 D2 E1 F2 G1 H2 I1 J2", 56),
+    (320, "F1 E2 I2 J1 C2 B1 K2 H1 A2 L1", 60),
+  )
+
+  tab = open_game(:twelve, [], width)
+  var game = Game(12)
+  for start in starts.words() {
+    for bowl in Int(start[1] - '1')..12 by 2 {
+      if game.turns.size == tries { break }
+      game.try_on(Pair { lid: Int(start[0] - 'A'), bowl })
+      tab.click("Lid {start[..1]} on bowl {bowl + 1}")
+    }
+  }
+
+  picture = picture_in(tab, 12, game.known.clues)
+  picture.expect_true_ties()
+  expect picture.threads.size == tries and picture.merges() == []
+}
+
 test "on a phone, an empty diagram's invitation keeps clear of the tray" {
   tab = open_game(each(Dishes.four, :twelve), [], 320)
   for line in tab.bounding_boxes(css(".invitation")) {
