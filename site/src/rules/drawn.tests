@@ -25,3 +25,30 @@ pub fn drawn_game(count: Count, seed: u8) -> Game {
 
   game
 }
+
+// The pairs of a game of twelve that follows a pattern over the grid, in the order that they're
+// tried. Few of their answers follow from others, so they leave far more threads than drawn games.
+pub fn patterned_tries(seed: Int) -> List<Pair> {
+  var rng = random.new(seed), lids = pieces(12), bowls = pieces(12)
+  if rng.below(4) > 0 { rng.shuffle(edit lids) }
+  if rng.below(4) == 0 { rng.shuffle(edit bowls) }
+  (kind, shift, size) = (rng.below(6), rng.below(2), 3 + rng.below(5))
+  var tries = List<Pair>()
+  for row, lid in lids {
+    coin = rng.below(2)
+    for column, bowl in bowls {
+      is_tried = match kind {
+        0 | 1 => (lid + bowl) % 2 == shift
+        2 => (row + bowl) % 2 == shift
+        3 => bowl % 2 == coin
+        4 => (row < size) == (column < size)
+        else => (row + column) % 12 <= size
+      }
+
+      if is_tried { tries.push(Pair { lid, bowl }) }
+    }
+  }
+
+  if rng.below(4) == 0 { tries.sort_by(pair => bowls.find(pair.bowl) else never) }
+  tries
+}

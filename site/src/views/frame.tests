@@ -1,6 +1,7 @@
 // Without a browser, this can follow many more games than diagram.tests does.
 import ../rules/chains { ends }
-import ../rules/drawn { drawn_game }
+import ../rules/drawn { drawn_game, patterned_tries }
+import ../rules/game { Game }
 import ../rules/model { knowing }
 import ./tracing { Outline, Picture, Traced }
 
@@ -114,6 +115,25 @@ test "all through a game, threads that share no piece don't merge" (
   for tries in 0..=game.turns.size {
     layout = Layout(game.known_after(tries), previous: layout, room: sheet.room_for_lanes())
     expect picture_of(Frame(sheet, layout), layout).merges() == []
+  }
+}
+
+// The first sheet is that of a window 320 wide, with a scroll bar that takes up room.
+test "nor do they in a game that follows a pattern, with up to 72 threads" {
+  set_time_limit(480s)
+  seed = each(0..12)
+  var game = Game(12)
+  for pair in patterned_tries(seed) { _ = game.attempt(pair) }
+  for (width, is_upright) in [(251.0, true), (266.0, true), (336.0, true), (484.0, false)] {
+    sheet = Sheet(width, is_upright)
+    var layout = Layout(game.known_after(0))
+    for tries in 1..=game.turns.size {
+      layout = Layout(game.known_after(tries), previous: layout, room: sheet.room_for_lanes())
+      if layout.threads.size < 40 { continue }
+      picture = picture_of(Frame(sheet, layout), layout)
+      picture.expect_true_ties()
+      expect picture.merges() == []
+    }
   }
 }
 

@@ -130,12 +130,12 @@ fn runs_along(pixels: [Point], other: Traced) -> Bool {
 // The threads that share no piece and yet merge, such as "A11-8 and 1-B".
 pub fn Picture.merges(self) -> List<Text> {
   owners = @threads.map(thread => @pieces_of(thread.clue))
+  pixels = @threads.map(thread => thread.pixels())
   var merges = List<Text>()
   for at, thread in @threads {
-    pixels = thread.pixels()
     for earlier in 0..at {
       if owners[at].any(name => owners[earlier].has(name)) { continue }
-      if runs_along(pixels, @threads[earlier]) {
+      if runs_along(pixels[at], @threads[earlier]) or runs_along(pixels[earlier], thread) {
         merges.push("{owners[earlier].join("-")} and {owners[at].join("-")}")
       }
     }
