@@ -64,17 +64,25 @@ pub fn Leg.misses(self, area: Area) -> Bool {
 // Part of a leg, which starts at 0 and ends at 1.
 pub data Stretch { from: F64, to: F64 }
 
-// The part of this leg that's within `distance` of the other.
-pub fn Leg.stretch_near(self, other: Leg, distance: Int) -> Stretch? {
-  surroundings = Area {
-    left: min(other.from.x, other.to.x) - distance,
-    top: min(other.from.y, other.to.y) - distance,
-    right: max(other.from.x, other.to.x) + distance,
-    bottom: max(other.from.y, other.to.y) + distance,
+// An area that has every point within `distance` of the leg.
+inline fn Leg.surroundings(self, distance: F64) -> Area {
+  margin = distance.ceil().to_int() else panic("a distance is finite")
+  Area {
+    left: min(@from.x, @to.x) - margin,
+    top: min(@from.y, @to.y) - margin,
+    right: max(@from.x, @to.x) + margin,
+    bottom: max(@from.y, @to.y) + margin,
   }
+}
 
-  if @misses(surroundings) { return none }
-  reach = F64(distance) * other.length()
+pub fn Leg.passes_near(self, pixel: Pixel, distance: F64) -> Bool {
+  @surroundings(distance).has(pixel) and F64(@aside(pixel).abs()) <= distance * @length()
+}
+
+// The part of this leg that's within `distance` of the other.
+pub inline fn Leg.stretch_near(self, other: Leg, distance: F64) -> Stretch? {
+  if @misses(other.surroundings(distance)) { return none }
+  reach = distance * other.length()
   far_end = F64(other.along(other.to)) + reach
   beside = stretch_between(-reach, reach, F64(other.aside(@from)), F64(other.aside(@to)))
   level = stretch_between(-reach, far_end, F64(other.along(@from)), F64(other.along(@to)))

@@ -4,19 +4,26 @@ import ./legs { Area, Leg, Pixel, legs_of }
 
 part proofs/routing
 
-// Each corner has a row of pegs, so that several threads can round it side by side.
-const pegs_at_a_corner = 3
-const peg_spacing = 5
+// How far each peg stands off a corner, across and down. There's a row of them, so that several
+// threads can round it side by side. More slow the search, so the spare ones are a last resort.
+const usual_pegs: List<(Int, Int)> = [(1, 1), (6, 6), (11, 11)]
+const spare_pegs: List<(Int, Int)> = [(1, 11), (11, 1), (4, 7), (14, 14)]
+const retries = 2
 
-// Two threads this near look like one, if they stay so for longer than a crossing takes.
-const nearness = 4
+// Two threads this near are hard to follow, if they stay so for longer than a crossing takes.
+const nearness = 4.0
 const longest_crossing = 24.0
+
+// Two that stay this near for this long have merged, and look like one.
+const merging_distance = 2.5
+const merging_length = 26.0
 
 // What each flaw costs, in pixels of thread. A bend beside another thread would look like a fork.
 const cost_of_bend = 14.0
 const cost_of_fork = 200.0
 const cost_of_pixel_backward = 6.0
-const cost_of_pixel_merged = 25.0
+const cost_of_pixel_near = 25.0
+const cost_of_merge = 5000.0
 
 // A piece, with the area that only its own threads may enter.
 pub data Post { middle: Pixel, area: Area }
@@ -50,7 +57,7 @@ export fn routes(board: Board, links: List<Link>) -> List<List<Pixel>> {
   claim result.size == links.size
   claim every at, route in result { board.ties(links[at], route) }
 
-  pegs = board.pegs()
+  pegs = board.pegs(usual_pegs)
   var found = List<List<Pixel>>()
   for link in links {
     var strangers = List<List<Leg>>()
@@ -60,19 +67,36 @@ export fn routes(board: Board, links: List<Link>) -> List<List<Pixel>> {
       }
     }
 
-    found.push(board.cheapest_route(link, pegs, strangers) else panic("a piece is walled in"))
+    found.push(board.route_apart(link, pegs, strangers) else panic("a piece is walled in"))
   }
 
   found
 }
 
-fn Board.pegs(self) -> List<Pixel> {
+// The search weighs a leg at a time, so it can miss a merge that goes round a bend. Or the usual
+// pegs may leave no other way. Then it's tried again with more pegs, but not those that it took.
+fn Board.route_apart(self, link: Link, pegs: [Pixel], strangers: [List<Leg>]) -> List<Pixel>? {
+  claim if result is some(route) { @ties(link, route) }
+
+  first = try @cheapest_route(link, pegs, strangers)
+  if not is_merged(first, strangers) { return first }
+
+  var untried = (pegs + @pegs(spare_pegs)).filter(peg => not first.has(peg))
+  for _ in 0..retries {
+    route = @cheapest_route(link, untried, strangers) else break
+    if not is_merged(route, strangers) { return route }
+    untried.retain(peg => not route.has(peg))
+  }
+
+  first
+}
+
+fn Board.pegs(self, offsets: [(Int, Int)]) -> List<Pixel> {
   var pegs = List<Pixel>()
   for post in @posts {
-    for place in 0..pegs_at_a_corner {
-      off = 1 + place * peg_spacing
-      for x in [post.area.left - off, post.area.right + off] {
-        for y in [post.area.top - off, post.area.bottom + off] { pegs.push(Pixel { x, y }) }
+    for (across, down) in offsets {
+      for x in [post.area.left - across, post.area.right + across] {
+        for y in [post.area.top - down, post.area.bottom + down] { pegs.push(Pixel { x, y }) }
       }
     }
   }
@@ -91,8 +115,17 @@ fn Board.cheapest_route(self, link: Link, pegs: [Pixel], strangers: [List<Leg>])
   claim if result is some(route) { @ties(link, route) }
 
   goal = @posts[link.to].middle
-  stops = [@posts[link.from].middle, goal] + pegs
+  straight = Leg { from: @posts[link.from].middle, to: goal }
+  if @is_clear(link, straight) and strangers.all(stranger => crowding(straight, stranger) == 0.0) {
+    return [straight.from, goal]
+  }
+
+  stops = [straight.from, goal] + pegs
   rests = stops.map(from => if from == goal { 0.0 } else { @least_cost(Leg { from, to: goal }) })
+  forks = stops.map(stop => forking(stop, strangers))
+
+  // The cheapest inspected step to each stop. No dearer one needs to be looked at.
+  var to_beat = List.filled(stops.size, F64.infinity())
   var ways = List.filled(stops.size, List<Pixel>()), steps = Heap<Step>()
   steps.push(Step { from: 0, to: 0, cost: 0.0, rest: rests[0], is_inspected: true }, is_cheaper)
   while steps.pop(is_cheaper) is some(step) {
@@ -102,8 +135,14 @@ fn Board.cheapest_route(self, link: Link, pegs: [Pixel], strangers: [List<Leg>])
     if not ways[step.to].is_empty() { continue }
     leg = Leg { from: stops[step.from], to: stops[step.to] }
     if not step.is_inspected {
-      if not @is_clear(link, leg) { continue }
-      cost = step.cost + crowding(leg, strangers)
+      if step.cost >= to_beat[step.to] or not @is_clear(link, leg) { continue }
+      var cost = step.cost
+      for stranger in strangers {
+        if cost < to_beat[step.to] { cost += crowding(leg, stranger) }
+      }
+
+      if cost >= to_beat[step.to] { continue }
+      to_beat[step.to] = cost
       steps.push(Step { ..step, cost, is_inspected: true }, is_cheaper)
       continue
     }
@@ -112,7 +151,8 @@ fn Board.cheapest_route(self, link: Link, pegs: [Pixel], strangers: [List<Leg>])
     if leg.to == goal { return ways[step.to] }
     for next, stop in stops {
       if not ways[next].is_empty() { continue }
-      cost = step.cost + @least_cost(Leg { from: leg.to, to: stop })
+      cost = step.cost + @least_cost(Leg { from: leg.to, to: stop }) + forks[next]
+      if cost >= to_beat[next] { continue }
       steps.push(Step { from: step.to, to: next, cost, rest: rests[next] }, is_cheaper)
     }
   }
@@ -136,19 +176,44 @@ fn Board.least_cost(self, leg: Leg) -> F64 {
   leg.length() + cost_of_bend + cost_of_pixel_backward * F64(max(backward, 0))
 }
 
-fn crowding(leg: Leg, strangers: [List<Leg>]) -> F64 {
-  length = leg.length()
-  var cost = 0.0
-  for stranger in strangers {
-    var together = 0.0
-    for other in stranger {
-      stretch = leg.stretch_near(other, nearness) else continue
-      together += length * (stretch.to - stretch.from)
-      if stretch.to == 1.0 { cost += cost_of_fork }
-    }
+// What it costs to bend here.
+fn forking(stop: Pixel, strangers: [List<Leg>]) -> F64 {
+  cost_of_fork * F64(strangers.sum(legs => legs.count(leg => leg.passes_near(stop, nearness))))
+}
 
-    cost += cost_of_pixel_merged * max(together - longest_crossing, 0.0)
+// What it costs to run beside this thread.
+fn crowding(leg: Leg, stranger: [Leg]) -> F64 {
+  var together = 0.0
+  for other in stranger {
+    stretch = leg.stretch_near(other, nearness) else continue
+    together += leg.length() * (stretch.to - stretch.from)
   }
 
-  cost
+  cost = cost_of_pixel_near * max(together - longest_crossing, 0.0)
+  has_merged = together > merging_length and runs_along([leg], stranger)
+  if has_merged { cost + cost_of_merge } else { cost }
+}
+
+fn is_merged(route: [Pixel], strangers: [List<Leg>]) -> Bool {
+  legs = legs_of(route)
+  strangers.any(stranger => runs_along(legs, stranger) or runs_along(stranger, legs))
+}
+
+// Whether some unbroken part of a thread merges with the other, round any bends of either.
+fn runs_along(thread: [Leg], other: [Leg]) -> Bool {
+  var run = 0.0
+  for leg in thread {
+    var reached = 0.0
+    stretches = other.filter_map(near => leg.stretch_near(near, merging_distance))
+    for stretch in stretches.sorted_by(stretch => stretch.from) {
+      if (stretch.from - reached) * leg.length() > 1.0 { (run, reached) = (0.0, stretch.from) }
+      run += max(stretch.to - reached, 0.0) * leg.length()
+      reached = max(reached, stretch.to)
+      if run > merging_length { return true }
+    }
+
+    if (1.0 - reached) * leg.length() > 1.0 { run = 0.0 }
+  }
+
+  false
 }
