@@ -1,0 +1,120 @@
+#!/usr/bin/env node
+// Looks at the built site's pixels in a high-contrast theme, which a page test can't turn on. The
+// browser then drops backgrounds and shadows, so whatever relied on one would vanish.
+import assert from "node:assert/strict";
+import { close, evaluate, expectSoon, expectText, find, tell, visit } from "./lib/chromium.mjs";
+
+// It wastes its 3rd, 7th and 11th tries, and its last two are sure fits.
+const tries = "A1 A2 A1 A3 A4 B3 B4 B1 B2 C1 D1 C4 D2".split(" ").map(pair => ({
+  lid: pair.charCodeAt(0) - 65,
+  bowl: pair[1] - 1,
+}));
+
+const all = selector => `[...document.querySelectorAll(${JSON.stringify(selector)})]`;
+const swatch = (legend, words) =>
+  `${all(`${legend} span`)}.find(span => span.innerText.endsWith("${words}"))?.firstChild`;
+
+// The colors in an element's box, as [red, green, blue].
+async function pixelsOf(element) {
+  const clip = await evaluate(`{
+    const { x, y, width, height } = ${element}.getBoundingClientRect();
+    ({ x: x + scrollX, y: y + scrollY, width, height, scale: 1 });
+  }`);
+  const { data } = await tell("Page.captureScreenshot", { clip });
+  return evaluate(`(async () => {
+    const bytes = Uint8Array.from(atob("${data}"), letter => letter.charCodeAt(0));
+    const image = await createImageBitmap(new Blob([bytes]));
+    const canvas = new OffscreenCanvas(image.width, image.height).getContext("2d");
+    canvas.drawImage(image, 0, 0);
+    const { data } = canvas.getImageData(0, 0, image.width, image.height);
+    return Array.from({ length: data.length / 4 }, (_, at) => [...data.slice(4 * at, 4 * at + 3)]);
+  })()`);
+}
+
+async function mainColorOf(element) {
+  const groups = Map.groupBy(await pixelsOf(element), String);
+  return [...groups.values()].sort((a, b) => b.length - a.length)[0][0];
+}
+
+// WCAG's contrast ratio, which should be at least 3 for a graphic.
+function contrast(...colors) {
+  const linear = part => (part <= 10 ? part / 3294.6 : ((part / 255 + 0.055) / 1.055) ** 2.4);
+  const [a, b] = colors.map(color => color.map(linear))
+    .map(([red, green, blue]) => 0.2126 * red + 0.7152 * green + 0.0722 * blue + 0.05);
+  return Math.max(a / b, b / a);
+}
+
+const failures = [];
+
+// At least a tenth of the pixels have to differ plainly.
+function expectDifferent(these, those, what) {
+  const plain = these.filter((color, at) => contrast(color, those[at]) >= 3);
+  if (plain.length < these.length / 10) failures.push(what);
+}
+
+async function expectVisible(element, what) {
+  const shown = await pixelsOf(element);
+  await evaluate(`${element}.style.opacity = 0`);
+  expectDifferent(shown, await pixelsOf(element), what);
+  await evaluate(`${element}.style.opacity = ""`);
+}
+
+async function expectSameColor(a, b, what) {
+  if (String(await mainColorOf(a)) !== String(await mainColorOf(b))) failures.push(what);
+}
+
+async function windTo(number) {
+  await evaluate(`${find(".winder input")}.value = ${number}`);
+  await evaluate(`${find(".winder input")}.dispatchEvent(new Event("input", { bubbles: true }))`);
+  await expectText(".figures dd", `${number}`);
+}
+
+async function lookAtTheGame(theme) {
+  await windTo(7);
+  for (const [words, number] of [["wasted", 3], ["wasted", 11], ["sure fit", 12], ["learned", 1]]) {
+    const bar = find(`#timeline g:nth-of-type(${number}) rect:last-child`);
+    await expectSameColor(swatch("#timeline .legend", words), bar, `${theme}: the key to bar ${number}`);
+  }
+
+  for (let at = 0; at < 5; at++) await expectVisible(`${all(".scores i")}[${at}]`, `${theme}: a score`);
+
+  // B on 4 is the latest try at 7, an earlier one at 8, and only deduced at 6.
+  const square = find("#square-1-3");
+  const looks = {};
+  for (const [words, number] of [["latest try", 7], ["tried", 8], ["deduced", 6]]) {
+    await windTo(number);
+    await expectText("#square-1-3", ">");
+    looks[words] = await pixelsOf(square);
+    const key = swatch(".grid + .legend", words);
+    if (!(await evaluate(`${key} !== undefined`))) failures.push(`${theme}: no key to ${words}`);
+    else await expectSameColor(key, square, `${theme}: the key to ${words}`);
+  }
+
+  expectDifferent(looks.tried, looks.deduced, `${theme}: tried and deduced`);
+  expectDifferent(looks.tried, looks["latest try"], `${theme}: the latest try`);
+}
+
+try {
+  const metrics = { width: 1280, height: 2000, deviceScaleFactor: 1, mobile: false };
+  await tell("Emulation.setDeviceMetricsOverride", metrics);
+  await visit();
+  await expectText(".figures dd", "0");
+  for (const theme of ["light", "dark"]) {
+    await tell("Emulation.setEmulatedMedia", {
+      features: [
+        { name: "forced-colors", value: "active" },
+        { name: "prefers-color-scheme", value: theme },
+        { name: "prefers-reduced-motion", value: "reduce" },
+      ],
+    });
+    await evaluate(`localStorage.clear(), document.body.replaceChildren(),
+      localStorage.game = '${JSON.stringify({ dishes: "four", tries })}'`);
+    await visit();
+    await expectSoon(`${all(".scores i")}.length`, 5);
+    await lookAtTheGame(theme);
+  }
+
+  assert.deepEqual(failures, []);
+} finally {
+  await close();
+}
