@@ -76,8 +76,6 @@ async function lookAtTheGame(theme) {
     await expectSameColor(swatch("#timeline .legend", words), bar, `${theme}: the key to bar ${number}`);
   }
 
-  for (let at = 0; at < 5; at++) await expectVisible(`${all(".scores i")}[${at}]`, `${theme}: a score`);
-
   // B on 4 is the latest try at 7, an earlier one at 8, and only deduced at 6.
   const square = find("#square-1-3");
   const looks = {};
@@ -92,6 +90,36 @@ async function lookAtTheGame(theme) {
 
   expectDifferent(looks.tried, looks.deduced, `${theme}: tried and deduced`);
   expectDifferent(looks.tried, looks["latest try"], `${theme}: the latest try`);
+}
+
+// Every swatch and bar on the page can be seen, and no two swatches of a legend look alike.
+async function lookAtEverySwatch(theme) {
+  await windTo(3);
+  await evaluate(`${find("#timeline footer button:last-child")}.click()`);
+  await expectSoon(`${all(".chart")}.length`, 1);
+  const swatches = `${all("main i")}.filter(swatch => swatch.checkVisibility())`;
+  const seen = new Set();
+  for (const [at, words] of (await evaluate(`${swatches}.map(i => i.parentNode.innerText)`)).entries()) {
+    const [element, what] = [`${swatches}[${at}]`, `${theme}: ${words.replaceAll("\n", " ")}`];
+    await expectVisible(element, what);
+    if (!(await evaluate(`${element}.matches(".legend i")`))) continue;
+    const look = String(await pixelsOf(element));
+    if (seen.has(look)) failures.push(`${what} looks like another`);
+    seen.add(look);
+  }
+}
+
+// Each class that marks a state in the grid makes a plain difference, of more than bold type.
+async function lookAtEveryMark(theme) {
+  await windTo(5);
+  await evaluate(`${find("#timeline footer button")}.click()`);
+  await expectSoon(`${find("#lid-1")}?.click(), ${all(".grid .held")}.length`, 1);
+  for (const mark of ["held", "latest", "tried"]) {
+    await evaluate(`window.marked = ${find(`.grid .${mark}`)}, marked.style.fontWeight = 400`);
+    const shown = await pixelsOf("marked");
+    await evaluate(`marked.classList.remove("${mark}")`);
+    expectDifferent(shown, await pixelsOf("marked"), `${theme}: ${mark}`);
+  }
 }
 
 try {
@@ -112,6 +140,8 @@ try {
     await visit();
     await expectSoon(`${all(".scores i")}.length`, 5);
     await lookAtTheGame(theme);
+    await lookAtEverySwatch(theme);
+    await lookAtEveryMark(theme);
   }
 
   assert.deepEqual(failures, []);
