@@ -21,6 +21,8 @@ awkwardly as it can. Get every lid on in the fewest tries.
   All of its tabs show that one game, and a try in any of them carries it on. If two tries clash,
   one is dropped, and the tab where it was made says so.
 - It also remembers Deduce and Sort, through reloads and new games. Both are on to begin with.
+- In a high-contrast theme, the grid fills in the squares that were tried and makes the latest one
+  round, as its legend then says. The other legends keep their swatches, and the scores their bars.
 
 It's written in Stet, whose pages are experimental. It has been tried only in Chromium.
 
@@ -179,6 +181,8 @@ and four full games of twelve from their 20th try on.
 - That the chart and the diagram keep still is measured at every try of a game of four and one of
   twelve. The windows are from 320 to 1920 wide and 500 to 1400 high, and the one that's watched
   begins at drawn places in the top half, sometimes just after a refused strike.
+- With forced colors, light and dark, the pixels of every swatch, score's bar and mark in the grid
+  are checked for contrast. That's in Chromium's emulation, and not a real high-contrast theme.
 - The comparison's words are read back, and its chart is read off against its own labels.
 - The built site is timed with an empty notebook and a full one. Sixty entries added about 15 ms to
   the page's opening and 20 ms to a game's last try, and nothing to any other try.

@@ -24,3 +24,11 @@ text { fill: var(--muted-foreground); font-size: 12px }
 .legend i.theirs { height: 0; border-top: 3px dashed var(--tint) }
 .legend i.parting { width: 0; border-left: 2px dotted var(--tint) }
 .legend i.shown { width: 8px; background: var(--tint) }
+
+/* A high-contrast theme leaves the lines their colors, so the swatches keep theirs. */
+@media (forced-colors: active) {
+  .legend i { forced-color-adjust: none }
+  .shown { --tint: CanvasText }
+  line.shown { stroke-width: 2 }
+  .legend i.shown { width: 2px }
+}

@@ -15,3 +15,8 @@ hgroup p { color: var(--cream); font-size: 1rem }
 @media (max-width: 900px) {
   .panel { order: 1 }
 }
+
+@media (forced-colors: active) {
+  .scores i { background: CanvasText }
+  .scores .this-game i { background: Highlight }
+}

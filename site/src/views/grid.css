@@ -46,3 +46,25 @@
 @media (max-width: 900px) {
   .panel { order: -1 }
 }
+
+/* A high-contrast theme drops tints and shadows. So a tried square is filled in, and the latest is
+   round with a halo, which the legend then has to say. */
+.legend .high-contrast { display: none }
+
+@media (forced-colors: active) {
+  .legend .high-contrast { display: flex }
+  .legend i { forced-color-adjust: none; border: 1px solid CanvasText; line-height: 14px }
+  .legend i:not(.tried) { color: CanvasText; background: Canvas }
+  .tried, .row-name.held { forced-color-adjust: none; border-color: CanvasText; color: Canvas; background: CanvasText }
+  .square.tried { outline-color: CanvasText }
+  .legend .latest { margin-inline: 3px }
+
+  :is(.grid, .legend) .latest {
+    z-index: 1;
+    border-color: Canvas;
+    border-radius: 50%;
+    color: HighlightText;
+    background: Highlight;
+    box-shadow: 0 0 0 1px Canvas, 0 0 0 3px Highlight;
+  }
+}

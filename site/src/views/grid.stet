@@ -159,6 +159,8 @@ view Legend() {
     for mark in [Mark.falls_in, :fits, :overhangs] {
       <span><i class="tried {mark.name}">{mark.sign}</i>{mark.meaning}</span>
     }
+    <span class="high-contrast"><i class="tried"></i>"tried"</span>
+    <span class="high-contrast"><i class="tried latest"></i>"latest try"</span>
     if saving.shows_deductions {
       <span><i class="falls_in">"<"</i>"deduced"</span>
       for mark in [Mark.no_larger, :no_smaller, :no_fit] {

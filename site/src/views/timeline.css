@@ -15,3 +15,10 @@ footer { display: grid; grid-template-columns: 1fr auto; grid-auto-rows: minmax(
 @media (max-width: 460px) {
   footer { grid-template-columns: 1fr }
 }
+
+/* A high-contrast theme leaves the bars their colors, so the swatches keep theirs. */
+@media (forced-colors: active) {
+  i { forced-color-adjust: none }
+  i.closing { border: 1px solid CanvasText }
+  rect.closing { stroke: CanvasText; vector-effect: non-scaling-stroke }
+}
