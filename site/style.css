@@ -35,7 +35,8 @@ main {
 main.finished { --winder-height: 48px }
 
 /* Nothing above the diagram changes height as a game is wound back. So what varies shares its place
-   with hidden copies of all that it might become. */
+   with hidden copies of all that it might become. Where those are many, they go in a .steady of their
+   own, which the browser then needn't lay out again. */
 .steady { display: grid; grid-template-columns: minmax(0, 1fr) }
 .steady > * { grid-area: 1 / 1; margin: 0 }
 .steady > :not(:first-child) { visibility: hidden }

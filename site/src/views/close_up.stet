@@ -24,7 +24,9 @@ pub view CloseUp() {
         }
       </p>
       if play.is_finished {
-        for at, turn in play.game.turns key at { <p><Caption turn={turn}/></p> }
+        <div class="steady">
+          for at, turn in play.game.turns key at { <p><Caption turn={turn}/></p> }
+        </div>
       }
     </div>
   </div>

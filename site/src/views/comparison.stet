@@ -80,6 +80,8 @@ view Standing(other: Entry, shared: Size) {
 
   <div class="steady">
     <p class="standing">{@wordings[play.known.clues.size - 1]}</p>
-    for wording in @wordings { <p class="standing">{wording}</p> }
+    <div class="steady">
+      for wording in @wordings { <p class="standing">{wording}</p> }
+    </div>
   </div>
 }

@@ -49,7 +49,9 @@ pub view Timeline(lessons: [Lesson]) {
       if lessons.first_where(lesson => lesson.number == shown) is some(lesson) {
         <Taught lesson={lesson}/>
       }
-      for lesson in lessons { <Taught lesson={lesson}/> }
+      <div class="steady">
+        for lesson in lessons { <Taught lesson={lesson}/> }
+      </div>
     </div>
     <footer>
       if play.is_wound_back {
