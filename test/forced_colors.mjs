@@ -95,7 +95,7 @@ async function lookAtTheGame(theme) {
 // Every swatch and bar on the page can be seen, and no two swatches of a legend look alike.
 async function lookAtEverySwatch(theme) {
   await windTo(3);
-  await evaluate(`${find("#timeline footer button:last-child")}.click()`);
+  await evaluate(`${find("#timeline footer > button:last-child")}.click()`);
   await expectSoon(`${all(".chart")}.length`, 1);
   const swatches = `${all("main i")}.filter(swatch => swatch.checkVisibility())`;
   const seen = new Set();

@@ -25,7 +25,7 @@ const frame = "await new Promise(requestAnimationFrame)";
 const windTo = tries =>
   `${slider}.value = ${tries}, ${slider}.dispatchEvent(new Event("input", { bubbles: true })), ${frame}`;
 const run = code => evaluate(`(async () => { ${code} })()`);
-const strike = `${find("#timeline footer button:last-child")}.click(), ${frame}`;
+const strike = `${find("#timeline footer > button:last-child")}.click(), ${frame}`;
 
 async function open(dishes) {
   const tries = games[dishes].split(/\s+/).map(pair => ({
@@ -42,9 +42,10 @@ async function open(dishes) {
 }
 
 // Starts at try `from`, where a strike may just have been refused, and goes to both ends.
-async function watch({ last, width, height, watched, top, from, isRefused }) {
+async function watch({ last, width, height, watched, top, from, isRefused, font = 16 }) {
   const metrics = { width, height, deviceScaleFactor: 1, mobile: false };
   await tell("Emulation.setDeviceMetricsOverride", metrics);
+  await tell("Page.setFontSizes", { fontSizes: { standard: font } });
   const { moved, shown } = await run(`
     const top = () => ${find(watched)}.getBoundingClientRect().top;
     ${windTo(from)};
@@ -74,7 +75,8 @@ async function check(view) {
 function drawnView(last, width, watched) {
   const [height, isRefused] = [draw([500, 800, 1400]), draw([false, false, true])];
   const from = isRefused ? draw([2, last]) : draw([Math.ceil(last * 0.3), last]);
-  return { last, width, height, watched, top: draw([0, 60, 150, height / 2]), from, isRefused };
+  const [top, font] = [draw([0, 60, 150, height / 2]), draw([16, 16, 24])];
+  return { last, width, height, watched, top, from, isRefused, font };
 }
 
 try {

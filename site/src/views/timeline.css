@@ -8,8 +8,8 @@ i { background: var(--tint) }
 .slot { --tint: transparent }
 .shown .slot, g:hover .slot { --tint: var(--rule) }
 
-/* Each row is as tall as a button, so that the page keeps still as Play on comes and goes. */
 footer { display: grid; grid-template-columns: 1fr auto; grid-auto-rows: minmax(44px, auto); gap: 0 12px; place-items: center start }
+footer .steady { place-items: center start }
 .striking { min-height: 1lh }
 
 @media (max-width: 460px) {

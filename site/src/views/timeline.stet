@@ -54,11 +54,11 @@ pub view Timeline(lessons: [Lesson]) {
       </div>
     </div>
     <footer>
-      if play.is_wound_back {
-        <button on.click={play_on()}>"Play on from here"</button>
-      } else {
-        <small class="muted">"Wind back to an earlier try to play on from it."</small>
-      }
+      <div class="steady">
+        if play.is_wound_back { <PlayOn/> } else { <WindBackFirst/> }
+        <PlayOn/>
+        <WindBackFirst/>
+      </div>
       <button on.click={press_strike(event)}>"Strike out this try"</button>
     </footer>
     <div class="steady">
@@ -69,6 +69,12 @@ pub view Timeline(lessons: [Lesson]) {
       <p class="striking"><Source/></p>
     </div>
   </section>
+}
+
+view PlayOn() { <button on.click={play_on()}>"Play on from here"</button> }
+
+view WindBackFirst() {
+  <small class="muted">"Wind back to an earlier try to play on from it."</small>
 }
 
 view Taught(lesson: Lesson) {
