@@ -8,7 +8,6 @@ part proofs/routing
 // threads can round it side by side. More slow the search, so the spare ones are a last resort.
 const usual_pegs: List<(Int, Int)> = [(1, 1), (6, 6), (11, 11)]
 const spare_pegs: List<(Int, Int)> = [(1, 11), (11, 1), (4, 7), (14, 14)]
-const retries = 2
 
 // Two threads this near are hard to follow, if they stay so for longer than a crossing takes.
 const nearness = 4.0
@@ -51,7 +50,7 @@ spec fn Board.ties(self, link: Link, route: [Pixel]) -> Bool {
   @sets_out(link, route) and route[route.size - 1] == @posts.get(link.to)?.middle
 }
 
-// The points that each link's thread goes through. Each keeps apart from those before it, unless
+// The points that each link's thread goes through. Each keeps apart from the others, unless
 // they share a piece. The posts' areas must leave a way between them.
 export fn routes(board: Board, links: List<Link>) -> List<List<Pixel>> {
   claim result.size == links.size
@@ -60,35 +59,44 @@ export fn routes(board: Board, links: List<Link>) -> List<List<Pixel>> {
   pegs = board.pegs(usual_pegs)
   var found = List<List<Pixel>>()
   for link in links {
-    var strangers = List<List<Leg>>()
-    for at, route in found {
-      if not link.has(links[at].from) and not link.has(links[at].to) {
-        strangers.push(legs_of(route))
-      }
-    }
+    found.push(board.route_apart(link, pegs, strangers_to(link, links, found)))
+  }
 
-    found.push(board.route_apart(link, pegs, strangers) else panic("a piece is walled in"))
+  // A thread may have taken the only way that a later one had, and then it makes room.
+  for at, link in links {
+    invariant found.size == links.size
+    invariant every place, route in found { board.ties(links[place], route) }
+
+    strangers = strangers_to(link, links, found)
+    if is_merged(found[at], strangers) { found[at] = board.route_apart(link, pegs, strangers) }
   }
 
   found
 }
 
-// The search weighs a leg at a time, so it can miss a merge that goes round a bend. Or the usual
-// pegs may leave no other way. Then it's tried again with more pegs, but not those that it took.
-fn Board.route_apart(self, link: Link, pegs: [Pixel], strangers: [List<Leg>]) -> List<Pixel>? {
-  claim if result is some(route) { @ties(link, route) }
-
-  first = try @cheapest_route(link, pegs, strangers)
-  if not is_merged(first, strangers) { return first }
-
-  var untried = (pegs + @pegs(spare_pegs)).filter(peg => not first.has(peg))
-  for _ in 0..retries {
-    route = @cheapest_route(link, untried, strangers) else break
-    if not is_merged(route, strangers) { return route }
-    untried.retain(peg => not route.has(peg))
+// The routes so far that share no piece with this link.
+fn strangers_to(link: Link, links: [Link], found: [List<Pixel>]) -> List<List<Leg>> {
+  var strangers = List<List<Leg>>()
+  for at, route in found {
+    if not link.has(links[at].from) and not link.has(links[at].to) {
+      strangers.push(legs_of(route))
+    }
   }
 
-  first
+  strangers
+}
+
+// The search weighs a leg at a time, so it can miss a merge that goes round a bend. Or the usual
+// pegs may leave no other way. Then it's tried again with more pegs, but not those that it took.
+fn Board.route_apart(self, link: Link, pegs: [Pixel], strangers: [List<Leg>]) -> List<Pixel> {
+  claim @ties(link, result)
+
+  first = @cheapest_route(link, pegs, strangers) else panic("a piece is walled in")
+  if not is_merged(first, strangers) { return first }
+
+  untried = (pegs + @pegs(spare_pegs)).filter(peg => not first.has(peg))
+  second = @cheapest_route(link, untried, strangers) else return first
+  if is_merged(second, strangers) { first } else { second }
 }
 
 fn Board.pegs(self, offsets: [(Int, Int)]) -> List<Pixel> {

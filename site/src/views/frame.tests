@@ -121,7 +121,9 @@ test "all through a game, threads that share no piece don't merge" (
 // The first sheet is that of a window 320 wide, with a scroll bar that takes up room.
 test "nor do they in a game that follows a pattern, with up to 72 threads" {
   set_time_limit(480s)
-  seed = each(0..12)
+
+  // In the last, a thread has to make room for a later one.
+  seed = each(0, 1, 2, 3, 4, 5, 6, 7, 8, 9, 10, 11, 555)
   var game = Game(12)
   for pair in patterned_tries(seed) { _ = game.attempt(pair) }
   for (width, is_upright) in [(251.0, true), (266.0, true), (336.0, true), (484.0, false)] {
