@@ -31,8 +31,8 @@ It's written in Stet, whose pages are experimental. It has been tried only in Ch
     stet release        # writes the site to site/dist
 
 The checks on the second line fail if the site can't be published. Their scripts, in `test/`, build
-it and release it in a copy of the project, and play both sites in Chromium. The checks in `slow/`
-take some minutes each, and are run by hand.
+it and release it in a copy of the project, and play both sites in Chromium. `slow/keeping_still.sh`
+takes about 20 minutes, and is run by hand.
 
 ## Striking out a try
 
@@ -80,8 +80,8 @@ take some minutes each, and are run by hand.
 - A tab that had missed a save catches up at its next try, and drops that try with the notice too.
 - There's no notice for tries that go because the player has left their game for another.
 - **The limit:** a tab remembers which tries were its own only while it's open. So if it's closed or
-  reloaded before the other tab's save reaches it, a try can still be lost silently. That takes as
-  long as the other tab's answer, which is usually under a second.
+  reloaded before the other tab's save reaches it, a try can still be lost silently. The risk
+  lasts as long as the other tab takes over its answer, which is usually under a second.
 
 ## What's proved
 
@@ -166,8 +166,8 @@ and four full games of twelve from their 20th try on.
 - The diagram's layout is read back in the same way, and has no overlaps and no overtaken threads.
 - That the diagram can be read is measured in Chromium, at every point of four drawn games, in
   windows from 320 to 1920 wide. Each thread is followed a pixel at a time, to see what it touches
-  and whether it merges. Many more games are checked by their coordinates, which also shows that
-  each piece hangs at its size.
+  and whether it merges. Many more games, both drawn and patterned, are checked by their
+  coordinates, which also shows that each piece hangs at its size.
 - Those four games read back the bands too. Every piece of one game is singled out by finger, mouse
   and keyboard, and the switches are followed through drawn steps in two tabs. Both tests check that
   the game doesn't change.
@@ -180,7 +180,7 @@ and four full games of twelve from their 20th try on.
   others. Drawn strikes, with a rival's help, reloads and opening, are followed in two tabs.
 - That the chart and the diagram keep still is measured at every try of a game of four and one of
   twelve. The windows are from 320 to 1920 wide and 500 to 1400 high, and the one that's watched
-  begins at drawn places in the top half, sometimes just after a refused strike.
+  begins at drawn places in the top half, sometimes in large type or just after a refused strike.
 - With forced colors, light and dark, the pixels of every swatch, score's bar and mark in the grid
   are checked for contrast. That's in Chromium's emulation, and not a real high-contrast theme.
 - The comparison's words are read back, and its chart is read off against its own labels.
@@ -199,9 +199,12 @@ and four full games of twelve from their 20th try on.
 - A thread touches its own two pieces and no other, and bends round any that are in its way. A lid
   and the bowl that it sits on are one piece.
 - Threads that share a piece may run together. Others may cross, but don't merge, which means
-  staying within 2.5 pixels for a piece's width. **The limit is about 70 threads,** in a window at
-  least 320 wide. Past that two may have to merge, though they still touch no third piece. That
-  limit is measured: of 91,000 drawn diagrams, one had a merge, among 76 threads on a phone.
+  staying within 2.5 pixels for a piece's width. **The limit is 70 threads in a window at least 390
+  wide, and 60 threads from 320 to 389.** Past that two may have to merge, though they still touch
+  no third piece.
+- That limit is measured, and not proved. Some 400 games that follow a pattern over the grid gave
+  68,000 diagrams of 40 to 76 threads. Two had a merge, among 66 and 68 threads, both in a window
+  320 wide that had lost room to a scroll bar.
 - A thread's smaller end is always to the left, or on a phone, above. On the way, it may double back
   a little to get round a piece.
 - A piece's band runs from its smallest possible size to its largest. Some in between may be taken.
@@ -236,10 +239,11 @@ and four full games of twelve from their 20th try on.
 few hundredths of a second. After a dozen tries that share no piece, one took 0.4 seconds. A
 reload replays the game, which took up to 3.5 seconds after two or three dozen scattered tries.
 The search for the threads' routes is Wasm too, and adds a few thousandths of a second to most
-tries. An entry keeps its wasted count and its numbers of orders, so listing and comparing replay
-nothing. Opening one replays it, from where it parts from the current game. Striking out a try
-replays the later ones, so it can take as long as a reload, and winding back doesn't look ahead to
-whether it would be refused. `play.stet` has the state, and `views/` draws it.
+tries, but up to a second or so with 70 threads on the narrowest phone. An entry keeps its wasted
+count and its numbers of orders, so listing and comparing replay nothing. Opening one replays it,
+from where it parts from the current game. Striking out a try replays the later ones, so it can take
+as long as a reload, and winding back doesn't look ahead to whether it would be refused. `play.stet`
+has the state, and `views/` draws it.
 
 The page uses Stet's look, icons, menus, dialogs, tabs, toasts, tooltips, shortcuts, list keys and
 data table. The chart is drawn by hand, since Stet has no part for one, and a plain select picks its
