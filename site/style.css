@@ -41,8 +41,8 @@ main.finished { --winder-height: 48px }
 .steady > * { grid-area: 1 / 1; margin: 0 }
 .steady > :not(:first-child) { visibility: hidden }
 
-/* Nor may the browser scroll to follow something that moves within a panel. */
-.finished :is(.panel, .cupboard, .steady) > * { overflow-anchor: none }
+/* Nor may the browser scroll to follow something that moves, such as a gliding piece. */
+html:has(.finished) { overflow-anchor: none }
 
 /* What's scrolled to stops short of the slider, which a padding on the window would count as hidden. */
 #timeline, .winder ~ * :is(button, input, select, [tabindex]) { scroll-margin-top: calc(var(--winder-height) + 6px) }

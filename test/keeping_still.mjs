@@ -48,9 +48,14 @@ async function watch({ last, width, height, watched, top, from, isRefused, font 
   await tell("Page.setFontSizes", { fontSizes: { standard: font } });
   const { moved, shown } = await run(`
     const top = () => ${find(watched)}.getBoundingClientRect().top;
+    const scroll = async () => {
+      for (let round = 0; round < 3; round++) scrollBy(0, top() - ${top}), ${frame};
+    };
+    ${windTo(last)};
+    await scroll();
     ${windTo(from)};
     if (${isRefused}) ${strike};
-    for (let round = 0; round < 3; round++) scrollBy(0, top() - ${top}), ${frame};
+    await scroll();
     const [start, shown] = [top(), new Set()];
     let moved = 0;
     for (let step = ${from} - 1; step >= 2 - ${last}; step--) {
@@ -87,8 +92,11 @@ try {
   await expectSoon(`${find(".figures dd")}?.textContent`, "0");
   for (const dishes of ["four", "twelve"]) {
     const last = await open(dishes);
+
+    // At the very end of the page, the browser can't scroll to make up for a refusal until later.
+    await check({ last, width: 390, height: 1400, watched: ".diagram", top: 0, from: 2, isRefused: true });
     for (const watched of [".chart", ".diagram"]) {
-      const sample = dishes === "four" ? widths : [320, 768, 1024];
+      const sample = dishes === "four" ? widths : [320, 768];
       for (const width of isThorough ? widths.flatMap(width => Array(4).fill(width)) : sample) {
         await check(drawnView(last, width, watched));
       }
