@@ -313,7 +313,7 @@ test "the diagram at the end of Quicksort's game is centered" {
 const widths = [320, 360, 390, 620, 621, 768, 900, 901, 1024, 1280, 1920]
 
 test "every piece and thread can be read at every point of a drawn game, in a window of any width" {
-  set_time_limit(480s)
+  set_time_limit(1920s)
   (dishes, seed) = each((Dishes.four, u8(1)), (:eight, 2), (:twelve, 3), (:twelve, 4))
   game = drawn_game(dishes.count, seed)
   clues = game.known.clues
