@@ -1,5 +1,5 @@
 import test_tabs { css, open_tab }
-import ./steps { caption }
+import ./steps { caption, figures, four_bowls }
 
 test "letters pick up lids, the top row tries them, and Escape puts them down" with test_tabs {
   tab = open_tab("/")
@@ -35,4 +35,30 @@ test "each lid's letter picks it up in either case, and each bowl's key tries th
     for pressed in ["a", key] { tab.press(pressed) }
     expect caption(tab).starts_with("Lid A ") and caption(tab).ends_with(" bowl {at + 1}")
   }
+}
+
+// README.md's example is this game, without the stray keys.
+test "keys for pieces that the set lacks do nothing, and the game goes on to its end"
+    with test_tabs {
+  set_time_limit(120s)
+  tab = four_bowls()
+  for key in ["a", "1", "5", "e", "2"] { tab.press(key) }
+  expect tab.texts(css("[aria-pressed=true] text")) == ["A"]
+  expect tab.texts(css("#bowl-0 .tag, #bowl-1 .tag")) == ["falls in", "falls in"]
+  expect figures(tab) == ["2", "0 of 4", "2 of 16", "96"]
+  for (pair, answer, orders) in [
+    ("A3", "Lid A fits bowl 3", "48"),
+    ("B1", "Lid B falls into bowl 1", "18"),
+    ("B2", "Lid B fits bowl 2", "8"),
+    ("C1", "Lid C fits bowl 1", "4"),
+    ("D4", "Lid D fits bowl 4", "4"),
+  ] {
+    for key in [pair[..1], pair[1..]] { tab.press(key.lower_ascii()) }
+    expect caption(tab) == answer and figures(tab)[3] == orders
+  }
+
+  expect tab.texts(css(".ending h2, .ending p")) == [
+    "A lid on every bowl, in 7 tries",
+    "Not one was wasted. This is one of 4 size orders that are left.",
+  ]
 }

@@ -5,7 +5,7 @@ import ./rules/rivals { Rival }
 import ./rules/sizes { Clue, Piece }
 import ./steps {
   caption, careless_game, figures, finish, four_bowls, let_rival_finish, make_tries, notebook_in,
-  open_entry, play_on_from, quick_game, strike_out, take_notices,
+  open_entry, pairs_of, play_on_from, quick_game, strike_out, take_notices,
 }
 import ./words { letter, number }
 
@@ -329,4 +329,87 @@ test "whichever tab strikes out whichever try, the notebook has each game and ke
   kept = json.decode<Notebooks>(tabs[0].stored(:local, "notebooks") else never).by_set.get("four")
   expect entries.size > 2
     and kept?.entries.map(entry => entry.tries) == entries.map(entry => entry.pairs())
+}
+
+// What a released page stored for the next test's game. Browsers still hold text of this form.
+fn released_form() -> List<(Text, Text)> {
+  game = json.fill(
+    `{"dishes":"four","tries":?,"is_helped":false,"helped_from":1,"origin":{"game":2,"tries":2,"is_struck_out":false},"serial":3}`,
+    pairs_of("A1 A2 B1"),
+  )
+  game_1 = json.fill(
+    `{"number":1,"tries":?,"story":{"first_help":4},"wasted":1,"orders_left":[576,216,96,96,48,12,8,4,4,2,2]}`,
+    pairs_of("A1 A2 A1 A3 A4 B3 C3 C4 B1 D2"),
+  )
+  game_2 = json.fill(
+    `{"number":2,"tries":?,"story":{"first_help":3,"origin":{"game":1,"tries":3,"is_struck_out":true}},"wasted":0,"orders_left":[576,216,96,48,12,8,4,4,2,2]}`,
+    pairs_of("A1 A2 A3 A4 B3 C3 C4 B1 D2"),
+  )
+  [("game", game), ("notebooks", `{"by_set":{"four":{"entries":[` + "{game_1},{game_2}" + `]}}}`)]
+}
+
+test "help, a strike and playing on are stored in the form that was released" {
+  set_time_limit(120s)
+  tab = four_bowls()
+  make_tries(tab, "A1 A2 A1")
+  let_rival_finish(tab, "Quicksort")
+  strike_out(tab, 3)
+  play_on_from(tab, 2)
+  make_tries(tab, "B1")
+  for (key, text) in released_form() { expect tab.stored(:local, key) == text }
+}
+
+test "a game that was stored in that form goes on, and its notebook's games keep their pasts" {
+  set_time_limit(120s)
+  tab = open_blank_tab()
+  tab.set_reduced_motion(true)
+  for (key, text) in released_form() { tab.store(:local, key, text) }
+  tab.visit("/")
+  expect figures(tab)[0] == "3" and figures(tab)[3] == "36"
+  make_tries(tab, "A3 B2 C1 D4")
+  expect notebook_in(tab) == [
+    "Game 3 Best, 7, 0, No help, Try 2 of game 2",
+    "Game 2, 9, 0, With help, Game 1 without try 3",
+    "Game 1, 10, 1, With help, –",
+  ]
+  expect tab.is_visible("Game 3 beside another") and tab.value("Compare with") == "2"
+  expect tab.has_text(css(".standing"), "They share their first 2 tries.")
+  expect not tab.screen().contains("This is game")
+}
+
+test "a lid that another tab took is said to be dropped once, and not if it has been put down" {
+  set_time_limit(120s)
+  (tab, other) = (four_bowls(), open_tab("/"))
+  tab.click("Lid B")
+  make_tries(other, "A1")
+  tab.click("Bowl 2")
+  expect take_notices(tab) == notices_for(pairs_of("B2"))
+  tab.click("Bowl 3")
+  expect caption(tab) == "Pick up a lid first" and take_notices(tab) == []
+
+  tab.click("Lid B")
+  make_tries(other, "A2")
+  tab.press("escape")
+  tab.click("Bowl 2")
+  expect caption(tab) == "Pick up a lid first"
+  for shown in [tab, other] {
+    expect figures(shown)[0] == "2" and take_notices(shown) == []
+  }
+}
+
+test "winding back and a refusal stay in their own tab, and a strike or a reload ends the winding" {
+  set_time_limit(120s)
+  (tab, other) = (four_bowls(), open_tab("/"))
+  make_tries(tab, careless_game)
+  tab.type("Wind back to try", "4")
+  expect figures(tab)[3] == "48" and figures(other) == ["13", "4 of 4", "16 of 16", "1"]
+  strike_out(other, 4)
+  expect other.has_text(css(".striking"), "Try 4 can’t be struck out.")
+  expect tab.texts(css(".striking")).join("") == ""
+  strike_out(other, 7)
+  expect tab.texts(css(".winder span, .striking"))
+    == ["Try 12 of 12", "This is game 1 without try 7."]
+  tab.type("Wind back to try", "4")
+  tab.reload()
+  expect tab.texts(css(".winder span")) == ["Try 12 of 12"]
 }

@@ -65,7 +65,7 @@ pub fn notebook_in(tab: BrowserTab) -> List<Text> {
   if cells.size < 5 { [] } else { cells.chunks(5).map(line => line.join(", ")) }
 }
 
-fn pairs_of(tries: Str) -> List<Pair> {
+pub fn pairs_of(tries: Str) -> List<Pair> {
   tries.words()
     .list()
     .map(pair => Pair { lid: Int(pair[0] - 'A'), bowl: (pair[1..].to_int() else never) - 1 })

@@ -1,7 +1,7 @@
-import test_tabs { BrowserTab, css, open_tab }
+import test_tabs { BrowserTab, css, open_blank_tab, open_tab }
 import ../steps {
   caption, careless_game, figures, finish, four_bowls, let_rival_finish, make_tries, notebook_in,
-  open_entry, play_on_from, quick_game, scores, strike_out,
+  open_entry, play_on_from, quick_game, scores, store_game, strike_out,
 }
 
 with test_tabs
@@ -153,4 +153,28 @@ test "a double click strikes out one try, and isn't then refused another" {
   tab.type("Wind back to try", "3")
   tab.double_click("Strike out this try")
   expect figures(tab)[0] == "12" and notice(tab) == "This is game 1 without try 3."
+}
+
+test "a refusal takes the place of a game's source, until the game is wound to another try" {
+  set_time_limit(120s)
+  tab = finished(careless_game)
+  strike_out(tab, 3)
+  expect notice(tab) == "This is game 1 without try 3."
+  expect_refusal(tab, 12, "It first put lid D on bowl 2.")
+  tab.type("Wind back to try", "11")
+  expect notice(tab) == ""
+  tab.type("Wind back to try", "12")
+  expect notice(tab) == "This is game 1 without try 3."
+}
+
+test "an old save that doesn't say where its help began has to keep its first try" {
+  set_time_limit(120s)
+  tab = open_blank_tab()
+  tab.set_reduced_motion(true)
+  store_game(tab, "four", "A1 A2 A1 A3 B1 B2 C1 D4", is_helped: true)
+  tab.visit("/")
+  expect_refusal(tab, 1, "It’s where a rival’s help began.")
+  strike_out(tab, 3)
+  expect notebook_in(tab)[0] == "Game 2, 7, 0, With help, Game 1 without try 3"
+  expect scores(tab) == ["With help 7"]
 }
