@@ -1,11 +1,12 @@
 import json
 import random
 import test_tabs { BrowserTab, css, open_blank_tab, open_tab, wait }
+import ./rules/notation { pairs_of }
 import ./rules/rivals { Rival }
 import ./rules/sizes { Clue, Piece }
 import ./steps {
   caption, careless_game, figures, finish, four_bowls, let_rival_finish, make_tries, notebook_in,
-  open_entry, pairs_of, play_on_from, quick_game, strike_out, take_notices,
+  open_entry, play_on_from, quick_game, strike_out, take_notices,
 }
 import ./words { letter, number }
 

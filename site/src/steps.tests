@@ -1,7 +1,7 @@
 // Steps that the page tests share.
 import json
 import test_tabs { BrowserTab, css, open_tab, wait }
-import ./rules/sizes { Pair }
+import ./rules/notation { pairs_of }
 import ./saving { SavedGame }
 
 // Two whole games with four bowls. The careless one wastes its 3rd, 7th and 11th tries.
@@ -63,12 +63,6 @@ pub fn notebook_in(tab: BrowserTab) -> List<Text> {
   cells = tab.texts(css(".notebook td:nth-child(-n + 5)"))
   tab.click("Back to the bowls")
   if cells.size < 5 { [] } else { cells.chunks(5).map(line => line.join(", ")) }
-}
-
-pub fn pairs_of(tries: Str) -> List<Pair> {
-  tries.words()
-    .list()
-    .map(pair => Pair { lid: Int(pair[0] - 'A'), bowl: (pair[1..].to_int() else never) - 1 })
 }
 
 // Saves a game as an old page in another tab would, which is quicker than clicking through it.

@@ -1,6 +1,6 @@
 import ./cupboard { verified_replies }
 import ./game { Game, Turn }
-import ./model { clues_of }
+import ./notation { pairs_of, played }
 
 fn played_by(rival: Rival, count: Count) -> Game {
   var game = Game(count)
@@ -36,9 +36,7 @@ const hunters_tries = "D5 C7 B2 B5 D6 D4 A6 D7 B5 A4 B1 D5 C6 B3 C5 A4 B6 C4 E4 
 
 test "a player who hunts for lucky fits can get seven, and beat every rival" {
   set_time_limit(120s)
-  var game = Game(12)
-  for word in hunters_tries.words() { game.try_on(clues_of("{word[..1]}={word[1..]}")[0].pair()) }
-
+  game = played(12, pairs_of(hunters_tries))
   expect game.known.is_finished() and game.turns.size == 49
   expect game.turns.count(is_lucky) == 7
 }

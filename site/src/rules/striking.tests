@@ -1,13 +1,8 @@
 import random
 import ./model { clues_of }
+import ./notation { played }
 import ./rivals { Rival }
 import ./sizes { Count, Pair }
-
-fn played(count: Count, tries: [Pair]) -> Game {
-  var game = Game(count)
-  for pair in tries { game.try_on(pair) }
-  game
-}
 
 // A game of four, whose answers have to be the cupboard's.
 fn game_of(answers: Str) -> Game {

@@ -5,6 +5,7 @@ import ../rules/drawn { drawn_game }
 import ../rules/game { Game }
 import ../rules/knowledge { Knowledge }
 import ../rules/model { clues_of }
+import ../rules/notation { pairs_of, played }
 import ../rules/rivals { Dishes }
 import ../rules/sizes { Pair, pieces }
 import ../saving { SavedGame }
@@ -129,9 +130,7 @@ test "21 pieces at one size can be read, on a desktop and on a phone" {
 
 test "they can be read after winding back to them" {
   set_time_limit(120s)
-  tries = pieces(11).map(bowl => Pair { lid: 0, bowl })
-    + pieces(12)[1..].map(lid => Pair { lid, bowl: 10 })
-  tab = open_game(:twelve, tries, 1280)
+  tab = open_game(:twelve, pairs_of(quicksort_opening), 1280)
   tab.set_frame_rate(4)
   for button in ["Watch", "Let Potter take over"] { tab.click(button) }
   expect becomes_true(2m, () => tab.is_visible("Wind back to try"))
@@ -342,11 +341,11 @@ test "on a phone, a checkerboard's threads don't merge" {
 
   tab = open_game(:twelve, [], width)
   var game = Game(12)
-  for start in starts.words() {
-    for bowl in Int(start[1] - '1')..12 by 2 {
+  for start in pairs_of(starts) {
+    for bowl in start.bowl..12 by 2 {
       if game.turns.size == tries { break }
-      game.try_on(Pair { lid: Int(start[0] - 'A'), bowl })
-      tab.click("Lid {start[..1]} on bowl {bowl + 1}")
+      game.try_on(Pair { ..start, bowl })
+      tab.click("Lid {words.letter(start.lid)} on bowl {bowl + 1}")
     }
   }
 
@@ -432,10 +431,7 @@ const mixed_tries = "A1 A2 A3 A4 A5 A6 A7 B7 C7 D7 B1 B2 C1 C2 B7"
 test "every piece can be singled out by every means, and looking never changes the game" {
   set_time_limit(240s)
   means = each(Means.all)
-  var game = Game(8)
-  for word in mixed_tries.words() { game.try_on(clues_of("{word[..1]}={word[1..]}")[0].pair()) }
-
-  known = game.known
+  known = played(8, pairs_of(mixed_tries)).known
   tab = open_game(
     :eight,
     known.clues.map(clue => clue.pair()),
