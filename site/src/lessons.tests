@@ -1,19 +1,9 @@
 import test_tabs { BrowserTab, css }
 import ./rules/model { answer_in, clues_of, orders_giving }
 import ./rules/sizes { Pair, all_pairs }
-import ./steps { caption, careless_game, figures, four_bowls, make_tries, quick_game }
+import ./steps { caption, careless_game, column, figures, finished, quick_game }
 
 with test_tabs
-
-fn finished(tries: Str) -> BrowserTab {
-  tab = four_bowls()
-  make_tries(tab, tries)
-  tab
-}
-
-fn column(tab: BrowserTab, number: Int) -> List<Text> {
-  tab.texts(css("tbody td:nth-child({number})"))
-}
 
 test "each wasted try is listed with what had implied it" {
   tab = finished(careless_game)

@@ -1,6 +1,6 @@
 // Steps that the page tests share.
 import json
-import test_tabs { BrowserTab, css, open_tab, wait }
+import test_tabs { BrowserTab, becomes_true, css, open_tab }
 import ./rules/notation { pairs_of }
 import ./saving { SavedGame }
 
@@ -26,10 +26,11 @@ pub fn strike_out(tab: BrowserTab, number: Int) {
   tab.click("Strike out this try")
 }
 
-// Long enough for a rival to finish a game of four.
+// Every frame has to be drawn, so this lowers their rate.
 pub fn let_rival_finish(tab: BrowserTab, rival: Str) {
+  tab.set_frame_rate(4)
   for button in ["Watch", "Let {rival} take over"] { tab.click(button) }
-  wait(12s)
+  expect becomes_true(2m, () => tab.is_visible("Wind back to try"))
 }
 
 pub fn scores(tab: BrowserTab) -> List<Text> {
@@ -55,6 +56,18 @@ pub fn four_bowls() -> BrowserTab {
   tab.click("New game")
   tab.click("4 bowls")
   tab
+}
+
+// A game of four, played to its end on the shelves.
+pub fn finished(tries: Str) -> BrowserTab {
+  tab = four_bowls()
+  make_tries(tab, tries)
+  tab
+}
+
+// A column of the table "Try by try", counting from 1.
+pub fn column(tab: BrowserTab, number: Int) -> List<Text> {
+  tab.texts(css("tbody td:nth-child({number})"))
 }
 
 // The notebook's list for the set that's being played, with a line for each entry.

@@ -1,7 +1,7 @@
-import test_tabs { BoundingBox, BrowserTab, becomes_true, css, open_tab, wait }
+import test_tabs { BoundingBox, BrowserTab, css, open_tab, wait }
 import ../steps {
-  careless_game, figures, finish, four_bowls, make_tries, notebook_in, open_entry, play_on_from,
-  quick_game, slow_start, store_game, tab_to,
+  careless_game, figures, finish, four_bowls, let_rival_finish, make_tries, notebook_in, open_entry,
+  play_on_from, quick_game, slow_start, store_game, tab_to,
 }
 
 with test_tabs
@@ -126,21 +126,15 @@ fn expect_readable(tab: BrowserTab, texts: Str, frame: Str) {
   expect not tab.overflows_horizontally(css("html"))
 }
 
-fn watch_to_the_end(tab: BrowserTab, rival: Str) {
-  for button in ["Watch", "Let {rival} take over"] { tab.click(button) }
-  expect becomes_true(2m, () => tab.is_visible("Wind back to try"))
-}
-
 test "Plodder plays on from try 30 of Quicksort's game, and the two can be read at any width" {
   set_time_limit(240s)
   tab = open_tab("/")
   tab.set_reduced_motion(true)
-  tab.set_frame_rate(4)
-  watch_to_the_end(tab, "Quicksort")
+  let_rival_finish(tab, "Quicksort")
   play_on_from(tab, 30)
   wait(5s)
   expect figures(tab) == ["30", "2 of 12", "51 of 144", "493,807,104,000"]
-  watch_to_the_end(tab, "Plodder")
+  let_rival_finish(tab, "Plodder")
   expect words_at(tab, 40)
     == "They share their first 32 tries. At try 40, this game has 2,032,128,000 size orders left, and game 1 has 3,251,404,800."
   expect words_at(tab, 69).ends_with("this game has 10 size orders left, and game 1 has 216.")

@@ -1,6 +1,6 @@
 import json
 import random
-import test_tabs { BoundingBox, BrowserTab, becomes_true, css, open_blank_tab, open_tab }
+import test_tabs { BoundingBox, BrowserTab, css, open_blank_tab, open_tab }
 import ../rules/drawn { drawn_game }
 import ../rules/game { Game }
 import ../rules/knowledge { Knowledge }
@@ -9,7 +9,7 @@ import ../rules/notation { pairs_of, played }
 import ../rules/rivals { Dishes }
 import ../rules/sizes { Pair, pieces }
 import ../saving { SavedGame }
-import ../steps { figures, four_bowls, make_tries, quick_game }
+import ../steps { figures, four_bowls, let_rival_finish, make_tries, quick_game }
 import ./tracing { Outline, Picture, Traced }
 
 with test_tabs
@@ -131,9 +131,7 @@ test "21 pieces at one size can be read, on a desktop and on a phone" {
 test "they can be read after winding back to them" {
   set_time_limit(120s)
   tab = open_game(:twelve, pairs_of(quicksort_opening), 1280)
-  tab.set_frame_rate(4)
-  for button in ["Watch", "Let Potter take over"] { tab.click(button) }
-  expect becomes_true(2m, () => tab.is_visible("Wind back to try"))
+  let_rival_finish(tab, "Potter")
   tab.type("Wind back to try", "22")
   expect_readable_opening(tab)
 }
@@ -269,9 +267,7 @@ test "after Quicksort's 30th try, lid B is tied to bowls 1 to 7 alone" {
 test "so it is when Quicksort's whole game is wound back to that try" {
   set_time_limit(240s)
   tab = open_game(:twelve, [], 1280)
-  tab.set_frame_rate(4)
-  for button in ["Watch", "Let Quicksort take over"] { tab.click(button) }
-  expect becomes_true(2m, () => tab.is_visible("Wind back to try"))
+  let_rival_finish(tab, "Quicksort")
   expect figures(tab)[0] == "77"
   for width in [1280, 390, 320] {
     tab.resize(width, 800)
@@ -295,9 +291,7 @@ fn is_centered(tab: BrowserTab, is_upright: Bool) -> Bool {
 test "the diagram at the end of Quicksort's game is centered" {
   set_time_limit(240s)
   tab = open_game(:twelve, [], 390)
-  tab.set_frame_rate(4)
-  for button in ["Watch", "Let Quicksort take over"] { tab.click(button) }
-  expect becomes_true(2m, () => tab.is_visible("Wind back to try"))
+  let_rival_finish(tab, "Quicksort")
   for width in [1280, 390] {
     tab.resize(width, 800)
     expect is_centered(tab, width == 390)

@@ -81,6 +81,17 @@ fn picture_of(frame: Frame, layout: Layout) -> Picture {
   }
 }
 
+// The layout at the start and after each try. As on the page, each starts from the one before.
+fn layouts_through(game: Game, sheet: Sheet) -> List<Layout> {
+  var layouts = List<Layout>(), layout = Layout(game.known_after(0))
+  for tries in 0..=game.turns.size {
+    layout = Layout(game.known_after(tries), previous: layout, room: sheet.room_for_lanes())
+    layouts.push(layout)
+  }
+
+  layouts
+}
+
 test "all through a game, each thread touches its own two pieces and no other" (
   count: Count,
   seed: u8,
@@ -88,11 +99,8 @@ test "all through a game, each thread touches its own two pieces and no other" (
   is_upright: Bool,
 ) {
   set_time_limit(120s)
-  game = drawn_game(count, seed)
   sheet = Sheet(F64(width), is_upright)
-  var layout = Layout(game.known_after(0))
-  for tries in 0..=game.turns.size {
-    layout = Layout(game.known_after(tries), previous: layout, room: sheet.room_for_lanes())
+  for layout in layouts_through(drawn_game(count, seed), sheet) {
     picture_of(Frame(sheet, layout), layout).expect_true_ties()
   }
 }
@@ -109,11 +117,8 @@ test "all through a game, threads that share no piece don't merge" (
   is_upright: Bool,
 ) {
   set_time_limit(120s)
-  game = drawn_game(count, seed)
   sheet = Sheet(narrowest_in_use(is_upright) + F64(wider_by), is_upright)
-  var layout = Layout(game.known_after(0))
-  for tries in 0..=game.turns.size {
-    layout = Layout(game.known_after(tries), previous: layout, room: sheet.room_for_lanes())
+  for layout in layouts_through(drawn_game(count, seed), sheet) {
     expect picture_of(Frame(sheet, layout), layout).merges() == []
   }
 }
@@ -128,9 +133,7 @@ test "nor do they in a game that follows a pattern, with up to 72 threads" {
   for pair in patterned_tries(seed) { _ = game.attempt(pair) }
   for (width, is_upright) in [(251.0, true), (266.0, true), (336.0, true), (484.0, false)] {
     sheet = Sheet(width, is_upright)
-    var layout = Layout(game.known_after(0))
-    for tries in 1..=game.turns.size {
-      layout = Layout(game.known_after(tries), previous: layout, room: sheet.room_for_lanes())
+    for layout in layouts_through(game, sheet) {
       if layout.threads.size < 40 { continue }
       picture = picture_of(Frame(sheet, layout), layout)
       picture.expect_true_ties()
@@ -160,11 +163,8 @@ test "all through a game, pieces are full size, apart, and at their sizes" (
   is_upright: Bool,
 ) {
   set_time_limit(120s)
-  game = drawn_game(count, seed)
   sheet = Sheet(F64(width), is_upright)
-  var layout = Layout(game.known_after(0))
-  for tries in 0..=game.turns.size {
-    layout = Layout(game.known_after(tries), previous: layout, room: sheet.room_for_lanes())
+  for layout in layouts_through(drawn_game(count, seed), sheet) {
     frame = Frame(sheet, layout)
     expect_readable(frame, layout, F64(width))
     expect_in_order(frame, layout)

@@ -1,23 +1,12 @@
 import test_tabs { BrowserTab, css, open_blank_tab, open_tab }
 import ../steps {
-  caption, careless_game, figures, finish, four_bowls, let_rival_finish, make_tries, notebook_in,
-  open_entry, play_on_from, quick_game, scores, store_game, strike_out,
+  caption, careless_game, column, figures, finished, four_bowls, let_rival_finish, make_tries,
+  notebook_in, open_entry, play_on_from, quick_game, scores, store_game, strike_out,
 }
 
 with test_tabs
 
-fn finished(tries: Str) -> BrowserTab {
-  tab = four_bowls()
-  finish(tab, tries)
-  tab
-}
-
 fn notice(tab: BrowserTab) -> Text { tab.texts(css(".striking")).join("") }
-
-// A column of the table of tries.
-fn column(tab: BrowserTab, number: Int) -> List<Text> {
-  tab.texts(css("tbody td:nth-child({number})"))
-}
 
 test "striking out a wasted try makes a new game, which is compared with the old" {
   set_time_limit(120s)

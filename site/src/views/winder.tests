@@ -1,6 +1,7 @@
-import test_tabs { BrowserTab, becomes_true, css, open_tab, wait }
+import test_tabs { BrowserTab, css, open_tab, wait }
 import ../steps {
-  careless_game, figures, finish, four_bowls, make_tries, notebook_in, strike_out, tab_to,
+  careless_game, figures, finish, four_bowls, let_rival_finish, make_tries, notebook_in, strike_out,
+  tab_to,
 }
 
 with test_tabs
@@ -32,10 +33,8 @@ fn wind_back_watching(tab: BrowserTab, selector: Str) {
 fn quicksort_after_a_wasted_try() -> BrowserTab {
   tab = open_tab("/")
   tab.set_reduced_motion(true)
-  tab.set_frame_rate(4)
   make_tries(tab, "A1 A2 A1")
-  for button in ["Watch", "Let Quicksort take over"] { tab.click(button) }
-  expect becomes_true(2m, () => tab.is_visible(slider))
+  let_rival_finish(tab, "Quicksort")
   tab
 }
 
