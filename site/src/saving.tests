@@ -5,14 +5,13 @@ import ./rules/notation { pairs_of }
 import ./rules/rivals { Rival }
 import ./rules/sizes { Clue, Piece }
 import ./steps {
-  caption, careless_game, figures, finish, four_bowls, let_rival_finish, make_tries, notebook_in,
+  caption, careless_game, figures, four_bowls, let_rival_finish, make_tries, notebook_in,
   open_entry, play_on_from, quick_game, strike_out, take_notices,
 }
+import ./stored_games { finish_from_save, saved_in, store_save }
 import ./words { letter, number }
 
 with test_tabs
-
-fn saved_in(tab: BrowserTab) -> SavedGame? { json.try_decode(try tab.stored(:local, "game")) }
 
 fn try_in(tab: BrowserTab, pair: Pair) { make_tries(tab, "{letter(pair.lid)}{number(pair.bowl)}") }
 
@@ -53,7 +52,7 @@ test "whatever is done in whichever tab, every try is kept until the player agre
 test "a tab that missed a save takes it up, and doesn't write over it" {
   tab = four_bowls()
   missed = SavedGame { dishes: :eight, tries: [Pair { lid: 7, bowl: 7 }], is_helped: true }
-  tab.store(:local, "game", json.encode(missed), is_heard: false)
+  store_save(tab, missed, is_heard: false)
   buttons = each("Lid A on bowl 1", "Watch,Let Potter take over", "New game,4 bowls,Cancel")
   for button in buttons.split(',') { tab.click(button) }
   expect saved_in(tab) == missed and figures(tab)[..2] == ["1", "0 of 8"]
@@ -63,7 +62,7 @@ test "a tab that takes up a different game keeps none of its own tries" {
   tab = four_bowls()
   make_tries(tab, "A1")
   tries: List<Pair> = [Pair { lid: 1, bowl: 1 }, Pair { lid: 2, bowl: 2 }]
-  tab.store(:local, "game", json.encode(SavedGame { dishes: :four, tries }))
+  store_save(tab, SavedGame { dishes: :four, tries })
   make_tries(tab, "D4")
   expect saved_in(tab)?.tries == tries + [Pair { lid: 3, bowl: 3 }]
 }
@@ -86,19 +85,19 @@ test "however late another tab saves, each try is kept or is said to be dropped,
     (ours, kind) = (next_try(tries, rng.below(2)), rng.below(10))
     heard = max(tries.size - rng.below(4), 0)
     theirs = tries[..heard] + [next_try(tries[..heard], 2 + rng.below(2))]
-    late = json.encode(SavedGame { ..saved_in(tab) else never, tries: theirs })
+    late = SavedGame { ..saved_in(tab) else never, tries: theirs }
     var notices = notices_for(tries[heard..].filter(pair => pair.bowl < 2))
     match kind {
-      0 => tab.store(:local, "game", late)
+      0 => store_save(tab, late)
       1 => {
-        tab.store(:local, "game", late, is_heard: false)
+        store_save(tab, late, is_heard: false)
         tab.click("Lid {letter(ours.lid)} on bowl {number(ours.bowl)}")
         bystander.reload()
         notices += notices_for([ours])
       }
       2 => {
         tab.click("Lid {letter(ours.lid)}")
-        tab.store(:local, "game", late)
+        store_save(tab, late)
         tab.click("Bowl {number(ours.bowl)}")
         notices += notices_for([ours])
       }
@@ -123,7 +122,7 @@ test "however late another tab saves, each try is kept or is said to be dropped,
 test "a try that both tabs make at once counts once, and isn't said to be dropped" {
   tab = four_bowls()
   same = SavedGame { ..saved_in(tab) else never, tries: [Pair { lid: 0, bowl: 0 }] }
-  tab.store(:local, "game", json.encode(same), is_heard: false)
+  store_save(tab, same, is_heard: false)
   make_tries(tab, "A1")
   expect figures(tab)[0] == "1" and take_notices(tab) == []
 }
@@ -150,7 +149,7 @@ test "a try is said to be dropped if a late save brings back the game before it"
   tab = four_bowls()
   late = SavedGame { ..saved_in(tab) else never, tries: [Pair { lid: 0, bowl: 0 }] }
   for button in ["New game", "8 bowls", "Lid A on bowl 1", "Lid B on bowl 1"] { tab.click(button) }
-  tab.store(:local, "game", json.encode(late))
+  store_save(tab, late)
   wait(1m)
   expect take_notices(tab) == notices_for([Pair { lid: 0, bowl: 0 }, Pair { lid: 1, bowl: 0 }])
 }
@@ -182,16 +181,16 @@ test "a tab that missed a save doesn't play on from the game that it was still s
   tab = four_bowls()
   make_tries(tab, quick_game)
   missed = SavedGame { dishes: :eight, tries: [Pair { lid: 7, bowl: 7 }] }
-  tab.store(:local, "game", json.encode(missed), is_heard: false)
+  store_save(tab, missed, is_heard: false)
   play_on_from(tab, 3)
   expect saved_in(tab) == missed and figures(tab)[..2] == ["1", "0 of 8"]
 }
 
 test "nor does it strike a try out of that game" {
   tab = four_bowls()
-  finish(tab, careless_game)
+  finish_from_save(tab, careless_game)
   missed = SavedGame { dishes: :eight, tries: [Pair { lid: 7, bowl: 7 }] }
-  tab.store(:local, "game", json.encode(missed), is_heard: false)
+  store_save(tab, missed, is_heard: false)
   entries = tab.stored(:local, "notebooks")
   strike_out(tab, 3)
   expect saved_in(tab) == missed and tab.stored(:local, "notebooks") == entries

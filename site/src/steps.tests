@@ -1,8 +1,5 @@
 // Steps that the page tests share.
-import json
 import test_tabs { BrowserTab, becomes_true, css, open_tab }
-import ./rules/notation { pairs_of }
-import ./saving { SavedGame }
 
 // Two whole games with four bowls. The careless one wastes its 3rd, 7th and 11th tries.
 pub const quick_game = "A1 A2 A3 B1 B2 C1 D4"
@@ -78,27 +75,8 @@ pub fn notebook_in(tab: BrowserTab) -> List<Text> {
   if cells.size < 5 { [] } else { cells.chunks(5).map(line => line.join(", ")) }
 }
 
-// Saves a game as an old page in another tab would, which is quicker than clicking through it.
-pub fn store_game(tab: BrowserTab, dishes: Str, tries: Str, is_helped: Bool = false) {
-  saved = json.fill(`{"dishes":?,"is_helped":?,"tries":?}`, dishes, is_helped, pairs_of(tries))
-  tab.store(:local, "game", saved)
-}
-
 pub fn open_entry(tab: BrowserTab, number: Int) {
   for button in ["Notebook", "Open game {number}"] { tab.click(button) }
-}
-
-// The last try is made on the page, and the others come as a new game from another tab.
-pub fn finish(tab: BrowserTab, tries: Str) {
-  (opening, some(last)) = tries.cut_last(' ') else never
-  serial = json.decode<SavedGame>(tab.stored(:local, "game") else "\{}").serial + 1
-  tab.store(:local, "game", json.encode(SavedGame {
-    dishes: :four,
-    tries: pairs_of(opening),
-    serial,
-  }))
-
-  make_tries(tab, last)
 }
 
 pub fn slow_start(times: Int) -> Text { "{"A1 A2 ".repeat(times)}A3 B1 B2 C1 D4" }

@@ -1,8 +1,9 @@
 import test_tabs { BoundingBox, BrowserTab, css, open_tab, wait }
 import ../steps {
-  careless_game, figures, finish, four_bowls, let_rival_finish, make_tries, notebook_in, open_entry,
-  play_on_from, quick_game, slow_start, store_game, tab_to,
+  careless_game, figures, four_bowls, let_rival_finish, make_tries, notebook_in, open_entry,
+  play_on_from, quick_game, slow_start, tab_to,
 }
+import ../stored_games { finish_from_save, store_old_save }
 
 with test_tabs
 
@@ -14,7 +15,7 @@ fn words_at(tab: BrowserTab, number: Int) -> Text {
 // Game 2 is played on from try 5 of game 1.
 fn two_games() -> BrowserTab {
   tab = four_bowls()
-  finish(tab, careless_game)
+  finish_from_save(tab, careless_game)
   expect tab.count(css(".comparison")) == 0
   play_on_from(tab, 5)
   make_tries(tab, "D1 B1 C2 D4")
@@ -55,7 +56,7 @@ test "games may share one try, or none" {
   set_time_limit(120s)
   tab = four_bowls()
   for tries in ["B1 B2 B3 A1 A2 C1 D4", "A1 B1 A1 A2 A3 B2 C1 D4", quick_game] {
-    store_game(tab, "four", tries)
+    store_old_save(tab, :four, tries)
   }
 
   tab.type("Compare with", "Game 2, 8 tries")
@@ -67,12 +68,12 @@ test "games may share one try, or none" {
 test "a game whose origin has been pushed out still names it, and is compared with none" {
   set_time_limit(240s)
   tab = four_bowls()
-  for times in reverse 2..=21 { store_game(tab, "four", slow_start(times)) }
+  for times in reverse 2..=21 { store_old_save(tab, :four, slow_start(times)) }
   open_entry(tab, 1)
   play_on_from(tab, 2)
   make_tries(tab, "A3 B1 B2 C1 D4")
   expect tab.count(css(".chart")) == 1
-  finish(tab, careless_game)
+  finish_from_save(tab, careless_game)
   open_entry(tab, 21)
   expect notebook_in(tab)[0] == "Game 21 Best, 7, 0, No help, Try 2 of game 1"
   expect tab.count(css(".comparison option")) == 20 and tab.count(css(".chart")) == 0
@@ -152,7 +153,7 @@ test "Plodder plays on from try 30 of Quicksort's game, and the two can be read 
 test "the keyboard alone can play on, open an entry and compare it" {
   set_time_limit(120s)
   tab = four_bowls()
-  finish(tab, quick_game)
+  finish_from_save(tab, quick_game)
   tab_to(tab, "Wind back to try")
   for key in "home right tab enter a 1 3 b 1 b 2 c 1 d 4".words() { tab.press(key) }
   expect words_at(tab, 8).ends_with("game 1 had already ended, at try 7.")

@@ -1,4 +1,3 @@
-import json
 import random
 import test_tabs { BoundingBox, BrowserTab, css, open_blank_tab, open_tab }
 import ../rules/drawn { drawn_game }
@@ -10,6 +9,7 @@ import ../rules/rivals { Dishes }
 import ../rules/sizes { Pair, pieces }
 import ../saving { SavedGame }
 import ../steps { figures, four_bowls, let_rival_finish, make_tries, quick_game }
+import ../stored_games { open_tab_with_save, store_save }
 import ./tracing { Outline, Picture, Traced }
 
 with test_tabs
@@ -87,17 +87,6 @@ fn expect_readable(tab: BrowserTab, count: Int, fitted: [Pair]) {
   expect not tab.overflows_horizontally(css("html"))
 }
 
-// Opens a saved game, which is quicker than clicking through it.
-fn open_game(dishes: Dishes, tries: List<Pair>, width: Int, by_touch: Bool = false) -> BrowserTab {
-  tab = open_blank_tab()
-  if by_touch { tab.add_touch_screen() }
-  tab.set_reduced_motion(true)
-  tab.resize(width, 800)
-  tab.store(:local, "game", json.encode(SavedGame { dishes, tries }))
-  tab.visit("/")
-  tab
-}
-
 fn expect_readable_opening(tab: BrowserTab) {
   expect figures(tab) == ["22", "1 of 12", "23 of 144", "1,593,350,922,240,000"]
   expect tab.count(css(".thread")) == 21
@@ -108,7 +97,7 @@ fn expect_readable_opening(tab: BrowserTab) {
 
 test "21 pieces at one size can be read, on a desktop and on a phone" {
   set_time_limit(120s)
-  tab = open_game(:twelve, [], 1280)
+  tab = open_tab_with_save(:twelve, [], 1280)
   make_tries(tab, quicksort_opening)
   expect_readable_opening(tab)
   ticks = tab.bounding_boxes(css(".tick")).map(box => box.x + box.width / 2.0)
@@ -130,7 +119,7 @@ test "21 pieces at one size can be read, on a desktop and on a phone" {
 
 test "they can be read after winding back to them" {
   set_time_limit(120s)
-  tab = open_game(:twelve, pairs_of(quicksort_opening), 1280)
+  tab = open_tab_with_save(:twelve, pairs_of(quicksort_opening), 1280)
   let_rival_finish(tab, "Potter")
   tab.type("Wind back to try", "22")
   expect_readable_opening(tab)
@@ -211,7 +200,7 @@ fn bands_in(tab: BrowserTab) -> List<Text> {
 }
 
 test "each thread joins the two pieces of its miss, even where they hang at different heights" {
-  tab = open_game(:four, [], 1280)
+  tab = open_tab_with_save(:four, [], 1280)
   make_tries(tab, "B1 B2 C4")
   picture = picture_in(tab, 4, clues_of("B>1 B>2 C<4"))
   expect picture.ties() == ["1-B", "2-B", "C-4"]
@@ -221,7 +210,7 @@ test "each thread joins the two pieces of its miss, even where they hang at diff
 }
 
 test "a band runs from a piece's smallest possible size to its largest" {
-  tab = open_game(:four, [], each(1280, 390))
+  tab = open_tab_with_save(:four, [], each(1280, 390))
   make_tries(tab, "B1 B2 C4")
   expect bands_in(tab) == ["lid: 1st to 3rd", "bowl: 2nd to 4th"]
 }
@@ -256,7 +245,7 @@ fn expect_quicksorts_30th(tab: BrowserTab) {
 
 test "after Quicksort's 30th try, lid B is tied to bowls 1 to 7 alone" {
   set_time_limit(120s)
-  tab = open_game(:twelve, [], each(1280, 390, 320))
+  tab = open_tab_with_save(:twelve, [], each(1280, 390, 320))
   for clue in quicksorts_first_30() {
     tab.click("Lid {words.letter(clue.lid)} on bowl {words.number(clue.bowl)}")
   }
@@ -266,7 +255,7 @@ test "after Quicksort's 30th try, lid B is tied to bowls 1 to 7 alone" {
 
 test "so it is when Quicksort's whole game is wound back to that try" {
   set_time_limit(240s)
-  tab = open_game(:twelve, [], 1280)
+  tab = open_tab_with_save(:twelve, [], 1280)
   let_rival_finish(tab, "Quicksort")
   expect figures(tab)[0] == "77"
   for width in [1280, 390, 320] {
@@ -290,7 +279,7 @@ fn is_centered(tab: BrowserTab, is_upright: Bool) -> Bool {
 // The pieces start from the lanes that they last had, so this comes to the end in several ways.
 test "the diagram at the end of Quicksort's game is centered" {
   set_time_limit(240s)
-  tab = open_game(:twelve, [], 390)
+  tab = open_tab_with_save(:twelve, [], 390)
   let_rival_finish(tab, "Quicksort")
   for width in [1280, 390] {
     tab.resize(width, 800)
@@ -310,7 +299,7 @@ test "every piece and thread can be read at every point of a drawn game, in a wi
   (dishes, seed) = each((Dishes.four, u8(1)), (:eight, 2), (:twelve, 3), (:twelve, 4))
   game = drawn_game(dishes.count, seed)
   clues = game.known.clues
-  tab = open_game(dishes, clues.map(clue => clue.pair()), 1280)
+  tab = open_tab_with_save(dishes, clues.map(clue => clue.pair()), 1280)
   var rng = random.new(seed)
   for tries in 1..=clues.size {
     tab.resize(widths[rng.below(widths.size)], 800)
@@ -333,7 +322,7 @@ test "on a phone, a checkerboard's threads don't merge" {
     (320, "F1 E2 I2 J1 C2 B1 K2 H1 A2 L1", 60),
   )
 
-  tab = open_game(:twelve, [], width)
+  tab = open_tab_with_save(:twelve, [], width)
   var game = Game(12)
   for start in pairs_of(starts) {
     for bowl in start.bowl..12 by 2 {
@@ -349,7 +338,7 @@ test "on a phone, a checkerboard's threads don't merge" {
 }
 
 test "on a phone, an empty diagram's invitation keeps clear of the tray" {
-  tab = open_game(each(Dishes.four, :twelve), [], 320)
+  tab = open_tab_with_save(each(Dishes.four, :twelve), [], 320)
   for line in tab.bounding_boxes(css(".invitation")) {
     expect is_inside(line, tab.bounding_box(css(".diagram")))
     expect not line.overlaps(tab.bounding_box(css(".tray")))
@@ -371,7 +360,7 @@ fn emphasis(reading: Str, bands: List<Text>, lit_clues: Str) -> Emphasis {
 test "a tap singles out a piece, and a tap elsewhere brings back the latest try" {
   set_time_limit(120s)
   clues = quicksorts_first_30()
-  tab = open_game(:twelve, clues[..29].map(clue => clue.pair()), 390, by_touch: true)
+  tab = open_tab_with_save(:twelve, clues[..29].map(clue => clue.pair()), 390, by_touch: true)
   tab.tap("Lid B on bowl 7")
   tab.tap(css("#token-8"))
   expect emphasis_in(tab, clues)
@@ -426,7 +415,7 @@ test "every piece can be singled out by every means, and looking never changes t
   set_time_limit(240s)
   means = each(Means.all)
   known = played(8, pairs_of(mixed_tries)).known
-  tab = open_game(
+  tab = open_tab_with_save(
     :eight,
     known.clues.map(clue => clue.pair()),
     each(1280, 390),
@@ -455,7 +444,7 @@ test "every piece can be singled out by every means, and looking never changes t
 test "a piece stops being singled out when the game shown changes" {
   set_time_limit(120s)
   means = each(Means.all)
-  tab = open_game(:eight, [], 1280, by_touch: means == :finger)
+  tab = open_tab_with_save(:eight, [], 1280, by_touch: means == :finger)
   make_tries(tab, "A1 H8")
   look_at(tab, :lid(7), 8, means)
   expect tab.count(css(".reading")) == 1 and tab.count(css(".band")) == 1
@@ -464,11 +453,7 @@ test "a piece stops being singled out when the game shown changes" {
     expect figures(tab)[0] == "3"
   } else {
     // Another tab starts a game that has no lid H.
-    tab.store(:local, "game", json.encode(SavedGame {
-      dishes: :four,
-      tries: [Pair { lid: 0, bowl: 0 }],
-    }))
-
+    store_save(tab, SavedGame { dishes: :four, tries: pairs_of("A1") })
     expect figures(tab)[..2] == ["1", "0 of 4"]
   }
 
@@ -476,7 +461,7 @@ test "a piece stops being singled out when the game shown changes" {
 }
 
 test "so it does when a finished game is wound back" {
-  tab = open_game(:four, [], 1280)
+  tab = open_tab_with_save(:four, [], 1280)
   make_tries(tab, quick_game)
   tab.focus("Wind back to try")
   tab.hover(css("#token-A"))
@@ -486,7 +471,12 @@ test "so it does when a finished game is wound back" {
 }
 
 test "on a phone, the words stay in sight while a finger scrolls a tall diagram" {
-  tab = open_game(:twelve, quicksorts_first_30().map(clue => clue.pair()), 390, by_touch: true)
+  tab = open_tab_with_save(
+    :twelve,
+    quicksorts_first_30().map(clue => clue.pair()),
+    390,
+    by_touch: true,
+  )
   tab.resize(390, 600)
   tab.tap(css("#token-L"))
   tab.finger_down(css(".tray"), 20.0, 20.0)
@@ -502,7 +492,7 @@ test "on a phone, the words stay in sight while a finger scrolls a tall diagram"
 
 test "a piece stays singled out when it's tapped or clicked again" {
   by_touch = each(true, false)
-  tab = open_game(:four, [Pair { lid: 0, bowl: 0 }], 1280, by_touch: by_touch)
+  tab = open_tab_with_save(:four, [Pair { lid: 0, bowl: 0 }], 1280, by_touch: by_touch)
   for _ in 0..2 {
     if by_touch { tab.tap(css("#token-A")) } else { tab.click(css("#token-A")) }
     expect tab.texts(css(".reading")) == ["Lid A: 1st to 3rd smallest"]
@@ -510,7 +500,7 @@ test "a piece stays singled out when it's tapped or clicked again" {
 }
 
 test "a tap in the margin of a wide window ends it too" {
-  tab = open_game(:four, [Pair { lid: 0, bowl: 0 }], 1920, by_touch: true)
+  tab = open_tab_with_save(:four, [Pair { lid: 0, bowl: 0 }], 1920, by_touch: true)
   tab.tap(css("#token-A"))
   expect tab.count(css(".reading")) == 1
   tab.finger_down(css("html"), 5.0, 300.0)

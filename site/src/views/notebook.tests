@@ -1,8 +1,9 @@
 import test_tabs { BrowserTab, css, open_blank_tab, open_tab, role, wait }
 import ../steps {
-  caption, careless_game, figures, finish, four_bowls, let_rival_finish, make_tries, notebook_in,
-  open_entry, play_on_from, quick_game, scores, slow_start, store_game, strike_out,
+  caption, careless_game, figures, four_bowls, let_rival_finish, make_tries, notebook_in,
+  open_entry, play_on_from, quick_game, scores, slow_start, strike_out,
 }
+import ../stored_games { finish_from_save, store_old_save }
 
 with test_tabs
 
@@ -13,10 +14,10 @@ fn line_for(number: Int, times: Int) -> Text {
 test "a 21st game pushes out the oldest but not the best, and its number isn't used again" {
   set_time_limit(240s)
   tab = four_bowls()
-  for times in 1..=21 { finish(tab, slow_start(times)) }
+  for times in 1..=21 { finish_from_save(tab, slow_start(times)) }
   rest = List.filled_by(19, at => line_for(at + 3, at + 3))
   expect notebook_in(tab) == [line_for(1, 1)] + rest
-  finish(tab, slow_start(2))
+  finish_from_save(tab, slow_start(2))
   expect notebook_in(tab) == [line_for(1, 1), line_for(22, 2)] + rest[1..]
 
   // On a phone the list is far taller than the window, and its last entry can still be reached.
@@ -60,7 +61,7 @@ test "an old finished game becomes game 1, with any help from its first try" {
   set_time_limit(120s)
   tab = open_blank_tab()
   tab.set_reduced_motion(true)
-  store_game(tab, "four", "A1 A2 A3 A4 B3 C3 C4 B1 D2", is_helped: true)
+  store_old_save(tab, :four, "A1 A2 A3 A4 B3 C3 C4 B1 D2", is_helped: true)
   tab.store(:local, "records", `{"fewest_tries":{"four":8}}`)
   tab.visit("/")
   game_1 = "Game 1, 9, 0, With help, –"
@@ -74,7 +75,7 @@ test "an old finished game becomes game 1, with any help from its first try" {
 test "so does one that an old page finishes in another tab, and a better old score stands" {
   tab = four_bowls()
   tab.store(:local, "records", `{"fewest_tries":{"four":8}}`)
-  store_game(tab, "four", careless_game)
+  store_old_save(tab, :four, careless_game)
   expect notebook_in(tab) == ["Game 1 Best, 13, 3, No help, –"]
   expect scores(tab) == ["Your best 8", "You 13"]
 }
@@ -95,7 +96,7 @@ test "a game that's finished while nothing can be saved is kept by the next save
 test "a tab that missed a finished game lists it, and doesn't write over it" {
   set_time_limit(120s)
   elsewhere = open_tab("/", browser: "another")
-  store_game(elsewhere, "four", careless_game)
+  store_old_save(elsewhere, :four, careless_game)
   tab = four_bowls()
   tab.store(:local, "notebooks", elsewhere.stored(:local, "notebooks"), is_heard: false)
   if each(true, false) {
@@ -109,7 +110,7 @@ test "a tab that missed a finished game lists it, and doesn't write over it" {
 test "opening an entry of another set asks before it loses a try, and opens it in every tab" {
   set_time_limit(120s)
   (tab, other) = (four_bowls(), open_tab("/"))
-  finish(tab, quick_game)
+  finish_from_save(tab, quick_game)
   for button in ["New game", "8 bowls", "Lid A on bowl 1", "Notebook"] { tab.click(button) }
   expect tab.is_visible("No game of 8 bowls has been finished yet.")
   for button in [role(:tab, "4 bowls"), "Open game 1"] { tab.click(button) }
@@ -131,7 +132,7 @@ test "an entry that's opened over a finished game asks nothing, and looks as it 
   var endings = List<List<Text>>()
   shown = css(".ending, .close-up p, .lesson, .figures, .square, tbody tr")
   for tries in [quick_game, careless_game] {
-    finish(tab, tries)
+    finish_from_save(tab, tries)
     endings.push(tab.texts(shown))
   }
 
@@ -165,10 +166,10 @@ test "an opened entry still has its help, from the try where that began" {
 test "an entry that another tab pushes out while the player is being asked isn't opened" {
   set_time_limit(240s)
   (tab, other) = (four_bowls(), open_tab("/"))
-  for times in 1..=20 { store_game(tab, "four", slow_start(times)) }
-  store_game(tab, "four", "B1")
+  for times in 1..=20 { store_old_save(tab, :four, slow_start(times)) }
+  store_old_save(tab, :four, "B1")
   open_entry(tab, 2)
-  finish(other, careless_game)
+  finish_from_save(other, careless_game)
   tab.click("Open it")
   expect figures(tab)[0] == "13" and tab.count("Open game 2") == 0 and tab.count("Open game 3") == 1
 }
@@ -176,7 +177,7 @@ test "an entry that another tab pushes out while the player is being asked isn't
 test "the game and the try that an entry came from aren't cut off, at any width" {
   set_time_limit(120s)
   tab = four_bowls()
-  finish(tab, careless_game)
+  finish_from_save(tab, careless_game)
   strike_out(tab, 11)
   tab.click("Notebook")
   for width in [1280, 720, 390, 320] {
@@ -189,8 +190,8 @@ test "the game and the try that an entry came from aren't cut off, at any width"
 // This game is game 1, and the 19 after it are the padded games from this many times over.
 fn full_notebook(first: Str, times: Int) -> BrowserTab {
   tab = four_bowls()
-  store_game(tab, "four", first)
-  for more in 0..19 { store_game(tab, "four", slow_start(times + more)) }
+  store_old_save(tab, :four, first)
+  for more in 0..19 { store_old_save(tab, :four, slow_start(times + more)) }
   tab
 }
 
@@ -255,7 +256,7 @@ test "a new best pushes out the best that it beat, unless it came from that one"
 test "an entry from before tries could be struck out still says where it was played on from" {
   set_time_limit(120s)
   tab = four_bowls()
-  finish(tab, careless_game)
+  finish_from_save(tab, careless_game)
   play_on_from(tab, 5)
   make_tries(tab, "D1 B1 C2 D4")
   saved = tab.stored(:local, "notebooks") else never

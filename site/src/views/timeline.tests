@@ -1,8 +1,9 @@
 import test_tabs { BrowserTab, css, open_blank_tab, open_tab }
 import ../steps {
   caption, careless_game, column, figures, finished, four_bowls, let_rival_finish, make_tries,
-  notebook_in, open_entry, play_on_from, quick_game, scores, store_game, strike_out,
+  notebook_in, open_entry, play_on_from, quick_game, scores, strike_out,
 }
+import ../stored_games { store_old_save }
 
 with test_tabs
 
@@ -160,7 +161,7 @@ test "an old save that doesn't say where its help began has to keep its first tr
   set_time_limit(120s)
   tab = open_blank_tab()
   tab.set_reduced_motion(true)
-  store_game(tab, "four", "A1 A2 A1 A3 B1 B2 C1 D4", is_helped: true)
+  store_old_save(tab, :four, "A1 A2 A1 A3 B1 B2 C1 D4", is_helped: true)
   tab.visit("/")
   expect_refusal(tab, 1, "It’s where a rival’s help began.")
   strike_out(tab, 3)

@@ -1,8 +1,8 @@
 import test_tabs { BrowserTab, css, open_tab, wait }
 import ../steps {
-  careless_game, figures, finish, four_bowls, let_rival_finish, make_tries, notebook_in, strike_out,
-  tab_to,
+  careless_game, figures, four_bowls, let_rival_finish, make_tries, notebook_in, strike_out, tab_to,
 }
+import ../stored_games { finish_from_save }
 
 with test_tabs
 
@@ -86,7 +86,7 @@ test "on a phone, a chart that's just under the slider keeps still at every try"
 test "the slider works by keyboard where it sticks, and covers nothing that's scrolled to" {
   set_time_limit(120s)
   tab = four_bowls()
-  finish(tab, careless_game)
+  finish_from_save(tab, careless_game)
   tab.resize(each(320, 1280), 500)
   scroll_to(tab, ".diagram", -20.0)
   top = top_of(tab, ".diagram")
