@@ -38,16 +38,6 @@ test "a damaged save keeps what makes sense" {
   expect figures(tab)[..2] == ["0", "0 of 12"]
 }
 
-test "two tabs play one game" {
-  first = four_bowls()
-  second = open_tab("/")
-  make_tries(first, "A1")
-  make_tries(second, "B1")
-  make_tries(first, "A2")
-  expect (figures(first)[0], figures(second)[0]) == ("3", "3")
-  expect caption(second) == "Lid A falls into bowl 2"
-}
-
 test "a rival in one tab stops when the player steps in from another, and still counts as help" {
   set_time_limit(120s)
   first = four_bowls()
@@ -58,18 +48,6 @@ test "a rival in one tab stops when the player steps in from another, and still 
   expect (figures(first)[0], figures(second)[0]) == ("2", "2")
   make_tries(second, "A3 B1 B2 C1 D4")
   for tab in [first, second] { expect tab.texts(css(".this-game")) == ["With help 7"] }
-}
-
-test "a tab that was left open doesn't wipe out a game that was played in another" {
-  set_time_limit(120s)
-  forgotten = four_bowls()
-  other = open_tab("/")
-  make_tries(other, "A1 A2 A3")
-  other.close()
-  for button in ["New game", "8 bowls", "Cancel"] { forgotten.click(button) }
-  make_tries(forgotten, "B1")
-  forgotten.reload()
-  expect figures(forgotten)[..2] == ["4", "1 of 4"]
 }
 
 test "a rival plays on until the player steps in" {

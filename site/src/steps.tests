@@ -1,16 +1,20 @@
 // Steps that the page tests share.
 import test_tabs { BrowserTab, becomes_true, css, open_tab }
+import ./rules/notation { pairs_of }
+import ./rules/sizes { Pair }
 
 // Two whole games with four bowls. The careless one wastes its 3rd, 7th and 11th tries.
 pub const quick_game = "A1 A2 A3 B1 B2 C1 D4"
 pub const careless_game = "A1 A2 A1 A3 A4 B3 B4 B1 B2 C1 D1 C4 D2"
 
-// Makes tries such as "A1 B12" on the shelves.
+// Makes a try on the shelves.
+pub fn try_in(tab: BrowserTab, pair: Pair) {
+  tab.click("Lid {"ABCDEFGHIJKL"[pair.lid..pair.lid + 1]}")
+  tab.click("Bowl {pair.bowl + 1}")
+}
+
 pub fn make_tries(tab: BrowserTab, tries: Str) {
-  for pair in tries.words() {
-    tab.click("Lid {pair[..1]}")
-    tab.click("Bowl {pair[1..]}")
-  }
+  for pair in pairs_of(tries) { try_in(tab, pair) }
 }
 
 pub fn play_on_from(tab: BrowserTab, number: Int) {
