@@ -1,6 +1,7 @@
 #!/usr/bin/env node
 // Plays the built site that SITE names, in Chromium. The page tests never load those files.
 import { close, evaluate, expectSoon, expectText, find, visit } from "./lib/chromium.mjs";
+import { reload } from "./lib/games.mjs";
 
 try {
   await visit();
@@ -16,8 +17,7 @@ try {
   // That first screen has Deduce on, so the script has to turn it off again.
   const deduce = find("#grid-title + label input");
   await evaluate(`${deduce}.click()`);
-  await evaluate("document.body.replaceChildren()");
-  await visit();
+  await reload();
   await expectText(".figures dd", "12");
   await expectSoon(`${deduce}.checked`, false);
   await expectSoon(`document.querySelectorAll(".thread").length`, 12);

@@ -3,12 +3,7 @@
 // browser then drops backgrounds and shadows, so whatever relied on one would vanish.
 import assert from "node:assert/strict";
 import { close, evaluate, expectSoon, expectText, find, tell, visit } from "./lib/chromium.mjs";
-
-// It wastes its 3rd, 7th and 11th tries, and its last two are sure fits.
-const tries = "A1 A2 A1 A3 A4 B3 B4 B1 B2 C1 D1 C4 D2".split(" ").map(pair => ({
-  lid: pair.charCodeAt(0) - 65,
-  bowl: pair[1] - 1,
-}));
+import { carelessGame, reloadWith, saveOf, strikeOut, windTo } from "./lib/games.mjs";
 
 const all = selector => `[...document.querySelectorAll(${JSON.stringify(selector)})]`;
 const swatch = (legend, words) =>
@@ -63,14 +58,13 @@ async function expectSameColor(a, b, what) {
   if (String(await mainColorOf(a)) !== String(await mainColorOf(b))) failures.push(what);
 }
 
-async function windTo(number) {
-  await evaluate(`${find(".winder input")}.value = ${number}`);
-  await evaluate(`${find(".winder input")}.dispatchEvent(new Event("input", { bubbles: true }))`);
+async function showTry(number) {
+  await evaluate(windTo(number));
   await expectText(".figures dd", `${number}`);
 }
 
 async function lookAtTheGame(theme) {
-  await windTo(7);
+  await showTry(7);
   for (const [words, number] of [["wasted", 3], ["wasted", 11], ["sure fit", 12], ["learned", 1]]) {
     const bar = find(`#timeline g:nth-of-type(${number}) rect:last-child`);
     await expectSameColor(swatch("#timeline .legend", words), bar, `${theme}: the key to bar ${number}`);
@@ -80,7 +74,7 @@ async function lookAtTheGame(theme) {
   const square = find("#square-1-3");
   const looks = {};
   for (const [words, number] of [["latest try", 7], ["tried", 8], ["deduced", 6]]) {
-    await windTo(number);
+    await showTry(number);
     await expectText("#square-1-3", ">");
     looks[words] = await pixelsOf(square);
     const key = swatch(".grid + .legend", words);
@@ -94,8 +88,8 @@ async function lookAtTheGame(theme) {
 
 // Every swatch and bar on the page can be seen, and no two swatches of a legend look alike.
 async function lookAtEverySwatch(theme) {
-  await windTo(3);
-  await evaluate(`${find("#timeline footer > button:last-child")}.click()`);
+  await showTry(3);
+  await evaluate(strikeOut);
   await expectSoon(`${all(".chart")}.length`, 1);
   const swatches = `${all("main i")}.filter(swatch => swatch.checkVisibility())`;
   const seen = new Set();
@@ -111,7 +105,7 @@ async function lookAtEverySwatch(theme) {
 
 // Each class that marks a state in the grid makes a plain difference, of more than bold type.
 async function lookAtEveryMark(theme) {
-  await windTo(5);
+  await showTry(5);
   await evaluate(`${find("#timeline footer button")}.click()`);
   await expectSoon(`${find("#lid-1")}?.click(), ${all(".grid .held")}.length`, 1);
   for (const mark of ["held", "latest", "tried"]) {
@@ -135,9 +129,7 @@ try {
         { name: "prefers-reduced-motion", value: "reduce" },
       ],
     });
-    await evaluate(`localStorage.clear(), document.body.replaceChildren(),
-      localStorage.game = '${JSON.stringify({ dishes: "four", tries })}'`);
-    await visit();
+    await reloadWith({ game: saveOf("four", carelessGame) });
     await expectSoon(`${all(".scores i")}.length`, 5);
     await lookAtTheGame(theme);
     await lookAtEverySwatch(theme);

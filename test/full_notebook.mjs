@@ -3,6 +3,7 @@
 // tries that share no piece, so replaying even one of them would take far longer than is allowed.
 import assert from "node:assert/strict";
 import { close, evaluate, expectSoon, find, tell, visit } from "./lib/chromium.mjs";
+import { reloadWith, saveOf } from "./lib/games.mjs";
 
 const rounds = 7;
 const factorial = count => (count === 1 ? 1n : BigInt(count) * factorial(count - 1));
@@ -28,8 +29,7 @@ const full = JSON.stringify({
 }).replace(/"(\d+)"/g, "$1");
 
 // Two tries short of the end.
-const tries = [[0, 0], [0, 1], [0, 2], [1, 0], [1, 1]].map(([lid, bowl]) => ({ lid, bowl }));
-const game = JSON.stringify({ dishes: "four", tries });
+const game = saveOf("four", "A1 A2 A3 B1 B2");
 
 // Notes when the page first shows each number of tries.
 await tell("Page.enable");
@@ -47,9 +47,8 @@ async function timeUntil(count, square) {
 }
 
 async function times(notebooks) {
-  await evaluate(`localStorage.clear(), window.shownAt = {},
-    Object.assign(localStorage, ${JSON.stringify({ game, notebooks })})`);
-  await visit();
+  await evaluate("window.shownAt = {}");
+  await reloadWith({ game, notebooks });
   return {
     opening: await timeUntil(5),
     try: await timeUntil(6, "#square-2-0"),

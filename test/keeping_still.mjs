@@ -3,12 +3,13 @@
 // the window. That takes thousands of frames, which the built site draws far sooner than a page test.
 import assert from "node:assert/strict";
 import { close, evaluate, expectSoon, find, tell, visit } from "./lib/chromium.mjs";
+import { carelessGame, pairsOf, reloadWith, saveOf, slider, strikeOut, windTo } from "./lib/games.mjs";
 
 const isThorough = process.argv.includes("--all");
 
 // Each wastes its third try, which is struck out so that there's a chart.
 const games = {
-  four: "A1 A2 A1 A3 A4 B3 B4 B1 B2 C1 D1 C4 D2",
+  four: carelessGame,
   twelve: `A1 A2 A1 A3 A4 A5 A6 A7 A8 A9 A10 A11 A12 B11 C11 D11 E11 F11 G11 H11 I11 J11 K11 K12 B1
     B2 B3 B4 B5 B6 B7 B8 B9 B10 C9 D9 E9 F9 G9 H9 I9 J9 J10 C1 C2 C3 C4 C5 C6 C7 C8 D7 E7 F7 G7 H7 I7
     I8 D1 D2 D3 D4 D5 D6 E5 F5 G5 H5 H6 E1 E2 E3 E4 F3 G3 G4 F1 L2`,
@@ -20,25 +21,16 @@ const widths = [320, 360, 390, 460, 461, 620, 621, 768, 900, 901, 1024, 1280, 19
 let seed = 1;
 const draw = choices => choices[(seed = (seed * 48271) % 2147483647) % choices.length];
 
-const slider = find(".winder input");
 const frame = "await new Promise(requestAnimationFrame)";
-const windTo = tries =>
-  `${slider}.value = ${tries}, ${slider}.dispatchEvent(new Event("input", { bubbles: true })), ${frame}`;
 const run = code => evaluate(`(async () => { ${code} })()`);
-const strike = `${find("#timeline footer > button:last-child")}.click(), ${frame}`;
 
 async function open(dishes) {
-  const tries = games[dishes].split(/\s+/).map(pair => ({
-    lid: pair.charCodeAt(0) - 65,
-    bowl: pair.slice(1) - 1,
-  }));
-  await evaluate(`localStorage.game = '${JSON.stringify({ dishes, tries })}'`);
-  await evaluate("document.body.replaceChildren()");
-  await visit();
-  await expectSoon(`${slider}?.max`, `${tries.length}`);
-  await run(`${windTo(3)}; ${strike}`);
-  await expectSoon(`${slider}.max`, `${tries.length - 1}`);
-  return tries.length - 1;
+  const tries = pairsOf(games[dishes]).length;
+  await reloadWith({ game: saveOf(dishes, games[dishes]) });
+  await expectSoon(`${slider}?.max`, `${tries}`);
+  await run(`${windTo(3)}, ${frame}; ${strikeOut}, ${frame}`);
+  await expectSoon(`${slider}.max`, `${tries - 1}`);
+  return tries - 1;
 }
 
 // Starts at try `from`, where a strike may just have been refused, and goes to both ends.
@@ -51,15 +43,15 @@ async function watch({ last, width, height, watched, top, from, isRefused, font 
     const scroll = async () => {
       for (let round = 0; round < 3; round++) scrollBy(0, top() - ${top}), ${frame};
     };
-    ${windTo(last)};
+    ${windTo(last)}, ${frame};
     await scroll();
-    ${windTo(from)};
-    if (${isRefused}) ${strike};
+    ${windTo(from)}, ${frame};
+    if (${isRefused}) ${strikeOut}, ${frame};
     await scroll();
     const [start, shown] = [top(), new Set()];
     let moved = 0;
     for (let step = ${from} - 1; step >= 2 - ${last}; step--) {
-      ${windTo("step > 0 ? step : 2 - step")};
+      ${windTo("step > 0 ? step : 2 - step")}, ${frame};
       shown.add(${find(".figures dd")}.textContent);
       moved = Math.max(moved, Math.abs(top() - start));
     }

@@ -2,15 +2,15 @@
 // A browser numbers the clicks or taps that come close together, as it does those of a double
 // click. The page tests can only make a plain double click, so this plays the built site quickly.
 import assert from "node:assert/strict";
-import { close, evaluate, expectSoon, find, tell, visit } from "./lib/chromium.mjs";
+import { close, evaluate, expectSoon, find, tell } from "./lib/chromium.mjs";
+import { reloadWith, savedTries } from "./lib/games.mjs";
 
 const lid = letter => `[aria-label="Lid ${letter}"]`;
 const bowl = number => `[aria-label="Bowl ${number}"]`;
 const square = (letter, number) => `[aria-label="Lid ${letter} on bowl ${number}"]`;
 
 async function newGame() {
-  await evaluate("localStorage.clear(), document.body.replaceChildren()");
-  await visit();
+  await reloadWith({});
 
   // The first screen is there before its script has started, so a click may need repeating.
   await expectSoon(`${find(lid("A"))}.ariaPressed === "true" || ${find(lid("A"))}.click()`, true);
@@ -33,9 +33,7 @@ async function click(point, clickCount) {
 }
 
 async function expectTries(expected) {
-  const tries = await evaluate(`JSON.parse(localStorage.game ?? "{}").tries ?? []`);
-  const made = tries.map(pair => `${"ABCDEFGHIJKL"[pair.lid]}${pair.bowl + 1}`);
-  assert.deepEqual(made, expected);
+  assert.deepEqual(await evaluate(savedTries), expected);
 }
 
 // Takes drawn steps, in which no click is a first click, and returns the tries that they ask for.

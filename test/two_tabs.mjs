@@ -4,23 +4,17 @@
 import assert from "node:assert/strict";
 import { setTimeout as sleep } from "node:timers/promises";
 import { close, find, firstTab, openTab } from "./lib/chromium.mjs";
+import { pairsOf, reload, reloadWith, savedTries, saveOf } from "./lib/games.mjs";
 
-const letters = "ABCDEFGHIJKL";
 const tabs = [firstTab, await openTab()];
 
 // After these, which share no piece, an answer takes a good part of a second.
-const opening = Array.from({ length: 10 }, (_, at) => ({ lid: at, bowl: at }));
+const opening = "A1 B2 C3 D4 E5 F6 G7 H8 I9 J10";
+const openingTries = pairsOf(opening).length;
 
 const triesShown = `Number(${find(".figures dd")}?.textContent)`;
-const savedTries = `JSON.parse(localStorage.game).tries.slice(${opening.length})
-  .map(pair => "${letters}"[pair.lid] + (pair.bowl + 1))`;
+const laterTries = `${savedTries}.slice(${openingTries})`;
 const triedSquares = `[...document.querySelectorAll(".square.tried")].map(square => square.id)`;
-
-async function reload(tab, count) {
-  await tab.evaluate("document.body.replaceChildren()");
-  await tab.visit();
-  await tab.expectSoon(triesShown, count);
-}
 
 // The dropped tries that a tab's notices own up to.
 const droppedCount = `[...document.body.innerText.matchAll(/was dropped(?:, with (\\d+) more)?/g)]
@@ -29,27 +23,29 @@ const droppedCount = `[...document.body.innerText.matchAll(/was dropped(?:, with
 const click = (tab, label) => tab.evaluate(`${find(`[aria-label="${label}"]`)}.click()`);
 
 async function setUp() {
-  await firstTab.evaluate(`localStorage.game = '${JSON.stringify({ tries: opening })}'`);
-  await Promise.all(tabs.map(tab => reload(tab, opening.length)));
+  await reloadWith({ game: saveOf("twelve", opening) });
+  await reload(tabs[1]);
+  for (const tab of tabs) await tab.expectSoon(triesShown, openingTries);
 }
 
 // Both tabs come to show the one game that's saved, and each says how many of its tries that lacks.
 async function expectAccountedFor(made) {
-  const state = tab => tab.evaluate(`String([${savedTries}, ${triesShown}, ${triedSquares}])`);
+  const state = tab => tab.evaluate(`String([${laterTries}, ${triesShown}, ${triedSquares}])`);
   for (let round = 0; (await state(tabs[0])) !== (await state(tabs[1])); round++) {
     assert.ok(round < 600, "the tabs never agreed");
     await sleep(100);
   }
 
-  const kept = await firstTab.evaluate(savedTries);
+  const kept = await firstTab.evaluate(laterTries);
   console.log(`${made.join(" and ")}: kept ${kept}`);
   assert.ok(kept.length > 0 && kept.every(pair => made.flat().includes(pair)));
   for (const [at, tab] of tabs.entries()) {
     await tab.expectSoon(droppedCount, made[at].filter(pair => !kept.includes(pair)).length);
   }
 
-  await reload(firstTab, opening.length + kept.length);
-  assert.deepEqual(await firstTab.evaluate(savedTries), kept);
+  await reload();
+  await firstTab.expectSoon(triesShown, openingTries + kept.length);
+  assert.deepEqual(await firstTab.evaluate(laterTries), kept);
 }
 
 try {
