@@ -4,7 +4,7 @@ import ./sizes {
   Answer, Clue, Order, Pair, all_pairs, gives_away, is_possible, settles, would_settle,
 }
 
-// An answer that the cupboard has verified, and how many other pairs it would settle.
+// A possible answer, and how many other pairs it would settle.
 pub data Reply { answer: Answer, settles: Int, leaves: Knowledge }
 
 pub fn others_settled(before: Knowledge, after: Knowledge, tried: Pair) -> Int {
@@ -22,7 +22,7 @@ pub fn others_settled(before: Knowledge, after: Knowledge, tried: Pair) -> Int {
     .count(pair => pair != tried and after.is_settled(pair) and not before.is_settled(pair))
 }
 
-pub fn verified_replies(known: Knowledge, tried: Pair) -> List<Reply> {
+pub fn possible_replies(known: Knowledge, tried: Pair) -> List<Reply> {
   claim every reply in result {
     known.after(tried.answered(reply.answer)) == reply.leaves
       and reply.settles == others_settled(known, reply.leaves, tried)
@@ -47,13 +47,13 @@ pub fn verified_replies(known: Knowledge, tried: Pair) -> List<Reply> {
   // The cupboard is never left without an answer.
   claim if tried.is_among(known.count) { not result.is_empty() }
 
-  falls_in = verified(known, tried, :falls_in)
-  fits = verified(known, tried, :fits)
-  overhangs = verified(known, tried, :overhangs)
+  falls_in = reply_with(known, tried, :falls_in)
+  fits = reply_with(known, tried, :fits)
+  overhangs = reply_with(known, tried, :overhangs)
   [falls_in, fits, overhangs].filter_map(reply => reply)
 }
 
-fn verified(known: Knowledge, tried: Pair, answer: Answer) -> Reply? {
+fn reply_with(known: Knowledge, tried: Pair, answer: Answer) -> Reply? {
   leaves = try known.after(tried.answered(answer))
   Reply { answer, settles: others_settled(known, leaves, tried), leaves }
 }

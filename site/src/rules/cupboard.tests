@@ -1,7 +1,7 @@
 import ./model { SmallCount, knowing, orders_giving, settled_in }
 
 fn reply_to(known: Knowledge, tried: Pair) -> Reply {
-  most_awkward(verified_replies(known, tried), tried)
+  most_awkward(possible_replies(known, tried), tried)
 }
 
 test "a first try never fits" {
@@ -19,7 +19,7 @@ test "it allows a fit when both misses would give more away" {
   // which B, C and D would overhang.
   known = knowing(4, "A<1 A<2")
   tried = Pair { lid: 0, bowl: 2 }
-  expect verified_replies(known, tried).map(reply => reply.settles) == [4, 0, 1]
+  expect possible_replies(known, tried).map(reply => reply.settles) == [4, 0, 1]
   expect reply_to(known, tried).answer == :fits
 }
 
@@ -50,7 +50,7 @@ test "it weighs just the answers that the model allows, and gives the most awkwa
       expected.push(Weighed { answer, others, orders: orders.size })
     }
 
-    expect verified_replies(known, tried).map(weighed) == expected
+    expect possible_replies(known, tried).map(weighed) == expected
     chosen = reply_to(known, tried)
     expect expected.all(other => chosen.settles <= other.others)
     checkered = if (Int(tried.lid) + tried.bowl) % 2 == 0 { Answer.falls_in } else { :overhangs }

@@ -1,5 +1,5 @@
 // The clues, filed under each lid and each bowl, which is how the search needs them.
-import ./counting { next_shuffles, shuffles_are_rankings, shuffles_left, twelve_factorial }
+import ./proofs/counting { next_shuffles, shuffles_are_rankings, shuffles_left, twelve_factorial }
 import ./piece_set { PieceSet, Piles, has, plus }
 import ./sizes { Answer, Clue, Count, Order, Piece, are_among, full_set, is_ranking }
 

@@ -1,5 +1,5 @@
 // A game, as the list of its turns.
-import ./cupboard { most_awkward, others_settled, verified_replies }
+import ./cupboard { most_awkward, others_settled, possible_replies }
 import ./knowledge { Knowledge }
 import ./sizes { Answer, Clue, Count, Pair, gives_away, implies, is_possible }
 
@@ -132,7 +132,7 @@ pub fn Game.try_on(edit self, tried: Pair) {
     }
   }
 
-  replies = verified_replies(@known, tried)
+  replies = possible_replies(@known, tried)
   reply = most_awkward(replies, tried)
   @turns.push(Turn {
     clue: tried.answered(reply.answer),

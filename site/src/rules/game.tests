@@ -38,7 +38,7 @@ test "in a full game played at random, each try's answers share out the orders t
   while not game.known.is_finished() {
     before = copy game.known
     tried = Pair { lid: rng.below(12), bowl: rng.below(12) }
-    shares = verified_replies(before, tried).map(reply => reply.leaves.possible.orders)
+    shares = possible_replies(before, tried).map(reply => reply.leaves.possible.orders)
     expect shares.sum() == before.possible.orders
     game.try_on(tried)
     expect (game.turns.last()?.verdict == :informative) == (shares.size > 1)

@@ -1,4 +1,4 @@
-import ./cupboard { verified_replies }
+import ./cupboard { possible_replies }
 import ./game { Game, Turn }
 import ./notation { pairs_of, played }
 
@@ -15,7 +15,7 @@ fn matches_known(known: Knowledge) -> Int {
 // A fit is lucky if the cupboard could have refused it without giving away another match.
 fn is_lucky(turn: Turn) -> Bool {
   if turn.clue.answer != :fits { return false }
-  verified_replies(turn.before, turn.clue.pair()).any(
+  possible_replies(turn.before, turn.clue.pair()).any(
     reply => reply.answer != :fits and matches_known(reply.leaves) == matches_known(turn.before)
   )
 }

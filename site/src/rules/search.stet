@@ -4,14 +4,14 @@
 // each to one lid and one bowl. What may come next depends only on which pieces have a size so far,
 // so each such stage is explored once. It also keeps to tidy orders, in which twins take their
 // sizes in shelf order, since every other order is a tidy one with its twins shuffled.
-import ./counting {
+import ./proofs/counting {
   Limit, bound_scales, is_next, rankings_add_up, rankings_before, rankings_from, rankings_left,
   shuffles_are_rankings, shuffles_left, twelve_factorial,
 }
 import ./evidence { Evidence }
 import ./piece_set { PieceSet, Piles, has, is_within, others, plus, union }
 import ./sizes { Answer, Clue, Order, Piece, Span, full_set, is_ranking, no_sizes }
-import ./tidying { holder_of, is_sought, traded }
+import ./proofs/tidying { holder_of, is_sought, traded }
 
 part proofs/backing
 part proofs/bounding

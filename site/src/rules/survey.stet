@@ -5,7 +5,7 @@ import ./search { Search, are_backed, covers }
 import ./sizes {
   Answer, Clue, Count, Order, Piece, Span, are_among, full_set, is_possible, no_sizes, pieces,
 }
-import ./tidying { holder_of, is_sought, open_to_twins, tidy_order }
+import ./proofs/tidying { holder_of, is_sought, open_to_twins, tidy_order }
 
 // The Wasm is built by itself, and that build has to check that the search fits on its stack.
 must not panic

@@ -19,7 +19,7 @@ var panel_width = F64(viewport.width)
 
 live sheet = Sheet(@panel_width, viewport.width <= 620)
 live room_for_lanes = @sheet.room_for_lanes()
-live bounds = Frame(@sheet, @laid_out)
+live frame = Frame(@sheet, @laid_out)
 
 // In a finished game, a wasted try lights the answers that had implied it, in place of its own.
 live cited: List<Clue> = match play.turn {
@@ -33,7 +33,7 @@ live threads = @laid_out.threads + @cited.filter(clue => {
   clue.answer != :fits and @laid_out.known.clues.has(clue) and not @laid_out.threads.has(clue)
 })
 
-live routes = @bounds.routes(@laid_out, @threads)
+live routes = @frame.routes(@laid_out, @threads)
 
 // The piece that was tapped, or that the pointer or the focus has come to.
 var singled_out: Item? = none
@@ -44,8 +44,8 @@ live lit = match @singled_out {
 }
 
 // The pieces in the order that the arrow keys take, and the one that the Tab key stops at.
-live items = pieces(@bounds.count).map(lid => Item.lid(lid))
-  + pieces(@bounds.count).map(bowl => Item.bowl(bowl))
+live items =
+  pieces(@frame.count).map(lid => Item.lid(lid)) + pieces(@frame.count).map(bowl => Item.bowl(bowl))
 
 var visited = Item.lid(0)
 live cursor = @items.find(@visited) else 0
@@ -100,7 +100,7 @@ pub view Diagram() {
     }
     <svg
       class="diagram"
-      viewBox="0 0 {@sheet.width} {@bounds.height()}"
+      viewBox="0 0 {@sheet.width} {@frame.height()}"
       role="group"
       aria-label="The sizes that each piece might have"
       on.keydown={move_cursor(event)}
@@ -115,8 +115,8 @@ pub view Diagram() {
       for at, thread in @threads key (thread.lid, thread.bowl) {
         <Thread clue={thread} route={@routes[at]}/>
       }
-      for piece in pieces(@bounds.count) { <Token item={:lid(piece)}/> }
-      for piece in pieces(@bounds.count) { <Token item={:bowl(piece)}/> }
+      for piece in pieces(@frame.count) { <Token item={:lid(piece)}/> }
+      for piece in pieces(@frame.count) { <Token item={:bowl(piece)}/> }
     </svg>
   </section>
 }
@@ -124,7 +124,7 @@ pub view Diagram() {
 view Backdrop() {
   <g aria-hidden="true">
     // Upright, a staggered column is boxed in, so that its rows aren't taken for different sizes.
-    for at, tier in @bounds.tiers key at {
+    for at, tier in @frame.tiers key at {
       if @sheet.is_upright and tier.rows > 1 {
         <rect
           class="crowd"
@@ -136,22 +136,22 @@ view Backdrop() {
         />
       }
     }
-    for size in pieces(@bounds.count) {
-      (from, to) = @bounds.rule(size)
-      tick = @bounds.tick(size)
+    for size in pieces(@frame.count) {
+      (from, to) = @frame.rule(size)
+      tick = @frame.tick(size)
       <Stroke class="rule" from={from} to={to}/>
       <text class="tick" style.translate="{tick.x}px {tick.y}px">{words.ordinal(size)}</text>
     }
-    if pieces(@bounds.count).any(
+    if pieces(@frame.count).any(
       piece => @laid_out.spot_of(:lid(piece)) is none or @laid_out.spot_of(:bowl(piece)) is none
     ) {
-      top = @bounds.tray_top
-      <rect class="tray" y={top} width={@sheet.width} height={@bounds.height() - top} rx="6"/>
+      top = @frame.tray_top
+      <rect class="tray" y={top} width={@sheet.width} height={@frame.height() - top} rx="6"/>
     }
   </g>
   if @laid_out.known.clues.is_empty() {
     middle = @sheet.width / 2.0
-    top = min(170.0, @bounds.tray_top / 2.0)
+    top = min(170.0, @frame.tray_top / 2.0)
     <text class="invitation" x={middle} y={top}>"Each try ties a lid to a bowl."</text>
     <text class="invitation" x={middle} y={top + 30.0}>
       "The more you learn, the tighter they pull."
@@ -178,20 +178,20 @@ fn path_along(route: [Pixel]) -> Text {
 }
 
 view Band(item: Item) {
-  at = @bounds.place(@laid_out, item)
+  at = @frame.place(@laid_out, item)
   span = span_of(@laid_out.known, item)
 
   <Stroke
     class="band"
     class.of-lid={item is :lid(_)}
     class.singled-out={@singled_out == item}
-    from={@bounds.at_size(span.smallest, at)}
-    to={@bounds.at_size(span.largest, at)}
+    from={@frame.at_size(span.smallest, at)}
+    to={@frame.at_size(span.largest, at)}
   />
 }
 
 view Token(item: Item) {
-  at = @bounds.place(@laid_out, item)
+  at = @frame.place(@laid_out, item)
 
   <g
     class="token"
@@ -202,7 +202,7 @@ view Token(item: Item) {
     role="img"
     aria-label={sizes_of(item)}
     tabindex={if @items.find(item) == @cursor { 0 } else { -1 }}
-    style.scale={@bounds.scale(@laid_out, item)}
+    style.scale={@frame.scale(@laid_out, item)}
     style.translate="{at.x}px {at.y}px"
     on.focus={
       @visited = item

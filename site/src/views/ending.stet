@@ -28,28 +28,28 @@ pub view Ending() {
   </div>
 }
 
-data Entry { key name: Text, tries: Int, is_this_game: Bool = false }
+data ScoreLine { key name: Text, tries: Int, is_this_game: Bool = false }
 
-fn entries() -> List<Entry> {
+fn score_lines() -> List<ScoreLine> {
   name = if play.story.had_help() { "With help" } else { "You" }
-  var all: List<Entry> = [Entry { name, tries: play.game.turns.size, is_this_game: true }]
-  if saving.best(play.dishes) is some(tries) { all.push(Entry { name: "Your best", tries }) }
-  all += Rival.all.map(rival => Entry { name: rival.title, tries: score(rival, play.dishes) })
-  all.sorted_by(entry => entry.tries)
+  var all: List<ScoreLine> = [ScoreLine { name, tries: play.game.turns.size, is_this_game: true }]
+  if saving.best(play.dishes) is some(tries) { all.push(ScoreLine { name: "Your best", tries }) }
+  all += Rival.all.map(rival => ScoreLine { name: rival.title, tries: score(rival, play.dishes) })
+  all.sorted_by(line => line.tries)
 }
 
 pub view Scoreboard() {
-  ranked = entries()
+  ranked = score_lines()
   most = ranked.last()?.tries else return
 
   <section class="panel" aria-labelledby="scores-title">
     <header><h2 id="scores-title">"Tries against this cupboard"</h2></header>
     <ol class="scores">
-      for entry in ranked {
-        <li class.this-game={entry.is_this_game}>
-          <span>"{entry.name} "</span>
-          <i style.width="{100 * entry.tries / most}%"></i>
-          <b>"{entry.tries}"</b>
+      for line in ranked {
+        <li class.this-game={line.is_this_game}>
+          <span>"{line.name} "</span>
+          <i style.width="{100 * line.tries / most}%"></i>
+          <b>"{line.tries}"</b>
         </li>
       }
     </ol>

@@ -1,7 +1,7 @@
 // The proof that the search neither loses nor gains an answer by keeping to tidy orders, and
 // sharing what it finds among twins. None of this is built.
-import ./evidence { Evidence, Shelf }
-import ./sizes { Answer, Clue, Count, Order, Piece, is_ranking }
+import ../evidence { Evidence, Shelf }
+import ../sizes { Answer, Clue, Count, Order, Piece, is_ranking }
 
 // Whether twins take their sizes in shelf order, as far as the sizes under `limit` go.
 pub spec fn is_tidy(shelf: Shelf, sizes: [Int], count: Count, limit: Int) -> Bool {

@@ -1,9 +1,9 @@
 // Counts the ways to rank the pieces of one shelf that aren't `placed` yet, for the proof that the
 // search's totals can't overflow. Each count is of the pieces before `limit`. None of this is
 // built.
-import ./evidence { Shelf }
-import ./piece_set { PieceSet, has, is_within, plus }
-import ./sizes { Count, Piece, full_set }
+import ../evidence { Shelf }
+import ../piece_set { PieceSet, has, is_within, plus }
+import ../sizes { Count, Piece, full_set }
 
 pub const twelve_factorial = 479_001_600
 
