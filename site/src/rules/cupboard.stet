@@ -28,13 +28,7 @@ pub fn possible_replies(known: Knowledge, tried: Pair) -> List<Reply> {
       and reply.settles == others_settled(known, reply.leaves, tried)
   }
 
-  claim every answer: Answer {
-    if known.after(tried.answered(answer)) is not none {
-      result.any(reply => reply.answer == answer)
-    }
-  }
-
-  // Those are all of the possible answers, and its counts are the true ones.
+  // These are all of the possible answers, and their counts are the true ones.
   claim every answer: Answer {
     result.any(reply => reply.answer == answer)
       == is_possible(known.count, known.clues, tried.answered(answer))

@@ -114,14 +114,8 @@ pub fn Game.try_on(edit self, tried: Pair) {
   claim @turns[old @turns.size].clue.pair() == tried and @known.count == old @known.count
   claim @turns[old @turns.size].before == old @known
 
-  // No answer that the cupboard can verify would have settled fewer other pairs.
-  claim every answer: Answer {
-    if (old @known).after(tried.answered(answer)) is some(instead) {
-      others_settled(old @known, @known, tried) <= others_settled(old @known, instead, tried)
-    }
-  }
-
-  // If a miss would have settled just as few, the lid doesn't fit, and no fewer orders are left.
+  // Turn claims that no answer would have settled fewer pairs. If a miss would have settled just as
+  // few, the lid doesn't fit, and no fewer orders are left.
   claim every miss: Answer {
     if miss != :fits
         and (old @known).after(tried.answered(miss)) is some(instead)

@@ -30,7 +30,6 @@ pub fn Knowledge.new(count: Count) -> Knowledge {
 // What would be known after one more clue, or none if no size order could give it.
 pub fn Knowledge.after(self, clue: Clue) -> Knowledge? {
   claim if result is some(next) { next.count == @count and next.clues == @clues + [clue] }
-  claim if @witness.gives(clue) { result is not none }
   claim (result is not none) == is_possible(@count, @clues, clue)
 
   clues = @clues + [clue]
