@@ -36,10 +36,9 @@ pub fn sentence(clue: Clue) -> Text {
 }
 
 pub fn source(origin: Origin) -> Text {
-  if origin.is_struck_out {
-    "Game {origin.game} without try {origin.tries}"
-  } else {
-    "Try {origin.tries} of game {origin.game}"
+  match origin.departure {
+    :played_on(kept) => "Try {kept} of game {origin.game}"
+    :struck_out(struck) => "Game {origin.game} without try {struck}"
   }
 }
 

@@ -1,10 +1,42 @@
 // What a game's tries don't say about how it came to be played.
 import json { Json }
 
-// The entry that a game came from, and the try that it had been wound back to. That try was either
-// played on from or struck out.
-pub data Origin { game: Int, tries: Int, is_struck_out: Bool = false }
-pub Origin is Json
+// A game is made from another by keeping its first few tries, or all but the one with some number.
+pub type Departure = played_on(kept: Int) | struck_out(number: Int)
+
+// The number of the entry that a game came from, and how it was made from that.
+pub data Origin { game: Int, departure: Departure }
+
+// Browsers hold origins in this form, where `tries` is the number that either departure has.
+data SavedOrigin { game: Int, tries: Int, is_struck_out: Bool = false }
+pub SavedOrigin is Json
+
+pub Origin is StandIn {
+  fn stand_in(self) -> SavedOrigin {
+    match @departure {
+      :played_on(kept) => SavedOrigin { game: @game, tries: kept }
+      :struck_out(number) => SavedOrigin { game: @game, tries: number, is_struck_out: true }
+    }
+  }
+
+  fn from_stand_in(take saved: SavedOrigin) -> Origin? {
+    Origin {
+      game: saved.game,
+      departure: if saved.is_struck_out {
+        :struck_out(saved.tries)
+      } else {
+        :played_on(saved.tries)
+      },
+    }
+  }
+}
+
+// Neither form loses anything of the other.
+pub proof fn origins_read_back(origin: Origin, game: Int, tries: Int, is_struck_out: Bool) {
+  spec saved = SavedOrigin { game, tries, is_struck_out }
+  claim Origin.from_stand_in(origin.stand_in()) == origin
+  claim Origin.from_stand_in(saved)?.stand_in() == saved
+}
 
 // `first_help` is the number of the first try that a rival made, counting from 1.
 pub data Backstory { first_help: Int? = none, origin: Origin? = none }
@@ -21,7 +53,7 @@ pub fn Backstory.helped_at(self, number: Int) -> Backstory {
 pub fn Backstory.played_on(self, kept: Size, entry: Int?) -> Backstory {
   Backstory {
     first_help: if @first_help is some(first) and first <= kept { first } else { none },
-    origin: entry.map(game => Origin { game, tries: kept }),
+    origin: entry.map(game => Origin { game, departure: :played_on(kept) }),
   }
 }
 
@@ -29,7 +61,7 @@ pub fn Backstory.played_on(self, kept: Size, entry: Int?) -> Backstory {
 pub fn Backstory.struck_out(self, number: Size, lost: Size, entry: Int?) -> Backstory {
   Backstory {
     first_help: @first_help.map(first => if first > number { first - lost } else { first }),
-    origin: entry.map(game => Origin { game, tries: number, is_struck_out: true }),
+    origin: entry.map(game => Origin { game, departure: :struck_out(number) }),
   }
 }
 

@@ -50,7 +50,7 @@ test "a notebook agrees with a plain list, whichever games have help or come fro
 
     // It's the oldest few that are at risk. A game may also have no source, or one that has gone.
     source = [numbers(notebook).get(rng.below(3)), some(rng.below(45)), none][rng.below(3)]
-    origin = source.map(number => Origin { game: number, tries: 1 })
+    origin = source.map(number => Origin { game: number, departure: :played_on(1) })
     notebook.add(game, Backstory { ..story_for(had_help), origin })
     model.add(game.turns.map(turn => turn.clue.pair()), had_help, source)
     expect model.rows == notebook.listed().map(entry => Row {

@@ -95,7 +95,7 @@ view Refused() {
 }
 
 view Source() {
-  if play.story.origin is some(origin) and origin.is_struck_out {
+  if play.story.origin is some(origin) and origin.departure is :struck_out(_) {
     "This is {words.source(origin).lower_ascii()}."
   }
 }
