@@ -2,7 +2,7 @@ import site
 import widgets/dialog
 import widgets/toasts
 import widgets/tooltips
-import ./views/toolbar { Toolbar }
+import ./current
 import ./keys
 import ./lessons { lessons_of }
 import ./play
@@ -15,18 +15,19 @@ import ./views/grid { Grid }
 import ./views/ledger { Ledger }
 import ./views/shelves { Shelves }
 import ./views/timeline { Timeline }
+import ./views/toolbar { Toolbar }
 import ./views/winder { Winder }
 
 const config = site.Config { wasm: ["site/src/rules/survey", "site/src/rules/routing"] }
 
-live hindsight = if play.is_finished { lessons_of(play.game) } else { [] }
+live hindsight = if current.is_finished { lessons_of(current.game) } else { [] }
 
 // One finished game can follow another directly, and what was chosen for one doesn't suit the next.
-live which_game = (play.dishes, play.entry?.number, play.story.origin?.game)
+live which_game = (current.dishes, current.entry?.number, current.story.origin?.game)
 
 view Page() {
   <main
-    class.finished={play.is_finished}
+    class.finished={current.is_finished}
     style.--count={play.known.count}
     style.min-height="{winder.held_height}px"
     on.keydown={keys.press(event)}
@@ -42,10 +43,10 @@ view Page() {
       <Toolbar/>
     </header>
     <section class="cupboard" aria-label="The cupboard">
-      if play.is_finished { <Ending/> } else { <Shelves/> }
+      if current.is_finished { <Ending/> } else { <Shelves/> }
       <CloseUp/>
     </section>
-    if play.is_finished {
+    if current.is_finished {
       <Winder/>
       <div class="panels">
         <Timeline lessons={@hindsight}/>
@@ -58,7 +59,7 @@ view Page() {
       <Diagram/>
       <Grid/>
     </div>
-    if play.is_finished { <Ledger lessons={@hindsight} key={@which_game}/> }
+    if current.is_finished { <Ledger lessons={@hindsight} key={@which_game}/> }
     <dialog.ConfirmDialog/>
     <toasts.ToastList/>
     <tooltips.Tooltips/>

@@ -1,6 +1,7 @@
 // Several tabs at one game, and the tries that are dropped when their saves clash.
 import random
-import test_tabs { css, open_tab, wait }
+import test_tabs { BrowserTab, css, open_tab, wait }
+import ./rules/backstory { Backstory }
 import ./rules/notation { pairs_of }
 import ./rules/sizes { Pair, Piece }
 import ./saving { SavedGame }
@@ -63,7 +64,7 @@ test "whatever is done in whichever tab, every try is kept until the player agre
       }
     }
 
-    expect saved_in(tab) == SavedGame { dishes: :four, tries, serial }
+    expect saved_in(tab) == SavedGame(:four, tries, serial: serial)
     for shown in tabs { expect figures(shown)[0] == "{tries.size}" }
   }
 }
@@ -71,7 +72,7 @@ test "whatever is done in whichever tab, every try is kept until the player agre
 // A browser freezes a tab that it has put in the background, and that tab hears of no saves.
 test "a tab that missed a save takes it up, and doesn't write over it" {
   tab = four_bowls()
-  missed = SavedGame { dishes: :eight, tries: [Pair { lid: 7, bowl: 7 }], is_helped: true }
+  missed = SavedGame(:eight, pairs_of("H8"), story: Backstory { first_help: 1 })
   store_save(tab, missed, is_heard: false)
   buttons = each("Lid A on bowl 1", "Watch,Let Potter take over", "New game,4 bowls,Cancel")
   for button in buttons.split(',') { tab.click(button) }
@@ -81,7 +82,7 @@ test "a tab that missed a save takes it up, and doesn't write over it" {
 test "a tab that missed a save doesn't play on from the game that it was still showing" {
   tab = four_bowls()
   make_tries(tab, quick_game)
-  missed = SavedGame { dishes: :eight, tries: [Pair { lid: 7, bowl: 7 }] }
+  missed = SavedGame(:eight, pairs_of("H8"))
   store_save(tab, missed, is_heard: false)
   play_on_from(tab, 3)
   expect saved_in(tab) == missed and figures(tab)[..2] == ["1", "0 of 8"]
@@ -90,7 +91,7 @@ test "a tab that missed a save doesn't play on from the game that it was still s
 test "nor does it strike a try out of that game" {
   tab = four_bowls()
   finish_from_save(tab, careless_game)
-  missed = SavedGame { dishes: :eight, tries: [Pair { lid: 7, bowl: 7 }] }
+  missed = SavedGame(:eight, pairs_of("H8"))
   store_save(tab, missed, is_heard: false)
   entries = tab.stored(:local, "notebooks")
   strike_out(tab, 3)
@@ -101,9 +102,15 @@ test "a tab that takes up a different game keeps none of its own tries" {
   tab = four_bowls()
   make_tries(tab, "A1")
   tries: List<Pair> = [Pair { lid: 1, bowl: 1 }, Pair { lid: 2, bowl: 2 }]
-  store_save(tab, SavedGame { dishes: :four, tries })
+  store_save(tab, SavedGame(:four, tries))
   make_tries(tab, "D4")
   expect saved_in(tab)?.tries == tries + [Pair { lid: 3, bowl: 3 }]
+}
+
+// What another tab would save, if it had these tries in the game that's saved now.
+fn same_game_with(tab: BrowserTab, tries: List<Pair>) -> SavedGame {
+  saved = saved_in(tab) else never
+  SavedGame(saved.dishes, tries, serial: saved.serial)
 }
 
 fn notices_for(dropped: [Pair]) -> List<Text> {
@@ -124,7 +131,7 @@ test "however late another tab saves, each try is kept or is said to be dropped,
     (ours, kind) = (next_try(tries, rng.below(2)), rng.below(10))
     heard = max(tries.size - rng.below(4), 0)
     theirs = tries[..heard] + [next_try(tries[..heard], 2 + rng.below(2))]
-    late = SavedGame { ..saved_in(tab) else never, tries: theirs }
+    late = same_game_with(tab, theirs)
     var notices = notices_for(tries[heard..].filter(pair => pair.bowl < 2))
     match kind {
       0 => store_save(tab, late)
@@ -160,7 +167,7 @@ test "however late another tab saves, each try is kept or is said to be dropped,
 
 test "a try that both tabs make at once counts once, and isn't said to be dropped" {
   tab = four_bowls()
-  same = SavedGame { ..saved_in(tab) else never, tries: [Pair { lid: 0, bowl: 0 }] }
+  same = same_game_with(tab, pairs_of("A1"))
   store_save(tab, same, is_heard: false)
   make_tries(tab, "A1")
   expect figures(tab)[0] == "1" and take_notices(tab) == []
@@ -186,7 +193,7 @@ test "nor is one that the player leaves behind in another tab" {
 
 test "a try is said to be dropped if a late save brings back the game before it" {
   tab = four_bowls()
-  late = SavedGame { ..saved_in(tab) else never, tries: [Pair { lid: 0, bowl: 0 }] }
+  late = same_game_with(tab, pairs_of("A1"))
   for button in ["New game", "8 bowls", "Lid A on bowl 1", "Lid B on bowl 1"] { tab.click(button) }
   store_save(tab, late)
   wait(1m)

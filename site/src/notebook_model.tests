@@ -119,7 +119,8 @@ test "whichever tab strikes out whichever try, the notebook has each game and ke
     if not entries.any(entry => entry.pairs() == current.pairs()) { entries.push(current) }
     at = entries.find_where(entry => entry.pairs() == current.pairs()) else never
     first_help = current.tries.find_where(made => made.by_rival).map(place => place + 1)
-    expect saved_in(tab)?.tries == current.pairs() and saved_in(tab)?.helped_from == first_help
+    expect saved_in(tab)?.tries == current.pairs()
+      and saved_in(tab)?.resumed().story.first_help == first_help
     for shown in tabs {
       expect shown.texts(css(".ending h2"))[0].ends_with(" {current.tries.size} tries")
     }

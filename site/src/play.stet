@@ -1,8 +1,9 @@
 // The game in progress, which all of the browser's tabs share.
 import widgets/toasts
 import ./clinks
-import ./rules/backstory { Backstory }
+import ./current
 import ./rules/game { Game, shared_opening }
+import ./rules/playthrough { Playthrough, replayed }
 import ./rules/rivals { Dishes, Rival }
 import ./rules/sizes { Pair, Piece }
 import ./rules/striking { Refusal, without_try }
@@ -11,9 +12,6 @@ import ./words
 
 const rivals_pace = 900ms
 
-pub var dishes = saving.load().dishes
-pub var game = saving.load().replayed()
-pub var story = saving.load().story()
 pub var watched: Rival? = none
 var serial = saving.load().serial
 
@@ -37,21 +35,13 @@ pub var latest_refusal: (Size, Refusal)? = none
 pub var shows_refusal = false
 
 // The knowledge and the turn that the page shows.
-pub live known = @game.known_after(@reviewed else @game.turns.size)
-pub live turn = @game.turns[..@known.clues.size].last()
-pub live is_finished = @game.known.is_finished()
-pub live is_wound_back = @known.clues.size < @game.turns.size
-
-// The notebook's entry that has this game's tries.
-pub live entry = if @is_finished {
-  saving.notebook(@dishes).with_tries(@game.tries())
-} else {
-  none
-}
+pub live known = current.game.known_after(@reviewed else current.game.turns.size)
+pub live turn = current.game.turns[..@known.clues.size].last()
+pub live is_wound_back = @known.clues.size < current.game.turns.size
 
 // A page from before the notebook leaves its finished game without an entry.
 fn note_if_missing() {
-  if @is_finished and @entry is none { saving.note_finished(@dishes, @game, @story) }
+  if current.is_finished and current.entry is none { saving.note_finished(current.playthrough) }
 }
 
 task note_an_old_game { note_if_missing() }
@@ -59,15 +49,15 @@ task note_an_old_game { note_if_missing() }
 // Takes up the game as another tab has left it, and says whether one had changed it.
 pub fn catch_up() -> Bool {
   saved = saving.take_news() else return false
-  (tries, lid) = (@game.tries(), copy @chosen_lid)
+  (tries, lid) = (current.game.tries(), copy @chosen_lid)
 
   // Unless the player has left this game, a save that lacks a try was made before hearing of it.
   if saved.serial > @serial { @own_tries.clear() }
-  kept = if saved.dishes == @dishes { shared_opening(tries, saved.tries) } else { 0 }
+  kept = if saved.dishes == current.dishes { shared_opening(tries, saved.tries) } else { 0 }
   lost = @own_tries.filter(at => at >= kept).map(at => tries[at])
   @own_tries.retain(at => at < kept)
 
-  take_up(saved.dishes, saved.replayed(so_far: @game), saved.story())
+  take_up(saved.resumed(so_far: current.game))
   @serial = saved.serial
   @snatched = lid
   report_dropped(lost)
@@ -78,30 +68,28 @@ pub fn catch_up() -> Bool {
 // The notice stays, since the player may be looking at the other tab.
 fn report_dropped(tries: [Pair]) {
   // If the other tab has just made the same try, the two count once.
-  if tries.is_empty() or (tries.size == 1 and @game.tries().last() == tries[0]) { return }
+  if tries.is_empty() or (tries.size == 1 and current.game.tries().last() == tries[0]) { return }
   first = "lid {words.letter(tries[0].lid)} on bowl {words.number(tries[0].bowl)}"
   others = if tries.size == 1 { "" } else { ", with {tries.size - 1} more" }
   text = "Another tab changed the game, so the try of {first} was dropped{others}."
   toasts.show(text, kind: :warning, duration: 0s)
 }
 
-fn take_up(new_dishes: Dishes, take new_game: Game, new_story: Backstory) {
+fn take_up(take next: Playthrough) {
   put_down()
-  @dishes = new_dishes
-  @game = new_game
-  @story = new_story
+  current.switch_to(next)
   @reviewed = none
   @latest_refusal = none
   @shows_refusal = false
 }
 
-fn leave_for(new_dishes: Dishes, take new_game: Game, new_story: Backstory) {
-  take_up(new_dishes, new_game, new_story)
+fn leave_for(take next: Playthrough) {
+  take_up(next)
   @serial += 1
   @own_tries.clear()
 }
 
-fn save() { saving.save(@dishes, @game, @story, @serial) }
+fn save() { saving.save(current.playthrough, @serial) }
 
 task follow_other_tabs {
   run while saving.has_news
@@ -109,8 +97,8 @@ task follow_other_tabs {
   _ = catch_up()
 }
 
-pub fn start(chosen: Dishes) {
-  leave_for(chosen, Game(chosen.count), Backstory {})
+pub fn start(dishes: Dishes) {
+  leave_for(Playthrough { dishes, game: Game(dishes.count) })
   save()
 }
 
@@ -119,37 +107,43 @@ pub fn play_on() {
   // If another tab has moved on, its game isn't the one that the player meant to leave.
   if catch_up() or not @is_wound_back { return }
   kept = @known.clues.size
-  leave_for(@dishes, @game.opening(kept), @story.played_on(kept, @entry?.number))
+  story = current.story.played_on(kept, current.entry?.number)
+  leave_for(Playthrough { dishes: current.dishes, game: current.game.opening(kept), story })
   save()
 }
 
 // Makes a finished game of all the tries but the one that's shown.
 pub fn strike_out() {
-  if catch_up() or not @is_finished { return }
-  struck = without_try(@game, @story, @known.clues.size, entry: @entry?.number) catch refused {
+  if catch_up() or not current.is_finished { return }
+  struck = without_try(
+    current.game,
+    current.story,
+    @known.clues.size,
+    entry: current.entry?.number,
+  ) catch refused {
     @latest_refusal = (@known.clues.size, refused)
     @shows_refusal = true
     return
   }
 
-  leave_for(@dishes, struck.game, struck.story)
-  saving.note_finished(@dishes, @game, @story)
+  leave_for(Playthrough { dishes: current.dishes, game: struck.game, story: struck.story })
+  saving.note_finished(current.playthrough)
   save()
 }
 
 // Makes an entry the current game, unless another tab has just pushed it out.
-pub fn open(chosen: Dishes, number: Int) -> Bool {
+pub fn open(dishes: Dishes, number: Int) -> Bool {
   saving.read_notebooks_again()
-  opened = saving.notebook(chosen).numbered(number) else return false
-  replayed = saving.SavedGame { dishes: chosen, tries: opened.tries }.replayed(so_far: @game)
-  leave_for(chosen, replayed, opened.story)
+  opened = saving.notebook(dishes).numbered(number) else return false
+  game = replayed(dishes.count, opened.tries, so_far: current.game)
+  leave_for(Playthrough { dishes, game, story: opened.story })
   save()
   true
 }
 
 pub fn pick_up(lid: Piece) {
   put_down()
-  if not @is_finished { @held = lid }
+  if not current.is_finished { @held = lid }
 }
 
 // Whatever the player does with a lid takes the game back from a rival.
@@ -166,35 +160,34 @@ pub fn try_held_on(bowl: Piece) {
   } else if @snatched.take() is some(lid) {
     report_dropped([Pair { lid, bowl }])
   } else {
-    @needs_a_lid = not @is_finished
+    @needs_a_lid = not current.is_finished
   }
 }
 
 pub fn try_pair(pair: Pair) {
-  if @is_finished { return }
+  if current.is_finished { return }
   pick_up(pair.lid)
 
   // The same try twice running is a slip of the finger, and its answer is still showing.
-  if @game.known.clues.last()?.pair() != pair { make_try(pair) }
-  if @game.known.bowl_under(pair.lid) == pair.bowl { put_down() }
+  if current.game.known.clues.last()?.pair() != pair { make_try(pair) }
+  if current.game.known.bowl_under(pair.lid) == pair.bowl { put_down() }
 }
 
 fn make_try(pair: Pair, by_rival: Bool = false) {
   // A try that was meant for a game that has since moved on isn't made.
   if catch_up() { return report_dropped([pair]) }
-  if not @game.attempt(pair) { return }
-  @own_tries.push(@game.turns.size - 1)
+  if not current.attempt(pair, by_rival) { return }
+  @own_tries.push(current.game.turns.size - 1)
   if @turn is some(turn) { clinks.play(turn.clue.answer) }
   @needs_a_lid = false
-  if by_rival { @story = @story.helped_at(@game.turns.size) }
 
   // The entry is saved first, so that a tab that hears of the finished game finds it there.
-  if @is_finished { saving.note_finished(@dishes, @game, @story) }
+  if current.is_finished { saving.note_finished(current.playthrough) }
   save()
 }
 
 pub fn review(tries: Size) {
-  if @is_finished and tries <= @game.turns.size { @reviewed = tries }
+  if current.is_finished and tries <= current.game.turns.size { @reviewed = tries }
   @shows_refusal = false
 }
 
@@ -206,7 +199,7 @@ pub fn watch(rival: Rival) {
 task play_for_rival {
   restart on @watched
 
-  while @watched?.next_try(@game.known) is some(pair) {
+  while @watched?.next_try(current.game.known) is some(pair) {
     make_try(pair, by_rival: true)
     await sleep(rivals_pace)
   }

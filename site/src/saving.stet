@@ -2,25 +2,51 @@
 import json { Json }
 import storage
 import ./rules/backstory { Backstory, Origin }
-import ./rules/game { Game, shared_opening }
+import ./rules/game { Game }
 import ./rules/notebook { Notebook }
+import ./rules/playthrough { Playthrough, replayed }
 import ./rules/rivals { Dishes }
 import ./rules/sizes { Pair }
 
 // The answers aren't saved, since the cupboard gives the same ones again. So no saved game, however
 // it has been edited, can hold an answer that breaks the rules.
-pub data SavedGame {
-  dishes: Dishes = :twelve,
-  tries: List<Pair> = [],
+pub type SavedGame {
+  pub readonly dishes: Dishes = :twelve,
+  pub readonly tries: List<Pair> = [],
+  // These three are a Backstory, in the form that browsers already hold. `helped_from` means
+  // nothing without help. Older saves lack it, so their help counts from their first try.
   is_helped: Bool = false,
-  // Older saves don't say where their help began, so it counts from their first try.
   helped_from: Int = 1,
   origin: Origin? = none,
   // This goes up whenever the player leaves a game for another, and stays the same at a try.
-  serial: Int = 0,
+  pub readonly serial: Int = 0,
 }
 
-SavedGame is Json
+pub SavedGame is Json
+
+pub fn SavedGame.new(
+  dishes: Dishes,
+  tries: List<Pair>,
+  story: Backstory = Backstory {},
+  serial: Int = 0,
+) -> SavedGame {
+  SavedGame {
+    dishes,
+    tries,
+    is_helped: story.had_help(),
+    helped_from: story.first_help else 1,
+    origin: story.origin,
+    serial,
+  }
+}
+
+pub fn SavedGame.resumed(self, so_far: Game? = none) -> Playthrough {
+  Playthrough {
+    dishes: @dishes,
+    game: replayed(@dishes.count, @tries, so_far: so_far),
+    story: Backstory { first_help: if @is_helped { @helped_from } else { none }, origin: @origin },
+  }
+}
 
 data Records { fewest_tries: Map<Text, Int> = Map() }
 Records is Json
@@ -57,34 +83,8 @@ pub fn take_news() -> SavedGame? {
   @latest.found
 }
 
-pub fn save(dishes: Dishes, game: Game, story: Backstory, serial: Int) {
-  @latest.set(SavedGame {
-    dishes,
-    tries: game.tries(),
-    is_helped: story.had_help(),
-    helped_from: story.first_help else 1,
-    origin: story.origin,
-    serial,
-  })
-}
-
-pub fn SavedGame.story(self) -> Backstory {
-  Backstory { first_help: if @is_helped { @helped_from } else { none }, origin: @origin }
-}
-
-// A replay can take seconds, so this keeps as much of `so_far` as the saved game began with.
-pub fn SavedGame.replayed(self, so_far: Game? = none) -> Game {
-  var game = if so_far is some(begun) and begun.known.count == @dishes.count {
-    begun.opening(shared_opening(begun.tries(), @tries))
-  } else {
-    Game(@dishes.count)
-  }
-
-  for pair in @tries[game.turns.size..] {
-    if not game.attempt(pair) { break }
-  }
-
-  game
+pub fn save(played: Playthrough, serial: Int) {
+  @latest.set(SavedGame(played.dishes, played.game.tries(), story: played.story, serial: serial))
 }
 
 pub fn best(dishes: Dishes) -> Int? { @records.value.fewest_tries.get(dishes.name) }
@@ -95,7 +95,8 @@ pub fn notebook(dishes: Dishes) -> Notebook {
 
 pub fn read_notebooks_again() { @notebooks.read_again() }
 
-pub fn note_finished(dishes: Dishes, game: Game, story: Backstory) {
+pub fn note_finished(played: Playthrough) {
+  Playthrough { dishes, game, story } = played
   @notebooks.change(it => it.by_set.get_or_insert(dishes.name, Notebook()).add(game, story))
   if not story.had_help() { record(dishes, game.turns.size, story) }
 }

@@ -31,17 +31,6 @@ test "a game and best scores from before the switches were saved open as they we
   expect tab.texts(css(".scores li"))[..2] == ["Your best 6", "You 7"]
 }
 
-test "a game that's rebuilt from part of another is just what its tries make of a new one" (
-  drawn: [Pair; 10],
-  others: [Pair; 6],
-  shared: u8,
-) {
-  within = (drawn[..] + others).map(pair => Pair { lid: pair.lid % 4, bowl: pair.bowl % 4 })
-  earlier = SavedGame { dishes: :four, tries: within[..10] }.replayed()
-  saved = SavedGame { dishes: :four, tries: within[..shared % 11] + within[10..] }
-  expect saved.replayed(so_far: earlier) == saved.replayed()
-}
-
 // What a released page stored for the next test's game. Browsers still hold text of this form.
 fn released_form() -> List<(Text, Text)> {
   game = json.fill(

@@ -31,7 +31,7 @@ pub fn open_tab_with_save(
   if by_touch { tab.add_touch_screen() }
   tab.set_reduced_motion(true)
   tab.resize(width, 800)
-  store_save(tab, SavedGame { dishes, tries })
+  store_save(tab, SavedGame(dishes, tries))
   tab.visit("/")
   tab
 }
@@ -40,6 +40,6 @@ pub fn open_tab_with_save(
 pub fn finish_from_save(tab: BrowserTab, tries: Str) {
   (opening, some(last)) = tries.cut_last(' ') else never
   serial = (saved_in(tab)?.serial else 0) + 1
-  store_save(tab, SavedGame { dishes: :four, tries: pairs_of(opening), serial })
+  store_save(tab, SavedGame(:four, pairs_of(opening), serial: serial))
   make_tries(tab, last)
 }

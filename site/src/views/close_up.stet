@@ -1,4 +1,5 @@
 // The latest try from close by, with the bowl cut away so that a fallen lid shows.
+import ../current
 import ../play
 import ../rules/game { Turn }
 import ../rules/sizes { Clue }
@@ -23,9 +24,9 @@ pub view CloseUp() {
           <span>"Then try it on any bowl."</span>
         }
       </p>
-      if play.is_finished {
+      if current.is_finished {
         <div class="steady">
-          for at, turn in play.game.turns key at { <p><Caption turn={turn}/></p> }
+          for at, turn in current.game.turns key at { <p><Caption turn={turn}/></p> }
         </div>
       }
     </div>

@@ -1,4 +1,5 @@
 // A finished game beside another of its set.
+import ../current
 import ../play
 import ../rules/game { shared_opening }
 import ../rules/notebook { Entry }
@@ -6,13 +7,13 @@ import ../saving
 import ./chart { Chart }
 
 live others =
-  saving.notebook(play.dishes).listed().filter(entry => entry.number != play.entry?.number)
+  saving.notebook(current.dishes).listed().filter(entry => entry.number != current.entry?.number)
 
 // A game that repeats the very entry that it came from goes by that entry's own origin.
 fn first_choice() -> Int? {
-  [play.story.origin, play.entry?.story.origin]
+  [current.story.origin, current.entry?.story.origin]
     .filter_map(origin => origin?.game)
-    .first_where(number => number != play.entry?.number)
+    .first_where(number => number != current.entry?.number)
 }
 
 fn sharing(tries: Size) -> Text {
@@ -43,7 +44,7 @@ pub view Comparison() {
   <section class="panel comparison" aria-labelledby="comparison-title">
     <header>
       <h2 id="comparison-title">
-        if play.entry is some(entry) { "Game {entry.number}" } else { "This game" }
+        if current.entry is some(entry) { "Game {entry.number}" } else { "This game" }
         " beside another"
       </h2>
       <label>
@@ -59,9 +60,9 @@ pub view Comparison() {
       </label>
     </header>
     if @other is some(other) {
-      shared = shared_opening(play.game.tries(), other.tries)
+      shared = shared_opening(current.game.tries(), other.tries)
       <Chart
-        ours={play.game.orders_left()}
+        ours={current.game.orders_left()}
         theirs={other.orders_left}
         their_name="game {other.number}"
         shared={shared}
@@ -74,7 +75,7 @@ pub view Comparison() {
 
 view Standing(other: Entry, shared: Size) {
   live wordings = {
-    left = play.game.orders_left()
+    left = current.game.orders_left()
     List.filled_by(left.size - 1, at => "{sharing(shared)} {standing(other, at + 1, left[at + 1])}")
   }
 

@@ -2,6 +2,7 @@
 import browser
 import viewport
 import widgets/list_keys
+import ../current
 import ../play
 import ../rules/chains { Item }
 import ../rules/layout { Layout, span_of }
@@ -23,7 +24,7 @@ live frame = Frame(@sheet, @laid_out)
 
 // In a finished game, a wasted try lights the answers that had implied it, in place of its own.
 live cited: List<Clue> = match play.turn {
-  some(turn) if play.is_finished and turn.verdict == :wasted => giveaways(turn)
+  some(turn) if current.is_finished and turn.verdict == :wasted => giveaways(turn)
   some(turn) => [turn.clue]
   none => []
 }

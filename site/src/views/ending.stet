@@ -1,12 +1,12 @@
 // What takes the place of the shelves once every lid is on.
-import ../play
+import ../current
 import ../rules/rivals { Rival, score }
 import ../saving
 import ./line_up { LineUp }
 
 pub view Ending() {
-  known = play.game.known
-  wasted = play.game.tally(:wasted)
+  known = current.game.known
+  wasted = current.game.tally(:wasted)
 
   <div class="ending">
     <hgroup>
@@ -31,10 +31,16 @@ pub view Ending() {
 data ScoreLine { key name: Text, tries: Int, is_this_game: Bool = false }
 
 fn score_lines() -> List<ScoreLine> {
-  name = if play.story.had_help() { "With help" } else { "You" }
-  var all: List<ScoreLine> = [ScoreLine { name, tries: play.game.turns.size, is_this_game: true }]
-  if saving.best(play.dishes) is some(tries) { all.push(ScoreLine { name: "Your best", tries }) }
-  all += Rival.all.map(rival => ScoreLine { name: rival.title, tries: score(rival, play.dishes) })
+  name = if current.story.had_help() { "With help" } else { "You" }
+  var all: List<ScoreLine> = [
+    ScoreLine { name, tries: current.game.turns.size, is_this_game: true },
+  ]
+  if saving.best(current.dishes) is some(tries) { all.push(ScoreLine { name: "Your best", tries }) }
+  all += Rival.all.map(rival => ScoreLine {
+    name: rival.title,
+    tries: score(rival, current.dishes),
+  })
+
   all.sorted_by(line => line.tries)
 }
 

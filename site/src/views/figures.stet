@@ -1,4 +1,5 @@
 // The running totals.
+import ../current
 import ../play
 import ../rules/knowledge { Knowledge }
 
@@ -7,8 +8,8 @@ pub view Figures() {
     <Totals known={play.known} orders={play.known.possible.orders}/>
 
     // The orders are at their most after the first try, and the other figures after the last.
-    if play.is_finished {
-      <Totals known={play.game.known} orders={play.game.known_after(1).possible.orders}/>
+    if current.is_finished {
+      <Totals known={current.game.known} orders={current.game.known_after(1).possible.orders}/>
     }
   </div>
 }

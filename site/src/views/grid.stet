@@ -1,6 +1,7 @@
 // A square for each lid and bowl, which shows the answers that they might still give.
 import page
 import widgets/list_keys
+import ../current
 import ../play
 import ../rules/sizes { Answer, Count, Pair, Piece, Span, all_pairs, pieces }
 import ../saving
@@ -115,7 +116,7 @@ view Square(pair: Pair) {
 
   <button
     class="plain square {@mark.name}"
-    class.over={play.is_finished}
+    class.over={current.is_finished}
     class.tried={@is_tried}
     class.latest={play.turn?.clue.pair() == pair}
     id="square-{pair.lid}-{pair.bowl}"

@@ -1,6 +1,6 @@
 // How to play, with the cupboard's evidence that it plays fair.
 import widgets/dialog
-import ../play
+import ../current
 import ./line_up { LineUp }
 
 pub view Help(on.close) {
@@ -63,7 +63,7 @@ pub view Help(on.close) {
       "pairs. But it never contradicts itself. Here’s a size order that agrees with everything "
       "it has said so far:"
     </p>
-    <div class="cupboard evidence"><div><LineUp known={play.game.known}/></div></div>
+    <div class="cupboard evidence"><div><LineUp known={current.game.known}/></div></div>
     <p class="muted">"Don’t rely on it. The cupboard may swap it for another at your next try."</p>
     <footer><button class="primary" on.click={on.close()}>"Back to the bowls"</button></footer>
   </dialog.Dialog>

@@ -3,7 +3,7 @@ import fields
 import extra/data_table
 import widgets/dialog
 import widgets/tabs
-import ../play
+import ../current
 import ../rules/notebook { Notebook, is_best }
 import ../rules/rivals { Dishes }
 import ../saving
@@ -34,7 +34,7 @@ fn lines_of(notebook: Notebook) -> List<Line> {
 }
 
 pub view NotebookDialog(on.open: (Dishes, Int), on.close) {
-  var dishes = play.dishes
+  var dishes = current.dishes
 
   // A tab that the browser had frozen hasn't heard of the games that were finished meanwhile.
   task catch_up { saving.read_notebooks_again() }

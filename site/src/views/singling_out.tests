@@ -130,7 +130,7 @@ test "a piece stops being singled out when the game shown changes" {
     expect figures(tab)[0] == "3"
   } else {
     // Another tab starts a game that has no lid H.
-    store_save(tab, SavedGame { dishes: :four, tries: pairs_of("A1") })
+    store_save(tab, SavedGame(:four, pairs_of("A1")))
     expect figures(tab)[..2] == ["1", "0 of 4"]
   }
 

@@ -1,4 +1,5 @@
 // A bar for each try of a finished game. Choosing one winds the whole page back to it.
+import ../current
 import ../lessons { Lesson, verdict_name }
 import ../play
 import ../rules/sizes { Clue }
@@ -91,11 +92,11 @@ view Refused() {
   (tries, refusal) = play.latest_refusal else return
 
   <b>"Try {tries} can’t be struck out."</b>
-  " {reason(refusal, play.game.turns[tries - 1].clue)}"
+  " {reason(refusal, current.game.turns[tries - 1].clue)}"
 }
 
 view Source() {
-  if play.story.origin is some(origin) and origin.departure is :struck_out(_) {
+  if current.story.origin is some(origin) and origin.departure is :struck_out(_) {
     "This is {words.source(origin).lower_ascii()}."
   }
 }

@@ -5,6 +5,7 @@ import widgets/menus
 import ./help { Help }
 import ./notebook { NotebookDialog }
 import ../clinks
+import ../current
 import ../dragging
 import ../play
 import ../rules/rivals { Dishes, Rival, score }
@@ -14,7 +15,7 @@ fn may_leave(accept: Str) -> Bool {
   dragging.cancel()
   play.put_down()
   _ = play.catch_up()
-  if play.is_finished or play.game.turns.is_empty() { return true }
+  if current.is_finished or current.game.turns.is_empty() { return true }
   detail = "The tries that have been made so far will be lost."
   await dialog.confirm("Leave this game?", detail: detail, accept: accept)
 }
@@ -51,8 +52,8 @@ pub view Toolbar() {
     if @shows_notebook {
       <NotebookDialog on.open={open_entry(value.0, value.1)} on.close={@shows_notebook = false}/>
     }
-    if not play.is_finished { <Watch/> }
-    <menus.Menu class.primary={play.is_finished}>
+    if not current.is_finished { <Watch/> }
+    <menus.Menu class.primary={current.is_finished}>
       view label() { <Icon name={icons.rotate_ccw}/>"New game" }
       for dishes in Dishes.all.reversed() {
         <menus.MenuItem on.click={start_over(dishes)}>"{dishes.count} bowls"</menus.MenuItem>
@@ -74,7 +75,7 @@ view Watch() {
           <span class="rival">
             <b>"Let {rival.title} take over"</b>
             <small class="muted">
-              "{rival.method} Needs {score(rival, play.dishes)} tries from the start."
+              "{rival.method} Needs {score(rival, current.dishes)} tries from the start."
             </small>
           </span>
         </menus.MenuItem>

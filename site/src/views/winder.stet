@@ -1,6 +1,7 @@
 // The slider that winds a finished game back. It stays in sight all the way down the page.
 import page
 import viewport
+import ../current
 import ../play
 
 // The diagram is shorter at some tries, and a page that ended above the foot of the window would be
@@ -8,7 +9,7 @@ import ../play
 pub var held_height = 0.0
 
 task let_go {
-  restart on play.game.tries(), viewport.width
+  restart on current.game.tries(), viewport.width
 
   @held_height = 0.0
 }
@@ -19,7 +20,7 @@ pub fn wind_to(tries: Size) {
 }
 
 pub view Winder() {
-  (shown, tries) = (play.known.clues.size, play.game.turns.size)
+  (shown, tries) = (play.known.clues.size, current.game.turns.size)
 
   <div class="winder">
     <span aria-hidden="true">"Try {shown} of {tries}"</span>
