@@ -5,7 +5,6 @@ import widgets/tooltips
 import ./current
 import ./keys
 import ./lessons { lessons_of }
-import ./play
 import ./views/close_up { CloseUp }
 import ./views/comparison { Comparison }
 import ./views/diagram { Diagram }
@@ -17,6 +16,7 @@ import ./views/shelves { Shelves }
 import ./views/timeline { Timeline }
 import ./views/toolbar { Toolbar }
 import ./views/winder { Winder }
+import ./winding
 
 const config = site.Config { wasm: ["site/src/rules/survey", "site/src/rules/routing"] }
 
@@ -28,7 +28,7 @@ live which_game = (current.dishes, current.entry?.number, current.story.origin?.
 view Page() {
   <main
     class.finished={current.is_finished}
-    style.--count={play.known.count}
+    style.--count={winding.known.count}
     style.min-height="{winder.held_height}px"
     on.keydown={keys.press(event)}
     on.pointerup={diagram.look_away()}

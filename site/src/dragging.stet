@@ -2,6 +2,7 @@
 import page
 import ./play
 import ./rules/sizes { Piece, pieces }
+import ./winding
 
 // A press that has moved fewer pixels than this is still just a click.
 const slack = 6.0
@@ -44,7 +45,7 @@ pub fn cancel() { @carry = none }
 
 fn bowl_at(event: PointerEvent) -> Piece? {
   tip = page.Rect { x: event.client_x, y: event.client_y, width: 1.0, height: 1.0 }
-  for bowl in pieces(play.known.count) {
+  for bowl in pieces(winding.known.count) {
     if page.rect("#bowl-{bowl}") is some(box) and box.overlaps(tip) { return bowl }
   }
 

@@ -3,6 +3,7 @@ import widgets/shortcuts { Command }
 import ./dragging
 import ./play
 import ./rules/sizes { Count, Piece, pieces }
+import ./winding
 import ./words { letter, number }
 
 type Move = pick_up(Piece) | try_on(Piece) | put_down
@@ -32,7 +33,7 @@ fn commands(count: Count) -> List<Command<Move>> {
 
 pub fn press(event: KeyEvent) {
   if event.repeat { return }
-  move = @listener.press(event, commands(play.known.count)) else return
+  move = @listener.press(event, commands(winding.known.count)) else return
   dragging.cancel()
   match move {
     :pick_up(lid) => play.pick_up(lid)

@@ -2,12 +2,14 @@
 import widgets/toasts
 import ./clinks
 import ./current
+import ./refusals
 import ./rules/game { Game, shared_opening }
 import ./rules/playthrough { Playthrough, replayed }
 import ./rules/rivals { Dishes, Rival }
 import ./rules/sizes { Pair, Piece }
-import ./rules/striking { Refusal, without_try }
+import ./rules/striking { without_try }
 import ./saving
+import ./winding
 import ./words
 
 const rivals_pace = 900ms
@@ -25,19 +27,6 @@ pub var needs_a_lid = false
 // The lid that another tab's save took out of the hand, which the player may not have noticed.
 var snatched: Piece? = none
 pub live chosen_lid = @held else @snatched
-
-// A finished game can be wound back to how it stood after this many tries.
-var reviewed: Size? = none
-
-// Which try of this game last wasn't struck out, and why. It's only worked out when that's asked
-// for, since it can take a replay, and it shows until the game is wound to another try.
-pub var latest_refusal: (Size, Refusal)? = none
-pub var shows_refusal = false
-
-// The knowledge and the turn that the page shows.
-pub live known = current.game.known_after(@reviewed else current.game.turns.size)
-pub live turn = current.game.turns[..@known.clues.size].last()
-pub live is_wound_back = @known.clues.size < current.game.turns.size
 
 // A page from before the notebook leaves its finished game without an entry.
 fn note_if_missing() {
@@ -78,9 +67,8 @@ fn report_dropped(tries: [Pair]) {
 fn take_up(take next: Playthrough) {
   put_down()
   current.switch_to(next)
-  @reviewed = none
-  @latest_refusal = none
-  @shows_refusal = false
+  winding.follow_latest_try()
+  refusals.forget()
 }
 
 fn leave_for(take next: Playthrough) {
@@ -105,8 +93,8 @@ pub fn start(dishes: Dishes) {
 // Begins a game with the tries up to the one that's shown.
 pub fn play_on() {
   // If another tab has moved on, its game isn't the one that the player meant to leave.
-  if catch_up() or not @is_wound_back { return }
-  kept = @known.clues.size
+  if catch_up() or not winding.is_wound_back { return }
+  kept = winding.tries
   story = current.story.played_on(kept, current.entry?.number)
   leave_for(Playthrough { dishes: current.dishes, game: current.game.opening(kept), story })
   save()
@@ -115,18 +103,12 @@ pub fn play_on() {
 // Makes a finished game of all the tries but the one that's shown.
 pub fn strike_out() {
   if catch_up() or not current.is_finished { return }
-  struck = without_try(
-    current.game,
-    current.story,
-    @known.clues.size,
-    entry: current.entry?.number,
-  ) catch refused {
-    @latest_refusal = (@known.clues.size, refused)
-    @shows_refusal = true
-    return
+  Playthrough { dishes, game, story } = current.playthrough
+  struck = without_try(game, story, winding.tries, entry: current.entry?.number) catch why {
+    return refusals.show(winding.tries, why)
   }
 
-  leave_for(Playthrough { dishes: current.dishes, game: struck.game, story: struck.story })
+  leave_for(Playthrough { dishes, game: struck.game, story: struck.story })
   saving.note_finished(current.playthrough)
   save()
 }
@@ -178,17 +160,12 @@ fn make_try(pair: Pair, by_rival: Bool = false) {
   if catch_up() { return report_dropped([pair]) }
   if not current.attempt(pair, by_rival) { return }
   @own_tries.push(current.game.turns.size - 1)
-  if @turn is some(turn) { clinks.play(turn.clue.answer) }
+  if winding.turn is some(turn) { clinks.play(turn.clue.answer) }
   @needs_a_lid = false
 
   // The entry is saved first, so that a tab that hears of the finished game finds it there.
   if current.is_finished { saving.note_finished(current.playthrough) }
   save()
-}
-
-pub fn review(tries: Size) {
-  if current.is_finished and tries <= current.game.turns.size { @reviewed = tries }
-  @shows_refusal = false
 }
 
 pub fn watch(rival: Rival) {

@@ -3,18 +3,19 @@ import ../current
 import ../play
 import ../rules/game { Turn }
 import ../rules/sizes { Clue }
+import ../winding
 import ../words { letter, number, sentence }
 import ./pottery { Lid }
 
 pub view CloseUp() {
   <div class="close-up">
-    <CutAway clue={play.turn?.clue} key={play.known.clues.size}/>
+    <CutAway clue={winding.turn?.clue} key={winding.tries}/>
     <div class="steady">
       <p role="status">
         if play.needs_a_lid {
           <strong>"Pick up a lid first"</strong>
           <span>"Bowls can’t be compared with each other."</span>
-        } else if play.turn is some(turn) {
+        } else if winding.turn is some(turn) {
           <Caption turn={turn}/>
         } else if play.held is some(lid) {
           <strong>"Now choose a bowl"</strong>

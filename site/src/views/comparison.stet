@@ -1,9 +1,9 @@
 // A finished game beside another of its set.
 import ../current
-import ../play
 import ../rules/game { shared_opening }
 import ../rules/notebook { Entry }
 import ../saving
+import ../winding
 import ./chart { Chart }
 
 live others =
@@ -66,7 +66,7 @@ pub view Comparison() {
         theirs={other.orders_left}
         their_name="game {other.number}"
         shared={shared}
-        shown={play.known.clues.size}
+        shown={winding.tries}
       />
       <Standing other={other} shared={shared}/>
     }
@@ -80,7 +80,7 @@ view Standing(other: Entry, shared: Size) {
   }
 
   <div class="steady">
-    <p class="standing">{@wordings[play.known.clues.size - 1]}</p>
+    <p class="standing">{@wordings[winding.tries - 1]}</p>
     <div class="steady">
       for wording in @wordings { <p class="standing">{wording}</p> }
     </div>

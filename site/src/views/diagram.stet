@@ -9,13 +9,14 @@ import ../rules/layout { Layout, span_of }
 import ../rules/legs { Pixel }
 import ../rules/reasons { giveaways }
 import ../rules/sizes { Clue, pieces }
+import ../winding
 import ../words
 import ./frame { Frame, Point, Sheet }
 
 // Few threads ever go through more points than this.
 const gliding_points = 10
 
-var laid_out = Layout(play.known)
+var laid_out = Layout(winding.known)
 var panel_width = F64(viewport.width)
 
 live sheet = Sheet(@panel_width, viewport.width <= 620)
@@ -23,7 +24,7 @@ live room_for_lanes = @sheet.room_for_lanes()
 live frame = Frame(@sheet, @laid_out)
 
 // In a finished game, a wasted try lights the answers that had implied it, in place of its own.
-live cited: List<Clue> = match play.turn {
+live cited: List<Clue> = match winding.turn {
   some(turn) if current.is_finished and turn.verdict == :wasted => giveaways(turn)
   some(turn) => [turn.clue]
   none => []
@@ -58,7 +59,7 @@ fn look_away_from(item: Item) {
 }
 
 task look_away_as_the_game_changes {
-  restart on play.known
+  restart on winding.known
 
   look_away()
 }
@@ -67,9 +68,9 @@ task look_away_as_the_game_changes {
 fn can_hover(event: PointerEvent) -> Bool { not event.touch and not event.pen }
 
 task follow_the_game {
-  restart on play.known, @room_for_lanes
+  restart on winding.known, @room_for_lanes
 
-  @laid_out = Layout(play.known, previous: @laid_out, room: @room_for_lanes)
+  @laid_out = Layout(winding.known, previous: @laid_out, room: @room_for_lanes)
 }
 
 // The header is as wide as the drawing, and isn't itself resized by what's drawn.

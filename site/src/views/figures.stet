@@ -1,11 +1,11 @@
 // The running totals.
 import ../current
-import ../play
 import ../rules/knowledge { Knowledge }
+import ../winding
 
 pub view Figures() {
   <div class="steady">
-    <Totals known={play.known} orders={play.known.possible.orders}/>
+    <Totals known={winding.known} orders={winding.known.possible.orders}/>
 
     // The orders are at their most after the first try, and the other figures after the last.
     if current.is_finished {

@@ -5,6 +5,7 @@ import ../current
 import ../play
 import ../rules/sizes { Answer, Count, Pair, Piece, Span, all_pairs, pieces }
 import ../saving
+import ../winding
 import ../words { letter, number }
 
 // The lids from top to bottom, and the bowls from left to right.
@@ -12,14 +13,19 @@ data Axes { lids: List<Piece>, bowls: List<Piece> }
 
 // The one square that the Tab key stops at.
 var visited = Pair { lid: 0, bowl: 0 }
-live cursor = if @visited.is_among(play.known.count) { @visited } else { Pair { lid: 0, bowl: 0 } }
+
+live cursor = if @visited.is_among(winding.known.count) {
+  @visited
+} else {
+  Pair { lid: 0, bowl: 0 }
+}
 
 // Where the latest square to be clicked was at the time.
 var clicked: page.Rect? = none
 
 live axes = Axes {
-  lids: arranged(play.known.count, play.known.possible.lid_spans),
-  bowls: arranged(play.known.count, play.known.possible.bowl_spans),
+  lids: arranged(winding.known.count, winding.known.possible.lid_spans),
+  bowls: arranged(winding.known.count, winding.known.possible.bowl_spans),
 }
 
 fn arranged(count: Count, spans: [Span]) -> List<Piece> {
@@ -87,10 +93,10 @@ pub view Grid() {
       class="grid"
       role="group"
       aria-label="Lids by bowls"
-      style.--cells={play.known.count + 1}
+      style.--cells={winding.known.count + 1}
       on.keydown={move_cursor(event)}
     >
-      for piece in pieces(play.known.count) {
+      for piece in pieces(winding.known.count) {
         <b
           class="row-name"
           class.held={play.held == piece}
@@ -100,16 +106,16 @@ pub view Grid() {
         </b>
         <b class="column-name" style.--column={place_of(piece, @axes.bowls) + 1}>{number(piece)}</b>
       }
-      for pair in all_pairs(play.known.count) key (pair.lid, pair.bowl) { <Square pair={pair}/> }
+      for pair in all_pairs(winding.known.count) key (pair.lid, pair.bowl) { <Square pair={pair}/> }
     </div>
     <Legend/>
   </section>
 }
 
 view Square(pair: Pair) {
-  live is_tried = play.known.is_tried(pair)
+  live is_tried = winding.known.is_tried(pair)
   live mark = if @is_tried or saving.shows_deductions {
-    mark_for(play.known.open_answers(pair))
+    mark_for(winding.known.open_answers(pair))
   } else {
     Mark.unknown
   }
@@ -118,7 +124,7 @@ view Square(pair: Pair) {
     class="plain square {@mark.name}"
     class.over={current.is_finished}
     class.tried={@is_tried}
-    class.latest={play.turn?.clue.pair() == pair}
+    class.latest={winding.turn?.clue.pair() == pair}
     id="square-{pair.lid}-{pair.bowl}"
     aria-label="Lid {letter(pair.lid)} on bowl {number(pair.bowl)}"
     aria-description={@mark.meaning}

@@ -1,7 +1,7 @@
 // Every try of a finished game, to sort or filter.
 import extra/data_table
 import ../lessons { Lesson, verdict_name }
-import ../play
+import ../winding
 
 pub view Ledger(lessons: List<Lesson>) {
   var only_wasted = lessons.any(lesson => lesson.verdict == :wasted)
@@ -32,15 +32,16 @@ pub view Ledger(lessons: List<Lesson>) {
   </section>
 }
 
-fn wind_back(lesson: Lesson) {
-  play.review(lesson.number)
+// This scrolls away to the timeline, so it has no place to keep, and doesn't use `wind_in_place`.
+fn go_to(lesson: Lesson) {
+  winding.wind_to(lesson.number)
   Window.scroll_to("timeline")
 }
 
 view Cell(lesson: Lesson, field: Str) {
   match field {
     "number" => "{lesson.number}"
-    "answer" => <button class="link" on.click={wind_back(lesson)}>{lesson.answer}</button>
+    "answer" => <button class="link" on.click={go_to(lesson)}>{lesson.answer}</button>
     "verdict" => <span
       class="badge"
       class.danger={lesson.verdict == :wasted}

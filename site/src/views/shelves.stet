@@ -2,23 +2,24 @@
 import ../dragging
 import ../play
 import ../rules/sizes { Pair, Piece, pieces }
+import ../winding
 import ../words { letter, number, outcome }
 import ./pottery { Bowl, Lid }
 
 pub view Shelves() {
   <div class="shelves">
     <div class="shelf" role="group" aria-label="Lids">
-      for lid in pieces(play.known.count) { <LidButton lid={lid}/> }
+      for lid in pieces(winding.known.count) { <LidButton lid={lid}/> }
     </div>
     <div class="shelf" role="group" aria-label="Bowls">
-      for bowl in pieces(play.known.count) { <BowlButton bowl={bowl}/> }
+      for bowl in pieces(winding.known.count) { <BowlButton bowl={bowl}/> }
     </div>
   </div>
 }
 
 // A lid that has found its bowl can still be borrowed, to try on others.
 view LidButton(lid: Piece) {
-  live home = play.known.bowl_under(lid)
+  live home = winding.known.bowl_under(lid)
   live offset = if dragging.carry is some(carry) and carry.lid == lid { carry.offset } else { none }
 
   (x, y) = @offset else (0.0, 0.0)
@@ -47,8 +48,8 @@ view LidButton(lid: Piece) {
 }
 
 view BowlButton(bowl: Piece) {
-  live cover = play.known.lid_on(bowl)
-  live seen = if play.held is some(lid) { play.known.seen(Pair { lid, bowl }) } else { none }
+  live cover = winding.known.lid_on(bowl)
+  live seen = if play.held is some(lid) { winding.known.seen(Pair { lid, bowl }) } else { none }
 
   <button
     class="plain piece bowl"

@@ -2,10 +2,12 @@
 import ../current
 import ../lessons { Lesson, verdict_name }
 import ../play
+import ../refusals
 import ../rules/sizes { Clue }
 import ../rules/striking { Refusal }
+import ../winding
 import ../words { letter, number }
-import ./winder { wind_to }
+import ./winder { wind_in_place }
 
 const bar_step = 10
 const tallest = 60.0
@@ -34,7 +36,7 @@ fn reason(refusal: Refusal, shown: Clue) -> Text {
 }
 
 pub view Timeline(lessons: [Lesson]) {
-  shown = play.known.clues.size
+  shown = winding.tries
 
   <section class="panel" id="timeline" aria-labelledby="timeline-title">
     <header>
@@ -56,7 +58,7 @@ pub view Timeline(lessons: [Lesson]) {
     </div>
     <footer>
       <div class="steady">
-        if play.is_wound_back { <PlayOn/> } else { <WindBackFirst/> }
+        if winding.is_wound_back { <PlayOn/> } else { <WindBackFirst/> }
         <PlayOn/>
         <WindBackFirst/>
       </div>
@@ -64,7 +66,11 @@ pub view Timeline(lessons: [Lesson]) {
     </footer>
     <div class="steady">
       <p class="striking" role="status">
-        if play.shows_refusal { <Refused/> } else if not play.is_wound_back { <Source/> }
+        if refusals.latest?.is_shown == true {
+          <Refused/>
+        } else if not winding.is_wound_back {
+          <Source/>
+        }
       </p>
       <p class="striking"><Refused/></p>
       <p class="striking"><Source/></p>
@@ -89,10 +95,10 @@ view Taught(lesson: Lesson) {
 }
 
 view Refused() {
-  (tries, refusal) = play.latest_refusal else return
+  refused = refusals.latest else return
 
-  <b>"Try {tries} can’t be struck out."</b>
-  " {reason(refusal, current.game.turns[tries - 1].clue)}"
+  <b>"Try {refused.number} can’t be struck out."</b>
+  " {reason(refused.why, current.game.turns[refused.number - 1].clue)}"
 }
 
 view Source() {
@@ -110,7 +116,11 @@ view Bars(lessons: [Lesson], shown: Size) {
       x = bar_step * (lesson.number - 1)
       height = tallest * lesson.bits / most
       // The slider does the same job for the keyboard.
-      <g role="presentation" class.shown={lesson.number == shown} on.click={wind_to(lesson.number)}>
+      <g
+        role="presentation"
+        class.shown={lesson.number == shown}
+        on.click={wind_in_place(lesson.number)}
+      >
         <rect class="slot" x={x} y="-62" width={bar_step} height="78"/>
         if lesson.verdict == :informative {
           <rect class="informative" x={x + 1} y={-height} width="8" height={height}/>

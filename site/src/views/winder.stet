@@ -2,7 +2,7 @@
 import page
 import viewport
 import ../current
-import ../play
+import ../winding
 
 // The diagram is shorter at some tries, and a page that ended above the foot of the window would be
 // scrolled. So the page keeps this much of its height.
@@ -14,13 +14,14 @@ task let_go {
   @held_height = 0.0
 }
 
-pub fn wind_to(tries: Size) {
+// Winds the game without letting the page scroll.
+pub fn wind_in_place(tries: Size) {
   if page.rect("main") is some(box) { @held_height = F64(viewport.height) - box.y }
-  play.review(tries)
+  winding.wind_to(tries)
 }
 
 pub view Winder() {
-  (shown, tries) = (play.known.clues.size, current.game.turns.size)
+  (shown, tries) = (winding.tries, current.game.turns.size)
 
   <div class="winder">
     <span aria-hidden="true">"Try {shown} of {tries}"</span>
@@ -30,7 +31,7 @@ pub view Winder() {
       min="1"
       max={tries}
       value={shown}
-      on.input={wind_to(value)}
+      on.input={wind_in_place(value)}
     />
   </div>
 }
