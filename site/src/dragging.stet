@@ -1,5 +1,6 @@
 // Carrying a lid to a bowl with a mouse or a finger.
 import page
+import ./hand
 import ./play
 import ./rules/sizes { Piece, pieces }
 import ./winding
@@ -37,7 +38,7 @@ pub fn drop(event: PointerEvent) {
   cancel()
 
   // The player may have put the lid down on the way, or chosen another.
-  if play.chosen_lid != carried.lid { return }
+  if hand.chosen != carried.lid { return }
   if carried.over is some(bowl) { play.try_held_on(bowl) }
 }
 

@@ -2,6 +2,7 @@
 import widgets/toasts
 import ./clinks
 import ./current
+import ./hand
 import ./refusals
 import ./rules/game { Game, shared_opening }
 import ./rules/playthrough { Playthrough, replayed }
@@ -20,14 +21,6 @@ var serial = saving.load().serial
 // Where in the game the tries are that were made in this tab.
 var own_tries = List<Size>()
 
-// A lid stays in hand after a miss, so that it can be taken along the shelf.
-pub var held: Piece? = none
-pub var needs_a_lid = false
-
-// The lid that another tab's save took out of the hand, which the player may not have noticed.
-var snatched: Piece? = none
-pub live chosen_lid = @held else @snatched
-
 // A page from before the notebook leaves its finished game without an entry.
 fn note_if_missing() {
   if current.is_finished and current.entry is none { saving.note_finished(current.playthrough) }
@@ -38,7 +31,7 @@ task note_an_old_game { note_if_missing() }
 // Takes up the game as another tab has left it, and says whether one had changed it.
 pub fn catch_up() -> Bool {
   saved = saving.take_news() else return false
-  (tries, lid) = (current.game.tries(), copy @chosen_lid)
+  tries = current.game.tries()
 
   // Unless the player has left this game, a save that lacks a try was made before hearing of it.
   if saved.serial > @serial { @own_tries.clear() }
@@ -48,7 +41,7 @@ pub fn catch_up() -> Bool {
 
   take_up(saved.resumed(so_far: current.game))
   @serial = saved.serial
-  @snatched = lid
+  hand.snatch()
   report_dropped(lost)
   note_if_missing()
   true
@@ -65,7 +58,7 @@ fn report_dropped(tries: [Pair]) {
 }
 
 fn take_up(take next: Playthrough) {
-  put_down()
+  @watched = none
   current.switch_to(next)
   winding.follow_latest_try()
   refusals.forget()
@@ -73,6 +66,7 @@ fn take_up(take next: Playthrough) {
 
 fn leave_for(take next: Playthrough) {
   take_up(next)
+  hand.empty()
   @serial += 1
   @own_tries.clear()
 }
@@ -125,27 +119,27 @@ pub fn open(dishes: Dishes, number: Int) -> Bool {
 
 pub fn pick_up(lid: Piece) {
   put_down()
-  if not current.is_finished { @held = lid }
+  if not current.is_finished { hand.hold(lid) }
 }
 
 // Whatever the player does with a lid takes the game back from a rival.
 pub fn put_down() {
-  @held = none
-  @snatched = none
-  @needs_a_lid = false
+  hand.empty()
   @watched = none
 }
 
 pub fn try_held_on(bowl: Piece) {
-  if @held is some(lid) {
-    try_pair(Pair { lid, bowl })
-  } else if @snatched.take() is some(lid) {
-    report_dropped([Pair { lid, bowl }])
-  } else {
-    @needs_a_lid = not current.is_finished
+  match hand.state {
+    :holding(lid) => try_pair(Pair { lid, bowl })
+    :snatched(lid) => {
+      report_dropped([Pair { lid, bowl }])
+      hand.empty()
+    }
+    :empty | :wanting => if not current.is_finished { hand.want_a_lid() }
   }
 }
 
+// The lid stays in hand after a miss, so that it can be taken along the shelf.
 pub fn try_pair(pair: Pair) {
   if current.is_finished { return }
   pick_up(pair.lid)
@@ -161,7 +155,7 @@ fn make_try(pair: Pair, by_rival: Bool = false) {
   if not current.attempt(pair, by_rival) { return }
   @own_tries.push(current.game.turns.size - 1)
   if winding.turn is some(turn) { clinks.play(turn.clue.answer) }
-  @needs_a_lid = false
+  if hand.state == :wanting { hand.empty() }
 
   // The entry is saved first, so that a tab that hears of the finished game finds it there.
   if current.is_finished { saving.note_finished(current.playthrough) }

@@ -1,6 +1,6 @@
 // The latest try from close by, with the bowl cut away so that a fallen lid shows.
 import ../current
-import ../play
+import ../hand
 import ../rules/game { Turn }
 import ../rules/sizes { Clue }
 import ../winding
@@ -12,12 +12,12 @@ pub view CloseUp() {
     <CutAway clue={winding.turn?.clue} key={winding.tries}/>
     <div class="steady">
       <p role="status">
-        if play.needs_a_lid {
+        if hand.state == :wanting {
           <strong>"Pick up a lid first"</strong>
           <span>"Bowls can’t be compared with each other."</span>
         } else if winding.turn is some(turn) {
           <Caption turn={turn}/>
-        } else if play.held is some(lid) {
+        } else if hand.held is some(lid) {
           <strong>"Now choose a bowl"</strong>
           <span>"Lid {letter(lid)} will fall in, overhang or fit."</span>
         } else {
@@ -67,7 +67,7 @@ view CutAway(clue: Clue?) {
       }
       <g class="tried {tried.answer.name}"><Lid mark={letter(tried.lid)}/></g>
     } else {
-      <g class="waiting"><Lid mark={play.held.map(letter) else "?"}/></g>
+      <g class="waiting"><Lid mark={hand.held.map(letter) else "?"}/></g>
     }
   </svg>
 }

@@ -3,7 +3,7 @@ import browser
 import viewport
 import widgets/list_keys
 import ../current
-import ../play
+import ../hand
 import ../rules/chains { Item }
 import ../rules/layout { Layout, span_of }
 import ../rules/legs { Pixel }
@@ -199,7 +199,7 @@ view Token(item: Item) {
     class="token"
     class.single={not @laid_out.is_matched(item)}
     class.of-lid={item is :lid(_)}
-    class.held={item is :lid(lid) and play.held == lid}
+    class.held={item is :lid(lid) and hand.held == lid}
     id="token-{words.mark(item)}"
     role="img"
     aria-label={sizes_of(item)}

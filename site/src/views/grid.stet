@@ -2,6 +2,7 @@
 import page
 import widgets/list_keys
 import ../current
+import ../hand
 import ../play
 import ../rules/sizes { Answer, Count, Pair, Piece, Span, all_pairs, pieces }
 import ../saving
@@ -99,7 +100,7 @@ pub view Grid() {
       for piece in pieces(winding.known.count) {
         <b
           class="row-name"
-          class.held={play.held == piece}
+          class.held={hand.held == piece}
           style.--row={place_of(piece, @axes.lids) + 1}
         >
           {letter(piece)}

@@ -1,5 +1,6 @@
 // The two shelves. Every piece is drawn at one size, since none of them has a size yet.
 import ../dragging
+import ../hand
 import ../play
 import ../rules/sizes { Pair, Piece, pieces }
 import ../winding
@@ -31,7 +32,7 @@ view LidButton(lid: Piece) {
     id="lid-{lid}"
     aria-label="Lid {letter(lid)}"
     aria-description={@home.map(bowl => "Fits bowl {number(bowl)}")}
-    aria-pressed={play.held == lid}
+    aria-pressed={hand.held == lid}
     on.pointerdown={dragging.begin(lid, event)}
     on.pointermove={dragging.move(event)}
     on.pointerup={dragging.drop(event)}
@@ -49,7 +50,7 @@ view LidButton(lid: Piece) {
 
 view BowlButton(bowl: Piece) {
   live cover = winding.known.lid_on(bowl)
-  live seen = if play.held is some(lid) { winding.known.seen(Pair { lid, bowl }) } else { none }
+  live seen = if hand.held is some(lid) { winding.known.seen(Pair { lid, bowl }) } else { none }
 
   <button
     class="plain piece bowl"
@@ -59,7 +60,7 @@ view BowlButton(bowl: Piece) {
     aria-description={@cover.map(lid => "Has lid {letter(lid)}")}
     on.click={
       // After a fit the hand is empty, and the second click of a double click isn't a mistake.
-      if play.chosen_lid is not none or event.click_count < 2 { play.try_held_on(bowl) }
+      if hand.chosen is not none or event.click_count < 2 { play.try_held_on(bowl) }
     }
   >
     <svg viewBox="-32 -32 64 68" aria-hidden="true">
