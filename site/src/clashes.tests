@@ -1,16 +1,15 @@
 // Several tabs at one game, and the tries that are dropped when their saves clash.
 import random
 import test_tabs { BrowserTab, css, open_tab, wait }
-import ./rules/backstory { Backstory }
 import ./rules/notation { pairs_of }
-import ./rules/sizes { Pair, Piece }
-import ./saving { SavedGame }
+import ./rules/sizes { Piece }
 import ./steps {
   caption, careless_game, figures, four_bowls, make_tries, open_entry, play_on_from, quick_game,
   strike_out, take_notices, try_in,
 }
 import ./stored_games { finish_from_save, saved_in, store_save }
 import ./words { letter, number }
+import ./rules/backstory { Backstory }
 
 with test_tabs
 
@@ -41,7 +40,7 @@ fn next_try(tries: [Pair], drawn: Piece) -> Pair { Pair { lid: tries.size % 3, b
 
 test "whatever is done in whichever tab, every try is kept until the player agrees to start over" {
   set_time_limit(240s)
-  var rng = random.new(each(1, 2)), tries = List<Pair>(), serial = 1
+  var rng = random.new(each(1, 2)), tries = List<Pair>(), games_begun = 1
   tabs = [four_bowls(), open_tab("/"), open_tab("/")]
   for _ in 0..24 {
     tab = tabs[rng.below(3)]
@@ -55,7 +54,7 @@ test "whatever is done in whichever tab, every try is kept until the player agre
           if agrees { tries.clear() }
         }
 
-        if tries.is_empty() { serial += 1 }
+        if tries.is_empty() { games_begun += 1 }
       }
       else => {
         pair = next_try(tries, rng.below(4))
@@ -64,7 +63,7 @@ test "whatever is done in whichever tab, every try is kept until the player agre
       }
     }
 
-    expect saved_in(tab) == SavedGame(:four, tries, serial: serial)
+    expect saved_in(tab) == SavedGame(:four, tries, serial: games_begun)
     for shown in tabs { expect figures(shown)[0] == "{tries.size}" }
   }
 }

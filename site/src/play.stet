@@ -1,25 +1,17 @@
-// The game in progress, which all of the browser's tabs share.
-import widgets/toasts
+// The player's moves, and following those of other tabs. Each brings all of the page's state along.
+import ./clashes
 import ./clinks
 import ./current
 import ./hand
 import ./refusals
-import ./rules/game { Game, shared_opening }
+import ./rules/game { Game }
 import ./rules/playthrough { Playthrough, replayed }
-import ./rules/rivals { Dishes, Rival }
+import ./rules/rivals { Dishes }
 import ./rules/sizes { Pair, Piece }
 import ./rules/striking { without_try }
 import ./saving
+import ./watching
 import ./winding
-import ./words
-
-const rivals_pace = 900ms
-
-pub var watched: Rival? = none
-var serial = saving.load().serial
-
-// Where in the game the tries are that were made in this tab.
-var own_tries = List<Size>()
 
 // A page from before the notebook leaves its finished game without an entry.
 fn note_if_missing() {
@@ -31,34 +23,22 @@ task note_an_old_game { note_if_missing() }
 // Takes up the game as another tab has left it, and says whether one had changed it.
 pub fn catch_up() -> Bool {
   saved = saving.take_news() else return false
-  tries = current.game.tries()
-
-  // Unless the player has left this game, a save that lacks a try was made before hearing of it.
-  if saved.serial > @serial { @own_tries.clear() }
-  kept = if saved.dishes == current.dishes { shared_opening(tries, saved.tries) } else { 0 }
-  lost = @own_tries.filter(at => at >= kept).map(at => tries[at])
-  @own_tries.retain(at => at < kept)
-
+  dropped = clashes.give_way_to(saved)
   take_up(saved.resumed(so_far: current.game))
-  @serial = saved.serial
   hand.snatch()
-  report_dropped(lost)
+  clashes.report_dropped(dropped)
   note_if_missing()
   true
 }
 
-// The notice stays, since the player may be looking at the other tab.
-fn report_dropped(tries: [Pair]) {
-  // If the other tab has just made the same try, the two count once.
-  if tries.is_empty() or (tries.size == 1 and current.game.tries().last() == tries[0]) { return }
-  first = "lid {words.letter(tries[0].lid)} on bowl {words.number(tries[0].bowl)}"
-  others = if tries.size == 1 { "" } else { ", with {tries.size - 1} more" }
-  text = "Another tab changed the game, so the try of {first} was dropped{others}."
-  toasts.show(text, kind: :warning, duration: 0s)
+task follow_other_tabs {
+  run while saving.has_news
+
+  _ = catch_up()
 }
 
 fn take_up(take next: Playthrough) {
-  @watched = none
+  watching.stop()
   current.switch_to(next)
   winding.follow_latest_try()
   refusals.forget()
@@ -67,17 +47,10 @@ fn take_up(take next: Playthrough) {
 fn leave_for(take next: Playthrough) {
   take_up(next)
   hand.empty()
-  @serial += 1
-  @own_tries.clear()
+  clashes.note_game_left()
 }
 
-fn save() { saving.save(current.playthrough, @serial) }
-
-task follow_other_tabs {
-  run while saving.has_news
-
-  _ = catch_up()
-}
+fn save() { saving.save(current.playthrough, clashes.serial) }
 
 pub fn start(dishes: Dishes) {
   leave_for(Playthrough { dishes, game: Game(dishes.count) })
@@ -125,14 +98,14 @@ pub fn pick_up(lid: Piece) {
 // Whatever the player does with a lid takes the game back from a rival.
 pub fn put_down() {
   hand.empty()
-  @watched = none
+  watching.stop()
 }
 
 pub fn try_held_on(bowl: Piece) {
   match hand.state {
     :holding(lid) => try_pair(Pair { lid, bowl })
     :snatched(lid) => {
-      report_dropped([Pair { lid, bowl }])
+      clashes.report_dropped([Pair { lid, bowl }])
       hand.empty()
     }
     :empty | :wanting => if not current.is_finished { hand.want_a_lid() }
@@ -149,31 +122,15 @@ pub fn try_pair(pair: Pair) {
   if current.game.known.bowl_under(pair.lid) == pair.bowl { put_down() }
 }
 
-fn make_try(pair: Pair, by_rival: Bool = false) {
+pub fn make_try(pair: Pair, by_rival: Bool = false) {
   // A try that was meant for a game that has since moved on isn't made.
-  if catch_up() { return report_dropped([pair]) }
+  if catch_up() { return clashes.report_dropped([pair]) }
   if not current.attempt(pair, by_rival) { return }
-  @own_tries.push(current.game.turns.size - 1)
+  clashes.note_own_try()
   if winding.turn is some(turn) { clinks.play(turn.clue.answer) }
   if hand.state == :wanting { hand.empty() }
 
   // The entry is saved first, so that a tab that hears of the finished game finds it there.
   if current.is_finished { saving.note_finished(current.playthrough) }
   save()
-}
-
-pub fn watch(rival: Rival) {
-  put_down()
-  @watched = rival
-}
-
-task play_for_rival {
-  restart on @watched
-
-  while @watched?.next_try(current.game.known) is some(pair) {
-    make_try(pair, by_rival: true)
-    await sleep(rivals_pace)
-  }
-
-  @watched = none
 }

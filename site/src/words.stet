@@ -1,7 +1,7 @@
 // What the page calls things. Lids have letters and bowls have numbers.
 import ./rules/backstory { Origin }
 import ./rules/chains { Item }
-import ./rules/sizes { Answer, Clue, Piece, Span }
+import ./rules/sizes { Answer, Clue, Pair, Piece, Span }
 
 pub fn letter(lid: Piece) -> Text { "{Char(u8(65 + lid))}" }
 
@@ -40,6 +40,12 @@ pub fn source(origin: Origin) -> Text {
     :played_on(kept) => "Try {kept} of game {origin.game}"
     :struck_out(struck) => "Game {origin.game} without try {struck}"
   }
+}
+
+pub fn dropped(first: Pair, later: Int) -> Text {
+  tried = "lid {letter(first.lid)} on bowl {number(first.bowl)}"
+  others = if later == 0 { "" } else { ", with {later} more" }
+  "Another tab changed the game, so the try of {tried} was dropped{others}."
 }
 
 pub fn mark(item: Item) -> Text {

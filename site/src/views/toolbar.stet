@@ -9,6 +9,7 @@ import ../current
 import ../dragging
 import ../play
 import ../rules/rivals { Dishes, Rival, score }
+import ../watching
 
 // Asks first if leaving would lose an unfinished game's tries.
 fn may_leave(accept: Str) -> Bool {
@@ -63,7 +64,7 @@ pub view Toolbar() {
 }
 
 view Watch() {
-  if play.watched is some(rival) {
+  if watching.rival is some(rival) {
     <button class="primary" autofocus on.click={play.put_down()}>
       <Icon name={icons.pause}/>"Stop {rival.title}"
     </button>
@@ -71,7 +72,7 @@ view Watch() {
     <menus.Menu>
       view label() { <Icon name={icons.play}/>"Watch" }
       for rival in Rival.all {
-        <menus.MenuItem aria-label="Let {rival.title} take over" on.click={play.watch(rival)}>
+        <menus.MenuItem aria-label="Let {rival.title} take over" on.click={watching.start(rival)}>
           <span class="rival">
             <b>"Let {rival.title} take over"</b>
             <small class="muted">
