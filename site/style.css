@@ -34,14 +34,7 @@ main {
 
 main.finished { --winder-height: 48px }
 
-/* Nothing above the diagram changes height as a game is wound back. So what varies shares its place
-   with hidden copies of all that it might become. Where those are many, they go in a .steady of their
-   own, which the browser then needn't lay out again. */
-.steady { display: grid; grid-template-columns: minmax(0, 1fr) }
-.steady > * { grid-area: 1 / 1; margin: 0 }
-.steady > :not(:first-child) { visibility: hidden }
-
-/* Nor may the browser scroll to follow something that moves, such as a gliding piece. */
+/* As a game is wound back, the browser mustn't scroll to follow something such as a gliding piece. */
 html:has(.finished) { overflow-anchor: none }
 
 /* What's scrolled to stops short of the slider, which a padding on the window would count as hidden. */

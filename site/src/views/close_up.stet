@@ -6,11 +6,12 @@ import ../rules/sizes { Clue }
 import ../winding
 import ../words { letter, number, sentence }
 import ./pottery { Lid }
+import ./steady { Steady }
 
 pub view CloseUp() {
   <div class="close-up">
     <CutAway clue={winding.turn?.clue} key={winding.tries}/>
-    <div class="steady">
+    <Steady>
       <p role="status">
         if hand.state == :wanting {
           <strong>"Pick up a lid first"</strong>
@@ -25,12 +26,11 @@ pub view CloseUp() {
           <span>"Then try it on any bowl."</span>
         }
       </p>
-      if current.is_finished {
-        <div class="steady">
-          for at, turn in current.game.turns key at { <p><Caption turn={turn}/></p> }
-        </div>
+      view room_for() {
+        if not current.is_finished { return }
+        for at, turn in current.game.turns key at { <p><Caption turn={turn}/></p> }
       }
-    </div>
+    </Steady>
   </div>
 }
 

@@ -5,6 +5,7 @@ import ../rules/notebook { Entry }
 import ../saving
 import ../winding
 import ./chart { Chart }
+import ./steady { Steady }
 
 live others =
   saving.notebook(current.dishes).listed().filter(entry => entry.number != current.entry?.number)
@@ -79,10 +80,10 @@ view Standing(other: Entry, shared: Size) {
     List.filled_by(left.size - 1, at => "{sharing(shared)} {standing(other, at + 1, left[at + 1])}")
   }
 
-  <div class="steady">
+  <Steady>
     <p class="standing">{@wordings[winding.tries - 1]}</p>
-    <div class="steady">
+    view room_for() {
       for wording in @wordings { <p class="standing">{wording}</p> }
-    </div>
-  </div>
+    }
+  </Steady>
 }

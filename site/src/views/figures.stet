@@ -2,16 +2,18 @@
 import ../current
 import ../rules/knowledge { Knowledge }
 import ../winding
+import ./steady { Steady }
 
 pub view Figures() {
-  <div class="steady">
+  <Steady>
     <Totals known={winding.known} orders={winding.known.possible.orders}/>
 
     // The orders are at their most after the first try, and the other figures after the last.
-    if current.is_finished {
+    view room_for() {
+      if not current.is_finished { return }
       <Totals known={current.game.known} orders={current.game.known_after(1).possible.orders}/>
     }
-  </div>
+  </Steady>
 }
 
 view Totals(known: Knowledge, orders: Int) {

@@ -9,7 +9,7 @@ i { background: var(--tint) }
 .shown .slot, g:hover .slot { --tint: var(--rule) }
 
 footer { display: grid; grid-template-columns: 1fr auto; grid-auto-rows: minmax(44px, auto); gap: 0 12px; place-items: center start }
-footer .steady { place-items: center start }
+footer :global(.steady) { place-items: center start }
 .striking { min-height: 1lh }
 
 @media (max-width: 460px) {

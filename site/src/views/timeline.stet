@@ -7,6 +7,7 @@ import ../rules/sizes { Clue }
 import ../rules/striking { Refusal }
 import ../winding
 import ../words { letter, number }
+import ./steady { Steady }
 import ./winder { wind_in_place }
 
 const bar_step = 10
@@ -48,23 +49,22 @@ pub view Timeline(lessons: [Lesson]) {
       </div>
     </header>
     <Bars lessons={lessons} shown={shown}/>
-    <div class="steady">
+    <Steady>
       if lessons.first_where(lesson => lesson.number == shown) is some(lesson) {
         <Taught lesson={lesson}/>
       }
-      <div class="steady">
+      view room_for() {
         for lesson in lessons { <Taught lesson={lesson}/> }
-      </div>
-    </div>
+      }
+    </Steady>
     <footer>
-      <div class="steady">
+      <Steady>
         if winding.is_wound_back { <PlayOn/> } else { <WindBackFirst/> }
-        <PlayOn/>
-        <WindBackFirst/>
-      </div>
+        view room_for() { <PlayOn/><WindBackFirst/> }
+      </Steady>
       <button on.click={press_strike(event)}>"Strike out this try"</button>
     </footer>
-    <div class="steady">
+    <Steady>
       <p class="striking" role="status">
         if refusals.latest?.is_shown == true {
           <Refused/>
@@ -72,9 +72,11 @@ pub view Timeline(lessons: [Lesson]) {
           <Source/>
         }
       </p>
-      <p class="striking"><Refused/></p>
-      <p class="striking"><Source/></p>
-    </div>
+      view room_for() {
+        <p class="striking"><Refused/></p>
+        <p class="striking"><Source/></p>
+      }
+    </Steady>
   </section>
 }
 
