@@ -1,6 +1,7 @@
 // Several tabs at one game, and the tries that are dropped when their saves clash.
 import random
 import test_tabs { BrowserTab, css, open_tab, wait }
+import ./rules/backstory { Backstory }
 import ./rules/notation { pairs_of }
 import ./rules/sizes { Piece }
 import ./steps {
@@ -9,7 +10,6 @@ import ./steps {
 }
 import ./stored_games { finish_from_save, saved_in, store_save }
 import ./words { letter, number }
-import ./rules/backstory { Backstory }
 
 with test_tabs
 

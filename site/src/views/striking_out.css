@@ -1,0 +1,1 @@
+.striking { min-height: 1lh }
