@@ -1,5 +1,16 @@
 // Leads each thread between its two pieces without touching any other. It runs straight if it can,
 // and is otherwise pulled taut round pegs that stand off the pieces' corners.
+//
+// A thread shouldn't merge with a stranger either, which is one that shares no piece with it. The
+// threads are routed one at a time, with three remedies for a merge, each for what the last misses.
+// 1. The search charges far more for a leg that merges than for a detour (`cheapest_route`).
+// 2. It weighs a leg at a time, so it can miss a merge that goes round a bend, and the usual pegs
+//    may leave no other way. So a route that merges is sought again, among other pegs
+//    (`route_apart`).
+// 3. An early thread may have taken the only way that a later one had. So once all have routes,
+//    each that still merges is routed again, among all of the others (`routes`).
+// A merge that outlasts all three is drawn as it is. README.md says how many threads that takes.
+import ./crowding { cost_of_bending, cost_of_passing, is_merged }
 import ./legs { Area, Leg, Pixel, legs_of }
 
 part proofs/routing
@@ -9,20 +20,9 @@ part proofs/routing
 const usual_pegs: List<(Int, Int)> = [(1, 1), (6, 6), (11, 11)]
 const spare_pegs: List<(Int, Int)> = [(1, 11), (11, 1), (4, 7), (14, 14)]
 
-// Two threads this near are hard to follow, if they stay so for longer than a crossing takes.
-const nearness = 4.0
-const longest_crossing = 24.0
-
-// Two that stay this near for this long have merged, and look like one.
-const merging_distance = 2.5
-const merging_length = 26.0
-
-// What each flaw costs, in pixels of thread. A bend beside another thread would look like a fork.
+// What a route's own flaws cost, in pixels of thread.
 const cost_of_bend = 14.0
-const cost_of_fork = 200.0
 const cost_of_pixel_backward = 6.0
-const cost_of_pixel_near = 25.0
-const cost_of_merge = 5000.0
 
 // A piece, with the area that only its own threads may enter.
 pub data Post { middle: Pixel, area: Area }
@@ -62,7 +62,7 @@ export fn routes(board: Board, links: List<Link>) -> List<List<Pixel>> {
     found.push(board.route_apart(link, pegs, strangers_to(link, links, found)))
   }
 
-  // A thread may have taken the only way that a later one had, and then it makes room.
+  // Now an early thread can make room for a later one.
   for at, link in links {
     invariant found.size == links.size
     invariant every place, route in found { board.ties(links[place], route) }
@@ -86,8 +86,7 @@ fn strangers_to(link: Link, links: [Link], found: [List<Pixel>]) -> List<List<Le
   strangers
 }
 
-// The search weighs a leg at a time, so it can miss a merge that goes round a bend. Or the usual
-// pegs may leave no other way. Then it's tried again with more pegs, but not those that it took.
+// The second attempt has the spare pegs too, but not those that the first one took.
 fn Board.route_apart(self, link: Link, pegs: [Pixel], strangers: [List<Leg>]) -> List<Pixel> {
   claim @ties(link, result)
 
@@ -118,24 +117,30 @@ data Step { from: Size, to: Size, cost: F64, rest: F64, is_inspected: Bool = fal
 
 fn is_cheaper(a: Step, b: Step) -> Bool { a.cost + a.rest < b.cost + b.rest }
 
-// An A* search. Most steps are never needed, so each is inspected only once it seems the cheapest.
 fn Board.cheapest_route(self, link: Link, pegs: [Pixel], strangers: [List<Leg>]) -> List<Pixel>? {
   claim if result is some(route) { @ties(link, route) }
 
-  goal = @posts[link.to].middle
-  straight = Leg { from: @posts[link.from].middle, to: goal }
-  if @is_clear(link, straight) and strangers.all(stranger => crowding(straight, stranger) == 0.0) {
-    return [straight.from, goal]
+  straight = Leg { from: @posts[link.from].middle, to: @posts[link.to].middle }
+  if @is_clear(link, straight)
+      and strangers.all(stranger => cost_of_passing(straight, stranger) == 0.0) {
+    return [straight.from, straight.to]
   }
 
-  stops = [straight.from, goal] + pegs
-  rests = stops.map(from => if from == goal { 0.0 } else { @least_cost(Leg { from, to: goal }) })
-  forks = stops.map(stop => forking(stop, strangers))
+  @search(link, pegs, strangers)
+}
 
-  // The cheapest inspected step to each stop. No dearer one needs to be looked at.
-  var to_beat = List.filled(stops.size, F64.infinity())
+// An A* search. Most steps are never needed, so each is inspected only once it seems the cheapest.
+fn Board.search(self, link: Link, pegs: [Pixel], strangers: [List<Leg>]) -> List<Pixel>? {
+  claim if result is some(route) { @ties(link, route) }
+
+  goal = @posts[link.to].middle
+  stops = [@posts[link.from].middle, goal] + pegs
+  var prices = stops.map(stop => @price_of(stop, goal, strangers))
   var ways = List.filled(stops.size, List<Pixel>()), steps = Heap<Step>()
-  steps.push(Step { from: 0, to: 0, cost: 0.0, rest: rests[0], is_inspected: true }, is_cheaper)
+  steps.push(
+    Step { from: 0, to: 0, cost: 0.0, rest: prices[0].rest, is_inspected: true },
+    is_cheaper,
+  )
   while steps.pop(is_cheaper) is some(step) {
     invariant @leads_to(link, stops, ways)
     invariant every waiting in steps.items() { @follows(link, stops, ways, waiting) }
@@ -143,14 +148,8 @@ fn Board.cheapest_route(self, link: Link, pegs: [Pixel], strangers: [List<Leg>])
     if not ways[step.to].is_empty() { continue }
     leg = Leg { from: stops[step.from], to: stops[step.to] }
     if not step.is_inspected {
-      if step.cost >= to_beat[step.to] or not @is_clear(link, leg) { continue }
-      var cost = step.cost
-      for stranger in strangers {
-        if cost < to_beat[step.to] { cost += crowding(leg, stranger) }
-      }
-
-      if cost >= to_beat[step.to] { continue }
-      to_beat[step.to] = cost
+      cost = @inspect(link, leg, strangers, step.cost, prices[step.to].to_beat) else continue
+      prices[step.to].to_beat = cost
       steps.push(Step { ..step, cost, is_inspected: true }, is_cheaper)
       continue
     }
@@ -159,13 +158,55 @@ fn Board.cheapest_route(self, link: Link, pegs: [Pixel], strangers: [List<Leg>])
     if leg.to == goal { return ways[step.to] }
     for next, stop in stops {
       if not ways[next].is_empty() { continue }
-      cost = step.cost + @least_cost(Leg { from: leg.to, to: stop }) + forks[next]
-      if cost >= to_beat[next] { continue }
-      steps.push(Step { from: step.to, to: next, cost, rest: rests[next] }, is_cheaper)
+      Price { bending, rest, to_beat } = prices[next]
+      cost = step.cost + @least_cost(Leg { from: leg.to, to: stop }) + bending
+      if cost < to_beat {
+        steps.push(Step { from: step.to, to: next, cost, rest }, is_cheaper)
+      }
     }
   }
 
   none
+}
+
+// What it costs to bend at a stop, and the least that it costs to go on from there. `to_beat` is
+// the cost of the cheapest inspected step to it, since no dearer one needs to be looked at.
+data Price { bending: F64, rest: F64, to_beat: F64 }
+
+fn Board.price_of(self, stop: Pixel, goal: Pixel, strangers: [List<Leg>]) -> Price {
+  Price {
+    bending: cost_of_bending(stop, strangers),
+    rest: if stop == goal { 0.0 } else { @least_cost(Leg { from: stop, to: goal }) },
+    to_beat: F64.infinity(),
+  }
+}
+
+// What a leg costs if no other thread is near it.
+fn Board.least_cost(self, leg: Leg) -> F64 {
+  backward = if @is_upright { leg.from.y - leg.to.y } else { leg.from.x - leg.to.x }
+  leg.length() + cost_of_bend + cost_of_pixel_backward * F64(max(backward, 0))
+}
+
+// Adds what the leg's strangers cost to an estimate that left them out. It gives up if a piece is
+// in the way, or as soon as the total reaches `limit`.
+fn Board.inspect(
+  self,
+  link: Link,
+  leg: Leg,
+  strangers: [List<Leg>],
+  estimate: F64,
+  limit: F64,
+) -> F64? {
+  claim if result is not none { @touches_no_other(link, leg) }
+
+  if estimate >= limit or not @is_clear(link, leg) { return none }
+  var cost = estimate
+  for stranger in strangers {
+    cost += cost_of_passing(leg, stranger)
+    if cost >= limit { return none }
+  }
+
+  cost
 }
 
 fn Board.is_clear(self, link: Link, leg: Leg) -> Bool {
@@ -176,52 +217,4 @@ fn Board.is_clear(self, link: Link, leg: Leg) -> Bool {
   }
 
   true
-}
-
-// What a leg costs if no other thread is near it.
-fn Board.least_cost(self, leg: Leg) -> F64 {
-  backward = if @is_upright { leg.from.y - leg.to.y } else { leg.from.x - leg.to.x }
-  leg.length() + cost_of_bend + cost_of_pixel_backward * F64(max(backward, 0))
-}
-
-// What it costs to bend here.
-fn forking(stop: Pixel, strangers: [List<Leg>]) -> F64 {
-  cost_of_fork * F64(strangers.sum(legs => legs.count(leg => leg.passes_near(stop, nearness))))
-}
-
-// What it costs to run beside this thread.
-fn crowding(leg: Leg, stranger: [Leg]) -> F64 {
-  var together = 0.0
-  for other in stranger {
-    stretch = leg.stretch_near(other, nearness) else continue
-    together += leg.length() * (stretch.to - stretch.from)
-  }
-
-  cost = cost_of_pixel_near * max(together - longest_crossing, 0.0)
-  has_merged = together > merging_length and runs_along([leg], stranger)
-  if has_merged { cost + cost_of_merge } else { cost }
-}
-
-fn is_merged(route: [Pixel], strangers: [List<Leg>]) -> Bool {
-  legs = legs_of(route)
-  strangers.any(stranger => runs_along(legs, stranger) or runs_along(stranger, legs))
-}
-
-// Whether some unbroken part of a thread merges with the other, round any bends of either.
-fn runs_along(thread: [Leg], other: [Leg]) -> Bool {
-  var run = 0.0
-  for leg in thread {
-    var reached = 0.0
-    stretches = other.filter_map(near => leg.stretch_near(near, merging_distance))
-    for stretch in stretches.sorted_by(stretch => stretch.from) {
-      if (stretch.from - reached) * leg.length() > 1.0 { (run, reached) = (0.0, stretch.from) }
-      run += max(stretch.to - reached, 0.0) * leg.length()
-      reached = max(reached, stretch.to)
-      if run > merging_length { return true }
-    }
-
-    if (1.0 - reached) * leg.length() > 1.0 { run = 0.0 }
-  }
-
-  false
 }

@@ -6,7 +6,8 @@ import ./frame { Point }
 // A lit thread is 3 wide and a piece's outline 1.5, so they'd meet at 2.25.
 const touching_distance = 2.5
 
-// Two threads have merged if there's next to no daylight between them for a piece's width.
+// Two threads have merged if there's next to no daylight between them for a piece's width. This
+// is the rule in README.md, and crowding.stet aims a little inside it.
 const merging_distance = 2.5
 const merging_length = 29
 
