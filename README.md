@@ -40,8 +40,8 @@ A set has four, eight or twelve bowls. To make a try, click a lid and then a bow
 bowl, or click a square of the grid. On the keyboard, `0`, `-` and `=` stand for bowls 10 to 12. The
 same try made twice running counts once, and so does a double click.
 
-A try is *wasted* if the earlier answers implied its own. Putting a lid on a bowl that it was sure to
-fit counts as a try, but isn't wasted unless the lid had been on before.
+A try is *wasted* if the earlier answers implied its own. Putting a lid on a bowl that it was sure
+to fit counts as a try, but isn't wasted unless the lid had been on before.
 
 **The grid** shows what you know of each pair. For a harder game, turn off Deduce. That hides only
 the grid's deduced marks, since the diagram and Sort use deductions regardless. In a high-contrast
@@ -143,8 +143,8 @@ All of the browser's tabs show the same game and notebook, and a try in any of t
   an entry replay the tries that differ, so they can take as long.
 - Threads that share a piece may run together. Others may cross, but don't *merge*, which means
   staying within 2.5 pixels for a piece's width. That holds up to 70 threads in a window at least
-  390 wide, and up to 60 from 320 to 389, and is measured but not proved. With 70 threads on the
-  narrowest phone, a try can take a second or so to draw.
+  390 wide, and up to 60 from 320 to 389, and is measured but not proved. Past that, two may merge.
+  With 70 threads on the narrowest phone, a try can take a second or so to draw.
 - With the browser's font at 24 pixels, a finished game can scroll sideways in a window 320 wide.
 - On a French keyboard, the 6 key without Shift types `-`, and so tries bowl 11.
 
@@ -246,9 +246,17 @@ This line proves the claims and runs the tests, and fails if the site can't be p
 Its scripts, in `test/`, play the built site and a released copy in Chromium.
 `slow/keeping_still.sh` takes about 20 minutes, and is run by hand.
 
-In `site/src/`, `rules/` has the rules, with no vars or views. Its exact search of the size orders
-runs as Wasm, and so does its search for the threads' routes. `play.stet` has the state, and
-`views/` draws it.
+| In `site/src/` | What's there |
+|-|-|
+| `rules/` | The rules, with no vars or views. The searches for orders and for routes run as Wasm. |
+| `rules/proofs/` | The longer proofs, none of which is built. |
+| `play.stet` | The player's moves. Start reading here. |
+| `current`, `hand`, `winding`, `refusals`, `watching`, `clashes` | One part of the state each. |
+| `saving.stet` | What the browser stores. |
+| `views/` | What the page draws. |
+
+Tests are in `.tests` files that are named for their subjects. The steps that they share are in
+`steps`, `stored_games`, `rules/notation` and `views/diagram_steps`, and the scripts' in `test/lib/`.
 
 The page uses Stet's look, icons, widgets and data table. Stet has no chart, so that's drawn by
 hand, with a plain select. The page leaves out the data table's grid and extra/sortable, since

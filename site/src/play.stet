@@ -1,4 +1,4 @@
-// The player's moves, and following those of other tabs. Each brings all of the page's state along.
+// The moves that a player can make, here or in another tab, and what each does to the page's state.
 import ./clashes
 import ./clinks
 import ./current

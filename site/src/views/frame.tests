@@ -1,4 +1,4 @@
-// Without a browser, this can follow many more games than diagram.tests does.
+// Without a browser, this can follow many more games than the diagram's page tests do.
 import ../rules/chains { ends }
 import ../rules/drawn { drawn_game, patterned_tries }
 import ../rules/game { Game }
